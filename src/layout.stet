@@ -1,0 +1,159 @@
+// Where the fixtures stand, and the rules that keep their clear spaces clear.
+import ./door { Swing }
+import ./geometry { Facing, Frame, Point, Rect }
+import ./needs { Needs, Side }
+import ./room { Kind, Room }
+
+// What the clear space in front of a fixture lines up with.
+pub type Align = middle | left | right
+
+// The frame is at the fixture's back left corner, and faces away from its wall.
+pub data Placement { frame: Frame, align: Align = :middle }
+
+pub data Layout { swing: Swing, toilet: Placement, basin: Placement, shower: Placement }
+
+pub fn Layout.placement(self, kind: Kind) -> Placement {
+  match kind {
+    :toilet => @toilet
+    :basin => @basin
+    :shower => @shower
+  }
+}
+
+// The floor that one fixture and its clear spaces take. Only the toilet has a transfer space.
+pub data Footprint { body: Rect, front: Rect, transfer: Rect? }
+
+pub spec fn Footprint.keeps_clear(self, x: Int, y: Int) -> Bool {
+  @front.covers(x, y) or (@transfer is some(space) and space.covers(x, y))
+}
+
+// Whether `space` is right next to `body`, on this side of someone who looks toward `facing`, and
+// begins at their back. It's spelled out for each facing, so that it doesn't depend on Frame.
+pub spec fn is_beside(space: Rect, body: Rect, facing: Facing, side: Side) -> Bool {
+  match (facing, side) {
+    (:north, :left) => space.right == body.left and space.bottom == body.bottom
+    (:north, :right) => space.left == body.right and space.bottom == body.bottom
+    (:south, :left) => space.left == body.right and space.top == body.top
+    (:south, :right) => space.right == body.left and space.top == body.top
+    (:east, :left) => space.bottom == body.top and space.left == body.left
+    (:east, :right) => space.top == body.bottom and space.left == body.left
+    (:west, :left) => space.top == body.bottom and space.right == body.right
+    (:west, :right) => space.bottom == body.top and space.right == body.right
+  }
+}
+
+spec fn has_size(rect: Rect, facing: Facing, width: Int, depth: Int) -> Bool {
+  (across, up) = (rect.right - rect.left, rect.top - rect.bottom)
+  if facing is :north | :south {
+    across == width and up == depth
+  } else {
+    across == depth and up == width
+  }
+}
+
+pub fn Placement.footprint(self, needs: Needs, kind: Kind) -> Footprint {
+  spec asked = needs.fixture(kind)
+  spec facing = @frame.facing
+  claim has_size(result.body, facing, asked.size.width, asked.size.depth)
+  claim has_size(result.front, facing, asked.front.width, asked.front.depth)
+  claim if kind is :toilet {
+    result.transfer is some(space)
+      and has_size(space, facing, needs.transfer.width, needs.transfer.depth)
+      and is_beside(space, result.body, facing, needs.transfer_side)
+  }
+
+  fixture = needs.fixture(kind)
+  spare = fixture.size.width - fixture.front.width
+  front_start = match @align {
+    :left => 0
+    :middle => spare.floor_div(2)
+    :right => spare
+  }
+
+  transfer_start = match needs.transfer_side {
+    :left => -needs.transfer.width
+    :right => fixture.size.width
+  }
+
+  transfer = @frame.rect(transfer_start, 0, needs.transfer.width, needs.transfer.depth)
+  Footprint {
+    body: @frame.rect(0, 0, fixture.size.width, fixture.size.depth),
+    front: @frame.rect(front_start, fixture.size.depth, fixture.front.width, fixture.front.depth),
+    transfer: if kind is :toilet { transfer } else { none },
+  }
+}
+
+// The fixture and its clear spaces.
+pub fn Footprint.rects(self) -> List<Rect> {
+  if @transfer is some(space) { [@body, @front, space] } else { [@body, @front] }
+}
+
+fn Footprint.overlaps(self, rect: Rect) -> Bool {
+  @body.overlaps(rect)
+    or @front.overlaps(rect)
+    or (@transfer is some(space) and space.overlaps(rect))
+}
+
+// Clear spaces may overlap each other, but nothing may overlap a fixture.
+pub fn Footprint.clashes_with(self, other: Footprint) -> Bool {
+  @overlaps(other.body) or other.overlaps(@body)
+}
+
+// Whether a fixture could stand here if it were the only one.
+pub fn Placement.suits(self, room: Room, needs: Needs, kind: Kind, swing: Swing) -> Bool {
+  fixture = needs.fixture(kind)
+  footprint = @footprint(needs, kind)
+  (@align is :middle or fixture.may_shift)
+    and room.outline.walls().any(wall => wall.backs(@frame, fixture.size.width))
+    and not footprint.body.overlaps(room.door.threshold())
+    and footprint.rects().all(rect => room.has_free(rect) and not room.door.sweeps(swing, rect))
+}
+
+pub fn Layout.footprint(self, needs: Needs, kind: Kind) -> Footprint {
+  @placement(kind).footprint(needs, kind)
+}
+
+// Whether the square centimeter at (x, y) is put to two uses that rule each other out.
+pub spec fn Layout.is_contested(self, room: Room, needs: Needs, x: Int, y: Int) -> Bool {
+  toilet = @footprint(needs, :toilet)
+  basin = @footprint(needs, :basin)
+  shower = @footprint(needs, :shower)
+  fixtures =
+    Int(toilet.body.covers(x, y)) + Int(basin.body.covers(x, y)) + Int(shower.body.covers(x, y))
+  is_space = toilet.keeps_clear(x, y) or basin.keeps_clear(x, y) or shower.keeps_clear(x, y)
+  is_swept = room.door.arc(@swing) is some(arc) and arc.passes_over(x, y)
+  is_solid = any solid in room.solids { solid.covers(x, y) }
+  fixtures + Int(is_space) + Int(is_swept or is_solid) > 1
+}
+
+pub fn Layout.fits(self, room: Room, needs: Needs) -> Bool {
+  claim if result {
+    every x: Int, y: Int { not @is_contested(room, needs, x, y) }
+  }
+
+  toilet = @footprint(needs, :toilet)
+  basin = @footprint(needs, :basin)
+  shower = @footprint(needs, :shower)
+  room.allows(@swing)
+    and @toilet.suits(room, needs, :toilet, @swing)
+    and @basin.suits(room, needs, :basin, @swing)
+    and @shower.suits(room, needs, :shower, @swing)
+    and not toilet.clashes_with(basin)
+    and not toilet.clashes_with(shower)
+    and not basin.clashes_with(shower)
+}
+
+// New pipe runs parallel to the walls, from a fixture's outlet to its drain.
+pub data Pipe { outlet: Point, drain: Point }
+
+pub fn Pipe.length(self) -> Int { @outlet.square_distance_to(@drain) }
+
+pub fn Placement.pipe(self, room: Room, needs: Needs, kind: Kind) -> Pipe {
+  fixture = needs.fixture(kind)
+  outlet = @frame.point(fixture.size.width / 2, fixture.outlet)
+  Pipe { outlet, drain: room.drain_for(kind, outlet) }
+}
+
+pub fn Layout.pipe_length(self, room: Room, needs: Needs) -> Int {
+  Kind.all.sum(kind => @placement(kind).pipe(room, needs, kind).length())
+}

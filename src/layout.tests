@@ -1,0 +1,80 @@
+import ./samples { at, placed, plain_room, rect, roomy_layout, usual_needs }
+
+test "a toilet on the top wall has its sitter's left toward the right of the page" {
+  toilet = placed(70, 300, :south)
+  expect toilet.footprint(usual_needs, :toilet) == Footprint {
+    body: rect(30, 230, 70, 300),
+    front: rect(10, 150, 90, 230),
+    transfer: rect(70, 180, 150, 300),
+  }
+
+  right_handed = Needs { ..usual_needs, transfer_side: :right }
+  expect toilet.footprint(right_handed, :toilet).transfer == rect(-50, 180, 30, 300)
+  expect not roomy_layout.fits(plain_room(300, 300), right_handed)
+}
+
+test "clear spaces may overlap each other" {
+  layout = Layout { ..roomy_layout, basin: placed(0, 180, :east) }
+  basin = layout.footprint(usual_needs, :basin)
+  expect basin.front.overlaps(layout.footprint(usual_needs, :toilet).front)
+  expect not layout.fits(plain_room(300, 300), usual_needs)  // The basin itself is in the way.
+
+  lower = Layout { ..layout, basin: placed(0, 150, :east) }
+  expect lower.footprint(usual_needs, :basin).front
+    .overlaps(lower.footprint(usual_needs, :toilet).front)
+  expect lower.fits(plain_room(300, 300), usual_needs)
+}
+
+test "a fixture may touch a clear space, but not take a centimeter of it" {
+  room = plain_room(300, 300)
+  expect Layout { ..roomy_layout, shower: placed(240, 300, :south) }.fits(room, usual_needs)
+  expect not Layout { ..roomy_layout, shower: placed(239, 300, :south) }.fits(room, usual_needs)
+}
+
+test "a clear space stays out of the door's swing" (swing: Swing) {
+  // The basin's space begins at (150, 27), which both inward swings pass over.
+  expect Layout { ..roomy_layout, basin: placed(300, 40, :west), swing }.fits(
+    plain_room(300, 300),
+    usual_needs,
+  ) == not swing.is_inward()
+}
+
+test "a clear space can't be on the other side of a wall, or on an obstacle" {
+  room = plain_room(300, 300, [rect(0, 140, 11, 151)])
+  expect not placed(70, 300, :south).suits(room, usual_needs, :toilet, :sliding)
+  expect placed(71, 300, :south).suits(room, usual_needs, :toilet, :sliding)
+
+  var narrow = usual_needs
+  narrow.toilet.front.width = 40
+  expect not placed(300, 300, :south).suits(room, narrow, :toilet, :sliding)
+}
+
+test "a fixture has its back to a wall, and not to the doorway" {
+  room = plain_room(300, 300)
+  expect placed(50, 0, :north).suits(room, usual_needs, :basin, :sliding)
+  expect not placed(51, 0, :north).suits(room, usual_needs, :basin, :sliding)
+  expect not placed(50, 1, :north).suits(room, usual_needs, :basin, :sliding)
+}
+
+test "a space leaves the middle of its fixture only if the adviser allows it" {
+  room = plain_room(300, 300)
+  in_corner = Placement { ..placed(0, 0, :north), align: :left }
+  var needs = usual_needs
+  expect not in_corner.suits(room, needs, :basin, :sliding)
+  needs.basin.may_shift = true
+  expect in_corner.suits(room, needs, :basin, :sliding)
+  expect not Placement { ..in_corner, align: each(:middle, :right) }.suits(
+    room, needs, :basin, :sliding,
+  )
+}
+
+test "pipe is measured from each outlet, parallel to the walls" {
+  room = plain_room(300, 300)
+  var needs = usual_needs
+  needs.shower.outlet = 45
+  expect roomy_layout.shower.pipe(room, needs, :shower)
+    == Pipe { outlet: at(255, 255), drain: at(50, 300) }
+  expect roomy_layout.pipe_length(room, needs) == 0 + (250 + 205) + (205 + 45)
+}
+
+test "the sample layout fits" { expect roomy_layout.fits(plain_room(300, 300), usual_needs) }

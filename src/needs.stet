@@ -1,0 +1,39 @@
+// What has to fit into the room: the fixtures, the adviser's clear spaces and the chair.
+import ./chair { Chair }
+import ./room { Kind }
+
+pub type Length = Int where 1 <= it <= 2000
+
+// The width runs along the fixture's wall, and the depth out from it.
+pub data Space { width: Length, depth: Length }
+
+pub data Fixture {
+  size: Space,
+  // How far the middle of its waste outlet is from the wall.
+  outlet: Int = 0,
+  // The clear space that begins at its front edge.
+  front: Space,
+  // Whether that space may line up with either side of the fixture, as well as with its middle.
+  may_shift: Bool = false,
+}
+
+// The resident's own, as they sit on the toilet.
+pub type Side = left | right
+
+pub data Needs {
+  chair: Chair,
+  toilet: Fixture,
+  basin: Fixture,
+  shower: Fixture,
+  // The clear space that's beside the toilet, and begins at the wall behind it.
+  transfer: Space,
+  transfer_side: Side,
+}
+
+pub fn Needs.fixture(self, kind: Kind) -> Fixture {
+  match kind {
+    :toilet => @toilet
+    :basin => @basin
+    :shower => @shower
+  }
+}
