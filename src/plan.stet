@@ -1,0 +1,23 @@
+// The one way to get a Plan is to pass its checks, so the search needs no proof of its own.
+import ./layout { Layout }
+import ./needs { Needs }
+import ./room { Room }
+import ./trip { Trip }
+
+pub type Plan {
+  pub readonly room: Room,
+  pub readonly needs: Needs,
+  pub readonly layout: Layout,
+  pub readonly trip: Trip,
+}
+  claim @layout.fits(@room, @needs)
+  claim @trip.works(@room, @needs, @layout)
+
+pub fn Plan.checked(room: Room, needs: Needs, layout: Layout, trip: Trip) -> Plan? {
+  claim (result is not none) == (layout.fits(room, needs) and trip.works(room, needs, layout))
+
+  if not layout.fits(room, needs) or not trip.works(room, needs, layout) { return none }
+  Plan { room, needs, layout, trip }
+}
+
+pub fn Plan.pipe_length(self) -> Int { @layout.pipe_length(@room, @needs) }
