@@ -1,0 +1,66 @@
+import ./samples { at, rect }
+
+fn fence(inside: Rect) -> List<Rect> {
+  Rect { left, bottom, right, top } = inside
+  [
+    rect(left - 1, bottom, left, top),
+    rect(right, bottom, right + 1, top),
+    rect(left, bottom - 1, right, bottom),
+    rect(left, top, right, top + 1),
+  ]
+}
+
+fn floor_with(bounds: Rect, chair: Chair, solids: [Rect]) -> Floor {
+  var floor = Floor.new(bounds, at(0, 0), chair)
+  for solid in solids { floor.block(solid) }
+  floor
+}
+
+const usual_chair = Chair { width: 60, length: 100, axle: 30 }
+const eastward = Pose { at: at(0, 0), heading: 0 }
+
+// Whether the chair can turn to face west, in a corridor with this much room on each side.
+fn can_turn_around(half_width: Int) -> Bool {
+  bounds = rect(-30, -half_width, 300, half_width)
+  reach = floor_with(bounds, usual_chair, fence(bounds)).explore(eastward)
+  not reach.poses_in(Berth { area: bounds, heading: 12 }).is_empty()
+}
+
+// The chair's diagonal is 117 cm, and turning on one spot takes 152 cm.
+test "the chair turns around by going back and forth, if the corridor is wider than its diagonal" {
+  expect not can_turn_around(58)
+  expect can_turn_around(64)
+}
+
+test "the chair runs down a corridor of its own width, in one move" {
+  bounds = rect(-30, -30, 370, 30)
+  floor = floor_with(bounds, usual_chair, fence(bounds))
+  end = Pose { at: at(300, 0), heading: 0 }
+  expect floor.route(eastward, [end]) == [eastward, end]
+  expect floor.route(eastward, [Pose { ..end, at: at(300 + pitch, 0) }]) is none
+  expect floor.route(eastward, []) is none
+}
+
+type Spot = Int where -20 <= it <= 50
+
+test "a pose is reached exactly if there's a route to it, and the route hits nothing" (
+  posts: [(Spot, Spot); 4],
+  column: u8,
+  row: u8,
+  heading: Heading,
+) {
+  chair = Chair { width: 13, length: 22, axle: 6 }
+  bounds = rect(-20, -20, 50, 30)
+  solids = fence(bounds) + posts.map(((x, y)) => rect(x, y, x + 5, y + 3))
+  floor = floor_with(bounds, chair, solids)
+  goal = Pose { at: at(Int(column) % 12 * pitch, Int(row) % 7 * pitch), heading }
+  is_reached = floor.explore(eastward)
+      .poses_in(Berth { area: Rect.between(goal.at, goal.at), heading })
+    == [goal]
+  route = floor.route(eastward, [goal])
+  expect is_reached == (route is not none)
+  if route is some(poses) {
+    expect poses.first() == eastward and poses.last() == goal
+    for i in 1..poses.size { expect chair.can_move(poses[i - 1], poses[i], solids) }
+  }
+}
