@@ -1,0 +1,118 @@
+// Finds the chair's way around a layout, or shows that there's none in a whole family of layouts.
+import ./chair { Heading, Pose, heading_of, opposite }
+import ./door { Swing }
+import ./floor { Berth, Floor, Reach, pitch }
+import ./geometry { Facing, Rect }
+import ./layout { Footprint, Layout, Placement }
+import ./needs { Needs }
+import ./room { Kind, Room }
+import ./trip { Trip, barriers, can_shut_door, hall, is_in_hall, reach }
+
+// A fixture at `first`, or at any whole centimeter up to `slack` further to its right.
+pub data Stretch { kind: Kind, first: Placement, slack: Int = 0 }
+
+pub fn Stretch.placement(self, offset: Int) -> Placement {
+  Placement { ..@first, frame: @first.frame.moved_right(offset) }
+}
+
+// The floor that's taken wherever in the stretch the fixture stands. In a long stretch, the sides
+// of these rectangles have passed each other, and then they overlap only what spans the gap, which
+// is just what every placement overlaps.
+pub fn Stretch.core(self, needs: Needs) -> Footprint {
+  first = @first.footprint(needs, @kind)
+  last = @placement(@slack).footprint(needs, @kind)
+  Footprint {
+    body: first.body.intersection(last.body),
+    front: first.front.intersection(last.front),
+    transfer: if first.transfer is some(a) and last.transfer is some(b) {
+      a.intersection(b)
+    } else {
+      none
+    },
+  }
+}
+
+// Where the chair's axle can be when it's parked at some placement in the stretch.
+fn Stretch.berths(self, needs: Needs) -> List<Berth> {
+  away = heading_of(@first.frame.facing)
+  headings: List<Heading> = match @kind {
+    :toilet => [away]
+    :basin => [opposite(away)]
+    :shower => Facing.all.map(facing => heading_of(facing))
+  }
+
+  headings.map(heading => Berth { area: @parking_area(needs, heading), heading })
+}
+
+fn Stretch.parking_area(self, needs: Needs, heading: Heading) -> Rect {
+  frame = @first.frame
+  size = needs.fixture(@kind).size
+  at_corner = needs.chair.rect_at(Pose { at: frame.origin, heading }) else panic("it parks square")
+  chair = frame.local_rect(at_corner)
+  if @kind is :toilet {
+    left = if needs.transfer_side is :left { -chair.right - reach } else { size.width - chair.left }
+    return frame.rect(left, -chair.bottom, reach + @slack, reach)
+  }
+
+  leeway = if @kind is :shower { max(size.width, 2 * reach) } else { 2 * reach }
+  centered = size.width - chair.left - chair.right
+  (left, right) = ((centered - leeway).ceil_div(2), (centered + leeway).floor_div(2))
+  frame.rect(left, size.depth - chair.bottom, right - left + @slack, reach)
+}
+
+// `floor` is the room without its fixtures, and with the door open.
+pub type Pilot { room: Room, needs: Needs, swing: Swing, floor: Floor, start: Pose }
+
+pub fn Pilot.new(room: Room, needs: Needs, swing: Swing) -> Pilot {
+  door = room.door
+  at = door.frame.point(door.width / 2, -needs.chair.nose().round_up(pitch))
+  var floor = Floor.new(room.outline.bounds().hull(hall(door, needs.chair)), at, needs.chair)
+  for solid in barriers(room, needs.chair, swing) { floor.block(solid) }
+  Pilot { room, needs, swing, floor, start: Pose { at, heading: heading_of(door.frame.facing) } }
+}
+
+fn Pilot.furnished(self, stretches: [Stretch]) -> Floor {
+  var floor = copy @floor
+  for stretch in stretches {
+    body = stretch.core(@needs).body
+    if not body.is_empty() { floor.block(body) }
+  }
+
+  floor
+}
+
+fn Pilot.stops(self, reached: Reach, stretch: Stretch) -> List<Pose> {
+  poses = stretch.berths(@needs).flat_map(berth => reached.poses_in(berth))
+  poses.filter(pose => can_shut_door(@room.door, @swing, @needs.chair, pose))
+}
+
+// If this is false, no choice of placements from these stretches has a trip. If none of them has
+// any slack, and this is true, there is a trip.
+pub fn Pilot.may_reach(self, stretches: [Stretch]) -> Bool {
+  reached = @furnished(stretches).explore(@start)
+  stretches.all(stretch => not @stops(reached, stretch).is_empty())
+}
+
+pub fn Pilot.trip(self, layout: Layout) -> Trip? {
+  stretches = Kind.all.map(kind => Stretch { kind, first: layout.placement(kind) })
+  floor = @furnished(stretches)
+  reached = floor.explore(@start)
+  var trip = Trip { poses: [@start], stops: [] }, now = @start
+  for stretch in stretches {
+    leg = try floor.route(now, @stops(reached, stretch))
+    now = leg[leg.size - 1]
+    trip.poses.extend(leg[1..])
+    trip.stops.push(now)
+  }
+
+  way_out = try floor.route(now, @exits(reached))
+  trip.poses.extend(way_out[1..])
+  trip
+}
+
+fn Pilot.exits(self, reached: Reach) -> List<Pose> {
+  area = hall(@room.door, @needs.chair)
+  headings = [@start.heading, opposite(@start.heading)]
+  poses = headings.flat_map(heading => reached.poses_in(Berth { area, heading }))
+  poses.filter(pose => is_in_hall(@room.door, @needs.chair, pose))
+}

@@ -1,0 +1,79 @@
+import ./needs { Side }
+import ./samples { at, placed, plain_room, rect, roomy_layout, usual_needs }
+import ./trip { is_parked }
+
+test "a trip that's found passes the check" (swing: Swing) {
+  room = plain_room(300, 400)
+  layout = Layout {
+    swing,
+    toilet: placed(70, 400, :south),
+    basin: placed(300, 170, :west),
+    shower: placed(300, 400, :south),
+  }
+
+  trip = Pilot.new(room, usual_needs, swing).trip(layout) else panic("there's plenty of room")
+  expect trip.works(room, usual_needs, layout)
+}
+
+test "there's no trip if the clear spaces fit, but the chair is too long to turn between them" {
+  room = plain_room(300, 300)
+  expect Pilot.new(room, usual_needs, roomy_layout.swing).trip(roomy_layout) is not none
+
+  var needs = usual_needs
+  needs.chair.length = 240
+  expect roomy_layout.fits(room, needs)
+  expect Pilot.new(room, needs, roomy_layout.swing).trip(roomy_layout) is none
+}
+
+test "the chair gets through a door of its own width, and no narrower" {
+  var needs = usual_needs
+  needs.chair.width = each(80, 81)
+  trip = Pilot.new(plain_room(300, 300), needs, :sliding)
+    .trip(Layout { ..roomy_layout, swing: :sliding })
+  expect (trip is not none) == (needs.chair.width == 80)
+}
+
+type Small = Int where 1 <= it <= 25
+
+test "the berths are exactly the poses that count as parked" (
+  kind: Kind,
+  facing: Facing,
+  transfer_side: Side,
+  width: Small,
+  chair_width: Small,
+) {
+  var needs = Needs { ..usual_needs, transfer_side }
+  needs.chair.width = chair_width
+  needs.toilet.size.width = width
+  needs.basin.size.width = width
+  needs.shower.size.width = width
+  stretch = Stretch { kind, first: placed(0, 0, facing) }
+  berths = stretch.berths(needs)
+  for heading in Facing.all.map(way => heading_of(way)) {
+    area = stretch.parking_area(needs, heading)
+    is_allowed = berths.any(berth => berth.heading == heading)
+    for x in [area.left - 1, area.left, area.right, area.right + 1] {
+      for y in [area.bottom - 1, area.bottom, area.top, area.top + 1] {
+        expect is_parked(needs, kind, stretch.first, Pose { at: at(x, y), heading })
+          == (is_allowed and area.distance_squared(at(x, y)) == 0)
+      }
+    }
+  }
+}
+
+test "two stretches' cores clash only if all of their placements do" (
+  start: u8,
+  toilet_slack: Small,
+  basin_slack: u8,
+) {
+  toilet = Stretch { kind: :toilet, first: placed(200, 0, :north), slack: toilet_slack }
+  basin = Stretch { kind: :basin, first: placed(start, 0, :north), slack: basin_slack / 2 }
+  if not toilet.core(usual_needs).clashes_with(basin.core(usual_needs)) { return }
+  for i in 0..=toilet.slack {
+    for j in 0..=basin.slack {
+      expect toilet.placement(i)
+        .footprint(usual_needs, :toilet)
+        .clashes_with(basin.placement(j).footprint(usual_needs, :basin))
+    }
+  }
+}
