@@ -1,0 +1,129 @@
+// The file that a volunteer fills in, as JSON. README.md describes it.
+import json { Json }
+import scan
+import ./chair { Chair }
+import ./door { Swing }
+import ./geometry { Point, Rect }
+import ./needs { Fixture, Length, Needs, Side, Space }
+import ./outline { BadOutline, Outline }
+import ./room { BadRoom, Drain, Kind, Room }
+
+// `swings` are those that the volunteer would accept and the room allows, the most welcome first.
+pub data Survey { room: Room, needs: Needs, swings: List<Swing> }
+
+pub data BadSurvey { message: Text }
+
+type Coordinate = Int where -2000 <= it <= 2000
+type Distance = Int where 0 <= it <= 2000
+type Spot = (Coordinate, Coordinate)
+
+data SurveyForm is Json {
+  walls: List<Spot>,
+  obstacles: List<ObstacleForm> = [],
+  drains: List<DrainForm>,
+  door: DoorForm,
+  chair: ChairForm,
+  toilet: ToiletForm,
+  basin: FixtureForm,
+  shower: FixtureForm,
+}
+
+data ObstacleForm { from: Spot, to: Spot }
+  where from.0 != to.0 and from.1 != to.1, "must be two opposite corners of a rectangle"
+
+data DrainForm { at: Spot, serves: List<Kind> }
+
+data DoorForm {
+  from: Spot,
+  to: Spot,
+  leaf: Length?,
+  swings: List<Swing> = [:in_left, :in_right, :out_left, :out_right],
+} where not swings.is_empty(), "needs at least one swing"
+
+data ChairForm { width: Length, length: Length, axle: Distance }
+  where axle <= length, "its axle must be within its length"
+
+data FrontForm { width: Length, depth: Length, may_shift: Bool = false }
+data TransferForm { side: Side, width: Length, depth: Length }
+
+data FixtureForm { width: Length, depth: Length, outlet: Distance = 0, front: FrontForm }
+  where outlet <= depth, "its outlet must be within its depth"
+
+data ToiletForm {
+  width: Length,
+  depth: Length,
+  outlet: Distance = 0,
+  front: FrontForm,
+  transfer: TransferForm,
+} where outlet <= depth, "its outlet must be within its depth"
+
+pub fn Survey.read(text: Str) -> Survey {
+  form = json.decode_strict<SurveyForm>(text) catch e {
+    fail BadSurvey { message: describe(e, text) }
+  }
+
+  room = form.room() catch e {
+    fail BadSurvey {
+      message: match e {
+        BadOutline(bad) => bad.message
+        BadRoom(bad) => bad.message()
+      },
+    }
+  }
+
+  var swings = List<Swing>()
+  for swing in form.door.swings {
+    if room.allows(swing) { swings.push_unique(swing) }
+  }
+
+  if swings.is_empty() {
+    fail BadSurvey { message: "door: each of its swings hits a wall or an obstacle" }
+  }
+
+  Survey { room, needs: form.needs(), swings }
+}
+
+fn describe(mistake: json.Error, text: Str) -> Text {
+  message = if mistake.path.is_empty() {
+    "{mistake.reason}"
+  } else {
+    "{mistake.path}: {mistake.reason}"
+  }
+
+  offset = mistake.offset else return message
+  line = "line {scan.position(text, offset).line}"
+  if message.contains(line) { message } else { "{line}: {message}" }
+}
+
+fn point(spot: Spot) -> Point { Point { x: spot.0, y: spot.1 } }
+
+fn SurveyForm.room(self) -> Room {
+  Room.new(
+    Outline.new(@walls.map(point)),
+    @obstacles.map(obstacle => Rect.between(point(obstacle.from), point(obstacle.to))),
+    @drains.map(drain => Drain { at: point(drain.at), serves: drain.serves }),
+    (point(@door.from), point(@door.to)),
+    @door.leaf,
+  )
+}
+
+fn SurveyForm.needs(self) -> Needs {
+  ToiletForm { width, depth, outlet, front, transfer } = @toilet
+  Needs {
+    chair: Chair { width: @chair.width, length: @chair.length, axle: @chair.axle },
+    toilet: FixtureForm { width, depth, outlet, front }.fixture(),
+    basin: @basin.fixture(),
+    shower: @shower.fixture(),
+    transfer: Space { width: transfer.width, depth: transfer.depth },
+    transfer_side: transfer.side,
+  }
+}
+
+fn FixtureForm.fixture(self) -> Fixture {
+  Fixture {
+    size: Space { width: @width, depth: @depth },
+    outlet: @outlet,
+    front: Space { width: @front.width, depth: @front.depth },
+    may_shift: @front.may_shift,
+  }
+}

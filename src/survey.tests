@@ -1,0 +1,76 @@
+import ./samples { at, rect }
+
+const example: Str = embed "../examples/bungalow.json"
+
+// What's wrong with the example after one edit.
+fn complaint(before: Str, after: Str) -> Text {
+  expect example.contains(before)
+  _ = Survey.read(example.replace(before, after)) catch e { return e.message }
+  "nothing"
+}
+
+test "each number in the example ends up in its place" {
+  Survey { room, needs, swings } = Survey.read(example)
+  expect room.outline.bounds() == rect(0, 0, 280, 250)
+  expect room.obstacles == [rect(0, 20, 10, 80)]
+  expect room.drains[1] == Drain { at: at(280, 140), serves: [:basin, :shower] }
+  expect (room.door.frame.origin, room.door.width, room.door.leaf) == (at(90, 0), 82, 86)
+  expect swings == [:in_left, :in_right, :out_left, :out_right]
+  expect needs == Needs {
+    chair: Chair { width: 66, length: 104, axle: 30 },
+    toilet: Fixture {
+      size: Space { width: 40, depth: 70 },
+      outlet: 20,
+      front: Space { width: 80, depth: 80 },
+    },
+    basin: Fixture { size: Space { width: 50, depth: 40 }, front: Space { width: 76, depth: 110 } },
+    shower: Fixture {
+      size: Space { width: 90, depth: 90 },
+      outlet: 45,
+      front: Space { width: 120, depth: 80 },
+      may_shift: true,
+    },
+    transfer: Space { width: 80, depth: 120 },
+    transfer_side: :left,
+  }
+
+  expect Survey.read(example.replace(`"left"`, `"right"`)).needs.transfer_side == :right
+}
+
+test "swings that hit an obstacle are left out" {
+  blocked = example.replace(`[10, 80]`, `[100, 80]`).replace(`[0, 20]`, `[0, 60]`)
+  expect Survey.read(blocked).swings == [:in_right, :out_left, :out_right]
+  expect Survey.read(blocked.replace(`86}`, `86, "swings": ["in_left"]}`)) fails BadSurvey {
+    message: "door: each of its swings hits a wall or an obstacle",
+  }
+}
+
+test "a mistake is reported with its place" {
+  expect complaint(`"side": "left", `, "") == "line 13: toilet.transfer.side: is needed"
+  expect complaint(`"left"`, `"port"`) == "line 13: toilet.transfer.side: must be left or right"
+  expect complaint(`"may_shift"`, `"may_shfit"`)
+    == "shower.front.may_shfit: line 21: may_shfit isn't allowed here. Did you mean may_shift?"
+  expect complaint(`"width": 66`, `"width": 0`) == "line 9: chair.width: must be 1 to 2000"
+  expect complaint(`"width": 66`, `"width": 66.5`) == "line 9: chair.width: must be a whole number"
+  expect complaint(`[280, 0]`, `[2800, 0]`) == "line 2: walls[1][0]: must be -2000 to 2000"
+  expect complaint(`"axle": 30`, `"axle": 105`)
+    == "line 9: chair: its axle must be within its length"
+  expect complaint(`"outlet": 45`, `"outlet": 91`)
+    == "line 19: shower: its outlet must be within its depth"
+  expect complaint(`[10, 80]`, `[0, 80]`)
+    == "line 3: obstacles[0]: must be two opposite corners of a rectangle"
+  expect complaint(`86}`, `86, "swings": []}`) == "line 8: door: needs at least one swing"
+  expect complaint(`"toilet", `, "") == "drains: none of them serves the toilet"
+  expect complaint(`[172, 0]`, `[172, 5]`)
+    == "door: its ends must be two points on one wall, which can't be a slanted one"
+  expect complaint(`[280, 0], [280, 250]`, `[280, 250], [280, 0]`)
+    == "walls: two walls cross or touch. List the corners in order around the room"
+  expect complaint(`30},`, `30}`) == "must be JSON, but has a syntax error at line 10, column 3"
+}
+
+test "a damaged file is read or refused, and never causes a panic" (position: u16, byte: u8?) {
+  var bytes = copy example.bytes
+  index = Int(position) % bytes.size
+  if byte is some(new) { bytes[index] = new } else { bytes.truncate(index) }
+  _ = Survey.read(bytes.utf8_lossy()) catch _ { return }
+}
