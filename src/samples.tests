@@ -1,10 +1,12 @@
 // Rooms and needs that several modules' tests use.
+import random
 import ./chair { Chair }
 import ./geometry { Facing, Frame, Point, Rect }
 import ./layout { Layout, Placement }
 import ./needs { Fixture, Needs, Space }
 import ./outline { Outline }
 import ./room { Drain, Room }
+import ./survey { Survey }
 
 pub fn at(x: Int, y: Int) -> Point { Point { x, y } }
 
@@ -39,4 +41,64 @@ pub const roomy_layout = Layout {
   toilet: placed(70, 300, :south),
   basin: placed(300, 70, :west),
   shower: placed(300, 300, :south),
+}
+
+// A random room at about a tenth of the real scale, so that every layout in it can be tried.
+pub fn toy_survey(seed: Int) -> Survey {
+  var rng = random.new(u64(seed))
+  (width, depth) = (24 + rng.below(10), 24 + rng.below(10))
+  (cut_x, cut_y) = (width - 3 - rng.below(6), depth - 3 - rng.below(6))
+  far_corner: List<Point> = match rng.below(3) {
+    0 => [at(width, depth)]
+    1 => [at(width, cut_y), at(cut_x, depth)]
+    else => [at(width, cut_y), at(cut_x, cut_y), at(cut_x, depth)]
+  }
+
+  outline = Outline.new([at(0, depth), at(0, 0), at(width, 0)] + far_corner)
+  drains = [
+    Drain { at: at(rng.below(width), depth), serves: [:toilet, :basin, :shower] },
+    Drain { at: at(width, rng.below(depth)), serves: [:basin, :shower] },
+  ]
+  post = at(rng.below(width), 11 + rng.below(depth))
+  door = rng.below(width - 10)
+  needs = Needs {
+    chair: Chair { width: 7 + rng.below(4), length: 11 + rng.below(6), axle: rng.below(7) },
+    toilet: Fixture {
+      size: toy_space(edit rng, 4, 6),
+      outlet: 2,
+      front: toy_space(edit rng, 7, 5),
+    },
+    basin: Fixture {
+      size: toy_space(edit rng, 5, 3),
+      front: toy_space(edit rng, 6, 9),
+      may_shift: rng.below(3) == 0,
+    },
+    shower: Fixture {
+      size: toy_space(edit rng, 9, 8),
+      outlet: 4,
+      front: toy_space(edit rng, 9, 6),
+    },
+    transfer: toy_space(edit rng, 7, 9),
+    transfer_side: if rng.below(2) == 0 { :left } else { :right },
+  }
+
+  Survey {
+    room: Room.new(
+      outline,
+      [rect(post.x, post.y, post.x + 2, post.y + 2)],
+      drains,
+      (at(door, 0), at(door + 10, 0)),
+      none,
+    ),
+    needs,
+    swings: if rng.below(2) == 0 {
+      [:in_left, :in_right]
+    } else {
+      [:in_right, :out_left, :sliding]
+    },
+  }
+}
+
+fn toy_space(edit rng: random.Rng, width: Int, depth: Int) -> Space {
+  Space { width: width + rng.below(3), depth: depth + rng.below(3) }
 }

@@ -1,0 +1,67 @@
+// The words that go with each drawing.
+import ./chair { heading_of }
+import ./geometry { Facing, Point, Rect }
+import ./plan { Plan }
+import ./room { Kind }
+
+// A drawing, with a title above it and some lines below.
+pub data Sheet { title: Text, plan: Plan, lines: List<Text> }
+
+// `notes` come before the sheets.
+pub data Report { notes: List<Text>, sheets: List<Sheet> }
+
+pub fn Report.of_plans(plans: [Plan]) -> Report {
+  var sheets = List<Sheet>()
+  for i, plan in plans {
+    sheets.push(Sheet {
+      title: "Plan {i + 1}: {plan.pipe_length()} cm of new pipe",
+      plan,
+      lines: describe(plan),
+    })
+  }
+
+  Report { notes: [], sheets }
+}
+
+table wall_behind(facing: Facing) -> Str {
+  :east  => "left"
+  :north => "bottom"
+  :west  => "right"
+  :south => "top"
+}
+
+fn coordinates(point: Point) -> Text { "({point.x}, {point.y})" }
+
+fn extent(rect: Rect) -> Text { "({rect.left}, {rect.bottom}) to ({rect.right}, {rect.top})" }
+
+fn describe(plan: Plan) -> List<Text> {
+  var lines = List<Text>()
+  for kind in Kind.all {
+    placement = plan.layout.placement(kind)
+    footprint = placement.footprint(plan.needs, kind)
+    pipe = placement.pipe(plan.room, plan.needs, kind)
+    lines.push(
+      "The {kind.name} is on the {wall_behind(placement.frame.facing)} wall, from {extent(footprint.body)}."
+    )
+    lines.push("  Pipe: {pipe.length()} cm, to the drain at {coordinates(pipe.drain)}")
+    lines.push("  Clear in front: {extent(footprint.front)}")
+    if footprint.transfer is some(space) {
+      lines.push(
+        "  Clear for transfer, on the sitter's {plan.needs.transfer_side.name}: {extent(space)}"
+      )
+    }
+  }
+
+  lines.push("Seen from the hall, the door {plan.layout.swing.description}.")
+  reverses = plan.trip.poses.last()?.heading == heading_of(plan.room.door.frame.facing)
+  lines.push(
+    "The chair comes in forwards, and leaves {if reverses { "backwards" } else { "forwards" }}."
+  )
+  lines
+}
+
+pub fn Report.text(self) -> Text {
+  var paragraphs: List<Text> = if @notes.is_empty() { [] } else { [@notes.join("\n")] }
+  for sheet in @sheets { paragraphs.extend([sheet.title, sheet.lines.join("\n")]) }
+  paragraphs.join("\n\n") + "\n"
+}
