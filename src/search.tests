@@ -1,21 +1,28 @@
 import ./room { Drain, Room }
 import ./samples { at, placed, plain_room, roomy_layout, toy_survey, usual_needs }
 
-// Each placement that suits the fixture, with the number of its wall.
-fn all_placements(survey: Survey, kind: Kind, swing: Swing) -> List<(Int, Placement)> {
-  var found = List<(Int, Placement)>()
-  for index, wall in survey.room.outline.walls() {
+data Spot { wall: Int, placement: Placement, footprint: Footprint, pipe: Int }
+
+fn all_spots(survey: Survey, kind: Kind, swing: Swing) -> List<Spot> {
+  Survey { room, needs, .. } = survey
+  var spots = List<Spot>()
+  for index, wall in room.outline.walls() {
     for offset in 0..wall.length {
       for align in Align.all {
         placement = Placement { frame: wall.frame.moved_right(offset), align }
-        if placement.suits(survey.room, survey.needs, kind, swing) {
-          found.push((index, placement))
-        }
+        if not placement.suits(room, needs, kind, swing) { continue }
+        pipe = placement.pipe(room, needs, kind).length()
+        spots.push(Spot {
+          wall: index,
+          placement,
+          footprint: placement.footprint(needs, kind),
+          pipe,
+        })
       }
     }
   }
 
-  found
+  spots.sorted_by(spot => spot.pipe)
 }
 
 // Tries every layout. Returns the pipe and the swing of the best on each choice of walls.
@@ -24,19 +31,26 @@ fn best_by_brute_force(survey: Survey) -> List<(Int, Int)> {
   var best = Map<[Int; 3], (Int, Int)>()
   for rank, swing in swings {
     pilot = Pilot.new(room, needs, swing)
-    [toilets, basins, showers] =
-      Kind.all.map(kind => all_placements(survey, kind, swing)) else panic("three kinds")
-    for (toilet_wall, toilet) in toilets {
-      for (basin_wall, basin) in basins {
-        if toilet.footprint(needs, :toilet).clashes_with(basin.footprint(needs, :basin)) {
-          continue
-        }
+    basins = all_spots(survey, :basin, swing)
+    showers = all_spots(survey, :shower, swing)
+    for toilet in all_spots(survey, :toilet, swing) {
+      for basin in basins {
+        if toilet.footprint.clashes_with(basin.footprint) { continue }
+        for shower in showers {
+          if [toilet, basin].any(other => other.footprint.clashes_with(shower.footprint)) {
+            continue
+          }
 
-        for (shower_wall, shower) in showers {
-          layout = Layout { swing, toilet, basin, shower }
-          walls = [toilet_wall, basin_wall, shower_wall]
-          score = (layout.pipe_length(room, needs), rank)
+          walls = [toilet.wall, basin.wall, shower.wall]
+          score = (toilet.pipe + basin.pipe + shower.pipe, rank)
           if best.get(walls) is some(other) and other <= score { continue }
+          layout = Layout {
+            swing,
+            toilet: toilet.placement,
+            basin: basin.placement,
+            shower: shower.placement,
+          }
+
           if layout.fits(room, needs) and pilot.trip(layout) is not none { best[walls] = score }
         }
       }
