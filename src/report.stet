@@ -3,6 +3,7 @@ import ./chair { heading_of }
 import ./geometry { Facing, Point, Rect }
 import ./plan { Plan }
 import ./room { Kind }
+import ./sketch
 
 // A drawing, with a title above it and some lines below.
 pub data Sheet { title: Text, plan: Plan, lines: List<Text> }
@@ -62,6 +63,10 @@ fn describe(plan: Plan) -> List<Text> {
 
 pub fn Report.text(self) -> Text {
   var paragraphs: List<Text> = if @notes.is_empty() { [] } else { [@notes.join("\n")] }
-  for sheet in @sheets { paragraphs.extend([sheet.title, sheet.lines.join("\n")]) }
+  for sheet in @sheets {
+    paragraphs.extend([sheet.title, sketch.draw(sheet.plan), sheet.lines.join("\n")])
+  }
+
+  if not @sheets.is_empty() { paragraphs.push(sketch.key) }
   paragraphs.join("\n\n") + "\n"
 }

@@ -22,6 +22,7 @@ examples=$(dirname "$0")/../examples
 
 expect_exit 0 "$PROGRAM" "$examples/bungalow.json"
 expect_text out 'Plan 3: '
+expect_text out 'TTTT'
 
 expect_exit 2 "$PROGRAM" missing
 expect_text err 'no such file or folder'
