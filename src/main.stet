@@ -3,6 +3,7 @@ import io
 import system
 import ./report { Report }
 import ./search
+import ./shortfall
 import ./survey { Survey }
 
 type PlanCount = Int where it >= 1
@@ -31,7 +32,7 @@ fn main() -> u8 {
 
   plans = search.best_plans(survey, options.plans)
   report = if plans.is_empty() {
-    Report { notes: ["No plan fits."], sheets: [] }
+    Report.of_shortfall(shortfall.closest_attempt(survey))
   } else {
     Report.of_plans(plans)
   }

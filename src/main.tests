@@ -31,3 +31,27 @@ test "bad input is refused with exit code 2, and no plan" with scenarios {
     expect run_command("--help").stdout.contains("usage")
   })
 }
+
+// The sizes are a tenth of real ones, to keep the search short.
+const toy = `{"walls": [[0, 0], [40, 0], [40, 40], [0, 40]],`
+  + `"drains": [{"at": [0, 40], "serves": ["toilet", "basin", "shower"]}],`
+  + `"door": {"from": [10, 0], "to": [18, 0]}, "chair": {"width": 6, "length": 10, "axle": 3},`
+  + `"toilet": {"width": 4, "depth": 7, "front": {"width": 8, "depth": 8},`
+  + `"transfer": {"side": "right", "width": 8, "depth": 12}},`
+  + `"basin": {"width": 5, "depth": 4, "front": {"width": 8, "depth": 11}},`
+  + `"shower": {"width": 9, "depth": 9, "front": {"width": 9, "depth": 9}}}`
+
+test "if nothing fits, the attempt isn't offered as a plan, and the exit code is 1" with scenarios {
+  with_survey(toy.replace(`"width": 6`, `"width": 11`), () => {
+    result = run_command("room.json")
+    expect (result.exit_code, result.stderr) == (1, "")
+    expect result.stdout.starts_with("""
+      No plan fits. The closest attempt lacks 3 cm.
+        The chair's route lacks 3 cm: a chair 8 cm wide would pass, not 11.
+      The doorway is only 8 cm wide.
+
+      Closest attempt, drawn with those smaller sizes. DO NOT BUILD IT.
+      """)
+    expect not result.stdout.contains("Plan 1")
+  })
+}

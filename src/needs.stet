@@ -30,7 +30,7 @@ pub data Needs {
   transfer_side: Side,
 }
 
-pub fn Needs.fixture(self, kind: Kind) -> Fixture {
+pub fn Needs.fixture(self, kind: Kind) -> edit Fixture {
   match kind {
     :toilet => @toilet
     :basin => @basin

@@ -93,8 +93,14 @@ pub fn Pilot.may_reach(self, stretches: [Stretch]) -> Bool {
   stretches.all(stretch => not @stops(reached, stretch).is_empty())
 }
 
+fn stretches_of(layout: Layout) -> List<Stretch> {
+  Kind.all.map(kind => Stretch { kind, first: layout.placement(kind) })
+}
+
+pub fn Pilot.has_trip(self, layout: Layout) -> Bool { @may_reach(stretches_of(layout)) }
+
 pub fn Pilot.trip(self, layout: Layout) -> Trip? {
-  stretches = Kind.all.map(kind => Stretch { kind, first: layout.placement(kind) })
+  stretches = stretches_of(layout)
   floor = @furnished(stretches)
   reached = floor.explore(@start)
   var trip = Trip { poses: [@start], stops: [] }, now = @start

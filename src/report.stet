@@ -3,6 +3,7 @@ import ./chair { heading_of }
 import ./geometry { Facing, Point, Rect }
 import ./plan { Plan }
 import ./room { Kind }
+import ./shortfall { Attempt, Lack, Measure }
 import ./sketch
 
 // A drawing, with a title above it and some lines below.
@@ -22,6 +23,47 @@ pub fn Report.of_plans(plans: [Plan]) -> Report {
   }
 
   Report { notes: [], sheets }
+}
+
+pub fn Report.of_shortfall(closest: Attempt?) -> Report {
+  attempt = closest else {
+    note =
+      "No plan fits, however small the fixtures and the chair. Check that nothing blocks the door."
+    return Report { notes: [note], sheets: [] }
+  }
+
+  worst = attempt.lacks[0].centimeters()
+  total = attempt.lacks.sum(lack => lack.centimeters())
+  amount = if total == worst { "{worst} cm" } else { "{worst} cm at worst, and {total} cm in all" }
+  var notes: List<Text> = ["No plan fits. The closest attempt lacks {amount}."]
+  for lack in attempt.lacks { notes.push("  {describe_lack(lack)}") }
+  if attempt.lacks.any(
+    lack => lack.measure == Measure { part: :chair, axis: :width }
+      and lack.asked > attempt.plan.room.door.width
+  ) {
+    notes.push("The doorway is only {attempt.plan.room.door.width} cm wide.")
+  }
+
+  title = "Closest attempt, drawn with those smaller sizes. DO NOT BUILD IT."
+  Report { notes, sheets: [Sheet { title, plan: attempt.plan, lines: describe(attempt.plan) }] }
+}
+
+fn describe_lack(lack: Lack) -> Text {
+  Measure { part, axis } = lack.measure
+  subject: Text = match part {
+    :body(kind) => "The place for the {kind.name}"
+    :chair => "The chair's route"
+    :transfer => "The transfer space"
+    :front(kind) => "The space in front of the {kind.name}"
+  }
+
+  detail = if part is :chair {
+    "a chair {lack.available} cm {if axis is :width { "wide" } else { "long" }} would pass"
+  } else {
+    "it's {lack.available} cm {if axis is :width { "wide" } else { "deep" }}"
+  }
+
+  "{subject} lacks {lack.centimeters()} cm: {detail}, not {lack.asked}."
 }
 
 table wall_behind(facing: Facing) -> Str {

@@ -21,8 +21,12 @@ pub fn best_plans(survey: Survey, count: Int) -> List<Plan> {
   plans
 }
 
-// Completes a layout that the search found.
-pub fn plan_for(survey: Survey, layout: Layout) -> Plan {
+pub fn best_layout(survey: Survey) -> Layout? {
+  var search = Search.new(survey)
+  search.next()
+}
+
+fn plan_for(survey: Survey, layout: Layout) -> Plan {
   Survey { room, needs, .. } = survey
   trip =
     Pilot.new(room, needs, layout.swing).trip(layout) else panic("the search's layout has no trip")

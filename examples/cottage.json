@@ -1,0 +1,23 @@
+{
+  "walls": [[0, 0], [215, 0], [215, 225], [0, 225]],
+  "obstacles": [{"from": [0, 20], "to": [10, 80]}],
+  "drains": [
+    {"at": [60, 225], "serves": ["toilet", "basin", "shower"]},
+    {"at": [215, 140], "serves": ["basin", "shower"]}
+  ],
+  "door": {"from": [90, 0], "to": [172, 0], "leaf": 86},
+  "chair": {"width": 66, "length": 104, "axle": 30},
+  "toilet": {
+    "width": 40, "depth": 70, "outlet": 20,
+    "front": {"width": 80, "depth": 80},
+    "transfer": {"side": "left", "width": 80, "depth": 120}
+  },
+  "basin": {
+    "width": 50, "depth": 40,
+    "front": {"width": 76, "depth": 110}
+  },
+  "shower": {
+    "width": 90, "depth": 90, "outlet": 45,
+    "front": {"width": 120, "depth": 80, "may_shift": true}
+  }
+}

@@ -1,0 +1,155 @@
+// When nothing fits, this finds how much smaller the needs would have to be. Every measurement is
+// cut by the same amount, which is made as small as it can be. Then each gets back all that it can.
+import ./layout { Layout }
+import ./needs { Length, Needs, Space }
+import ./pilot { Pilot }
+import ./plan { Plan }
+import ./room { Kind }
+import ./search
+import ./survey { Survey }
+
+pub type Part = body(Kind) | chair | transfer | front(Kind)
+
+// A chair's depth is its length.
+pub type Axis = width | depth
+
+pub data Measure { part: Part, axis: Axis }
+
+// Those that are hardest to do without come first, and are the first to be given back.
+const parts: List<Part> = [
+  :body(:toilet),
+  :body(:basin),
+  :body(:shower),
+  :chair,
+  :transfer,
+  :front(:toilet),
+  :front(:basin),
+  :front(:shower),
+]
+
+const measures: List<Measure> = parts.flat_map(part => Axis.all.map(axis => Measure { part, axis }))
+
+fn Measure.of(self, needs: Needs) -> Length {
+  space = match @part {
+    :body(kind) => needs.fixture(kind).size
+    :chair => Space { width: needs.chair.width, depth: needs.chair.length }
+    :transfer => needs.transfer
+    :front(kind) => needs.fixture(kind).front
+  }
+
+  if @axis is :width { space.width } else { space.depth }
+}
+
+fn Measure.set(self, edit needs: Needs, length: Length) {
+  match @part {
+    :body(kind) => {
+      edit fixture = needs.fixture(kind)
+      @resize(edit fixture.size, length)
+      fixture.outlet = min(fixture.outlet, fixture.size.depth)
+    }
+    :chair => if @axis is :width { needs.chair.width = length } else { needs.chair.length = length }
+    :transfer => @resize(edit needs.transfer, length)
+    :front(kind) => @resize(edit needs.fixture(kind).front, length)
+  }
+}
+
+fn Measure.resize(self, edit space: Space, length: Length) {
+  if @axis is :width { space.width = length } else { space.depth = length }
+}
+
+// `cuts` has the centimeters to take off each of the measures. None goes below 1 cm.
+fn cut_down(survey: Survey, cuts: [Int]) -> Survey {
+  var needs = survey.needs
+  for i, measure in measures {
+    measure.set(edit needs, max(measure.of(survey.needs) - cuts[i], 1))
+  }
+
+  needs.chair.axle = min(needs.chair.axle, needs.chair.length)  // The front is cut first.
+  Survey { ..survey, needs }
+}
+
+pub data Lack { measure: Measure, asked: Int, available: Int }
+
+pub fn Lack.centimeters(self) -> Int { @asked - @available }
+
+// `plan` meets only the needs that are left after the `lacks`, of which the largest is first.
+pub data Attempt { plan: Plan, lacks: List<Lack> }
+
+// This is for a survey that has no plan. It returns none if no cut is enough.
+pub fn closest_attempt(survey: Survey) -> Attempt? {
+  // While the question is only whether anything fits, one swing that takes no room will do.
+  var easiest = survey
+  if survey.swings.first_where(swing => not swing.is_inward()) is some(swing) {
+    easiest.swings = [swing]
+  }
+
+  // The fixtures keep their sizes, unless they couldn't even if nothing else needed any room.
+  var trial = try (even_cut(easiest, false) else even_cut(easiest, true))
+  for i in 0..measures.size { trial.give_back(easiest, i) }
+
+  smaller = cut_down(survey, trial.cuts)
+  lacks = measures.map(measure => Lack {
+    measure,
+    asked: measure.of(survey.needs),
+    available: measure.of(smaller.needs),
+  })
+
+  Attempt {
+    plan: search.best_plans(smaller, 1).pop() else panic("the trial's layout is a plan"),
+    lacks: lacks.filter(lack => lack.centimeters() > 0).sorted_by(lack => -lack.centimeters()),
+  }
+}
+
+// A layout that works once these cuts are made.
+data Trial { cuts: List<Int>, layout: Layout }
+
+fn even_cut(survey: Survey, cuts_fixtures: Bool) -> Trial? {
+  most = measures.map(measure => measure.of(survey.needs)).max() else panic("there are measures")
+  cuts = even_cuts(most, cuts_fixtures)
+  var trial = Trial { cuts, layout: try search.best_layout(cut_down(survey, cuts)) }
+  trial.lessen(survey, 0, most, cut => even_cuts(cut, cuts_fixtures))
+  trial
+}
+
+fn even_cuts(cut: Int, cuts_fixtures: Bool) -> List<Int> {
+  measures.map(measure => if measure.part is :body(_) and not cuts_fixtures { 0 } else { cut })
+}
+
+fn Trial.give_back(edit self, survey: Survey, index: Int) {
+  before = copy @cuts
+  if before[index] == 0 or @try_cuts(survey, with_cut(before, index, 0)) { return }
+  @lessen(survey, 0, before[index], cut => with_cut(before, index, cut))
+}
+
+fn with_cut(cuts: [Int], index: Int, cut: Int) -> List<Int> {
+  var changed = copy cuts
+  changed[index] = cut
+  changed
+}
+
+// Bisects between a cut that's too small and the one that this trial has.
+fn Trial.lessen(
+  edit self,
+  survey: Survey,
+  too_small: Int,
+  enough: Int,
+  cuts_for: fn(Int) -> List<Int>,
+) {
+  var low = too_small, high = enough
+  while high - low > 1 {
+    middle = (low + high) / 2
+    if @try_cuts(survey, cuts_for(middle)) { high = middle } else { low = middle }
+  }
+}
+
+// Switches to these cuts if any layout works with them. The one in hand often does.
+fn Trial.try_cuts(edit self, survey: Survey, cuts: [Int]) -> Bool {
+  smaller = cut_down(survey, cuts)
+  Survey { room, needs, .. } = smaller
+  if not (@layout.fits(room, needs) and Pilot.new(room, needs, @layout.swing).has_trip(@layout)) {
+    @layout = search.best_layout(smaller) else return false
+  }
+
+  @cuts = copy cuts
+  true
+}

@@ -1,0 +1,70 @@
+import ./outline { Outline }
+import ./room { Room }
+import ./samples { at, rect, toy_survey }
+
+// A toy room with plenty of space. Its door is 10 cm wide.
+fn roomy_survey() -> Survey {
+  var survey = toy_survey(0)
+  drains = survey.room.drains
+  survey.room = Room.new(
+    Outline.new([at(0, 0), at(60, 0), at(60, 50), at(0, 50)]),
+    [],
+    drains,
+    (at(20, 0), at(30, 0)),
+    none,
+  )
+  survey.swings = [:sliding]
+  survey
+}
+
+fn lacks_of(survey: Survey) -> List<Lack> {
+  expect search.best_layout(survey) is none
+  (closest_attempt(survey) else panic("there's no attempt")).lacks
+}
+
+test "a chair that's too wide for the door lacks the difference, and nothing else does" {
+  var survey = roomy_survey()
+  survey.needs.chair.width = 14
+  expect lacks_of(survey)
+    == [Lack { measure: Measure { part: :chair, axis: :width }, asked: 14, available: 10 }]
+}
+
+test "a space that's too deep for the room lacks the difference" {
+  var survey = roomy_survey()
+  survey.needs.transfer.depth = 63
+  expect lacks_of(survey)
+    == [Lack { measure: Measure { part: :transfer, axis: :depth }, asked: 63, available: 60 }]
+}
+
+test "a fixture is cut only if it's too large by itself" {
+  var survey = roomy_survey()
+  survey.needs.basin.size.width = 65
+  expect lacks_of(survey)
+    == [Lack { measure: Measure { part: :body(:basin), axis: :width }, asked: 65, available: 60 }]
+}
+
+test "there's no attempt if the doorway is blocked" {
+  var survey = roomy_survey()
+  survey.room = Room.new(
+    survey.room.outline,
+    [rect(10, 0, 40, 5)],
+    survey.room.drains,
+    (at(20, 0), at(30, 0)),
+    none,
+  )
+  expect closest_attempt(survey) is none
+}
+
+test "the needs less the lacks have a plan, and a smaller cut to all of them has none" {
+  set_time_limit(120s)
+  survey = toy_survey(each(0..12))
+  if search.best_layout(survey) is not none { return }
+  Attempt { plan, lacks } = closest_attempt(survey) else panic("there's no attempt")
+
+  var needs = copy survey.needs
+  for lack in lacks { lack.measure.set(edit needs, lack.available) }
+  needs.chair.axle = min(needs.chair.axle, needs.chair.length)
+  expect plan.needs == needs
+  expect plan.needs.transfer_side == survey.needs.transfer_side
+  expect search.best_layout(cut_down(survey, even_cuts(lacks[0].centimeters() - 1, false))) is none
+}
