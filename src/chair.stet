@@ -52,12 +52,20 @@ pub fn turn_after(heading: Heading) -> F64 {
 // `at` is the middle of the axle.
 pub data Pose { at: Point, heading: Heading }
 
+// Returns none unless the pose is square to the axes.
+pub fn Pose.frame(self) -> Frame? {
+  Frame {
+    origin: @at,
+    facing: try Facing.all.first_where(facing => heading_of(facing) == @heading),
+  }
+}
+
 // The floor that the chair covers, if it's square to the axes. Half centimeters are rounded
 // outward.
 pub fn Chair.rect_at(self, pose: Pose) -> Rect? {
-  facing = try Facing.all.first_where(facing => heading_of(facing) == pose.heading)
+  frame = try pose.frame()
   half = @width.ceil_div(2)
-  Frame { origin: pose.at, facing }.rect(-half, -@axle, 2 * half, @length)
+  frame.rect(-half, -@axle, 2 * half, @length)
 }
 
 // The distance from the middle of the axle to the furthest corner.

@@ -5,6 +5,7 @@ import ./report { Report }
 import ./search
 import ./shortfall
 import ./survey { Survey }
+import ./svg
 
 type PlanCount = Int where it >= 1
 
@@ -13,9 +14,12 @@ type PlanCount = Int where it >= 1
 data Options {
   survey: cli.File,      // a JSON file of the room and the resident's needs
   plans: PlanCount = 3,  // draw at most N plans
+  svg: cli.File?,        // also save the drawings to scale, as an SVG picture
 }
 
-Options is cli.Cli { survey as "SURVEY", plans as "-n --plans" }
+Options is cli.Cli {
+  survey as "SURVEY", plans as "-n --plans", svg as "--svg FILE"
+}
 
 const nothing_fits: u8 = 1
 const bad_input: u8 = 2
@@ -29,12 +33,28 @@ fn main() -> u8 {
   options = cli.read<Options>("bathfit") catch e { return cli.report(e) }
   text = io.read_text(options.survey.path()) catch e { return complain(bad_input, "{e}") }
   survey = Survey.read(text) catch e { return complain(bad_input, e.message) }
+  picture = options.svg?.path()
+  if picture is some(path) {
+    is_input = io.is_same_file(path, options.survey.path()) catch e {
+      return complain(bad_input, "{e}")
+    }
+
+    if is_input {
+      return complain(bad_input, "--svg would overwrite the survey")
+    }
+  }
 
   plans = search.best_plans(survey, options.plans)
   report = if plans.is_empty() {
     Report.of_shortfall(shortfall.closest_attempt(survey))
   } else {
     Report.of_plans(plans)
+  }
+
+  if picture is some(path) {
+    io.save_or_print(path, add => add(svg.draw(report))) catch e {
+      return complain(output_lost, "{e}")
+    }
   }
 
   io.with_stdout(print => print(report.text())) catch e {

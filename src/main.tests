@@ -1,5 +1,5 @@
 // These tests run the real main on a simulated machine.
-import server/scenarios { CommandResult, run_command }
+import server/scenarios { CommandResult, read_file, run_command }
 
 const example: Str = embed "../examples/bungalow.json"
 
@@ -53,5 +53,27 @@ test "if nothing fits, the attempt isn't offered as a plan, and the exit code is
       Closest attempt, drawn with those smaller sizes. DO NOT BUILD IT.
       """)
     expect not result.stdout.contains("Plan 1")
+  })
+}
+
+test "the picture has each plan, with y running up the page" with scenarios {
+  with_survey(toy, () => {
+    result = run_command("room.json -n 2 --svg plans.svg")
+    expect result == run_command("room.json -n 2")
+    picture = read_file("plans.svg") else panic("there's no picture")
+    expect picture.count(">toilet</text>") == 2 and picture.count("<path ") == 2
+
+    // The drain is in the top left corner, and the door's hinge is 10 cm along the bottom wall.
+    expect picture.contains("<circle cx='30' cy='80' r='7'")
+    expect picture.contains("<path d='M 50 160 L 66 160 A 16 16 0 0 0 50 144 Z'")
+  })
+}
+
+test "the picture can't replace the survey, and a failure to save it is reported" with scenarios {
+  with_survey(toy, () => {
+    expect run_command("room.json --svg ./room.json")
+      == CommandResult { exit_code: 2, stderr: "bathfit: --svg would overwrite the survey\n" }
+    expect read_file("room.json") == toy
+    expect run_command("room.json -n 1 --svg missing/plans.svg").exit_code == 3
   })
 }

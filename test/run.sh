@@ -20,7 +20,8 @@ expect_text() {
 
 examples=$(dirname "$0")/../examples
 
-expect_exit 0 "$PROGRAM" "$examples/bungalow.json"
+expect_exit 0 "$PROGRAM" "$examples/bungalow.json" --svg plans.svg
+expect_text plans.svg "Plan 3: "
 expect_text out 'Plan 3: '
 expect_text out 'TTTT'
 
