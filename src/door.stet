@@ -1,4 +1,4 @@
-import ./geometry { Frame, Point, Rect }
+import ./geometry { Circle, Frame, Point, Rect }
 
 // Left and right are those of someone who's in the hall, facing into the room.
 pub table Swing | description: Str {
@@ -30,6 +30,12 @@ pub fn Arc.overlaps(self, rect: Rect) -> Bool {
   }
 
   rect.overlaps(@square) and rect.distance_squared(@hinge) < @radius * @radius
+}
+
+// A circle that overlaps both the square and the whole disc overlaps the quarter that they share.
+pub fn Arc.overlaps_circle(self, circle: Circle) -> Bool {
+  widened = Circle { ..circle, diameter: circle.diameter + 2 * @radius }
+  circle.overlaps(@square) and widened.overlaps(Rect.between(@hinge, @hinge))
 }
 
 // Returns none for a sliding door.

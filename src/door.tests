@@ -28,3 +28,10 @@ test "a leaf that's wider than the opening reaches further" {
   expect wide.sweeps(:in_right, square_at(95, 0))
   expect wide.open_leaf(:in_right) == Rect { left: 180, bottom: 0, right: 181, top: 85 }
 }
+
+test "a circle may touch the swing's curve or its edge, but not cross it" {
+  arc = door.arc(:in_left) else panic("it swings")
+  center = each(Point { x: 160, y: 80 }, Point { x: 80, y: 40 }, Point { x: 88, y: 96 })
+  expect not arc.overlaps_circle(Circle { center, diameter: 40 })
+  expect arc.overlaps_circle(Circle { center, diameter: 41 })
+}

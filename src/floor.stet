@@ -57,6 +57,10 @@ fn Grid.column_from(self, x: Int) -> Int { (x - @origin.x).ceil_div(pitch).clamp
 
 fn Grid.row_from(self, y: Int) -> Int { (y - @origin.y).ceil_div(pitch).clamp(0, @rows) }
 
+pub fn Floor.points_where(self, test: fn(Point) -> Bool) -> List<Point> {
+  List.filled_by(@blocked.size, cell => @grid.point_of(cell)).filter(test)
+}
+
 // Blocks every move that would take the chair over part of `solid`.
 pub fn Floor.block(edit self, solid: Rect) {
   require not solid.is_empty()
@@ -138,6 +142,8 @@ inline fn Floor.arrive(
   headings[cell] |= found
   pending.push((cell, found))
 }
+
+pub fn Reach.has(self, point: Point) -> Bool { @headings[@grid.cell_at(point)] != 0 }
 
 // The poses with this heading whose axle is inside `area` or on its edge.
 pub data Berth { area: Rect, heading: Heading }

@@ -60,6 +60,23 @@ pub fn Rect.distance_squared(self, point: Point) -> Int {
   across * across + up * up
 }
 
+pub data Circle { center: Point, diameter: Int }
+
+// Whether this covers any of the square centimeter whose lower left corner is (x, y).
+pub spec fn Circle.touches(self, x: Int, y: Int) -> Bool {
+  across = if x >= @center.x { x - @center.x } else { @center.x - (x + 1) }
+  up = if y >= @center.y { y - @center.y } else { @center.y - (y + 1) }
+  4 * (across * across + up * up) < @diameter * @diameter
+}
+
+pub fn Circle.overlaps(self, rect: Rect) -> Bool {
+  claim every x: Int, y: Int {
+    if rect.covers(x, y) and @touches(x, y) { result }
+  }
+
+  4 * rect.distance_squared(@center) < @diameter * @diameter
+}
+
 // The cases are in counterclockwise order.
 pub type Facing = east | north | west | south
 

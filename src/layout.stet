@@ -1,6 +1,6 @@
 // Where the fixtures stand, and the rules that keep their clear spaces clear.
 import ./door { Swing }
-import ./geometry { Facing, Frame, Point, Rect }
+import ./geometry { Circle, Facing, Frame, Point, Rect }
 import ./needs { Needs, Side }
 import ./room { Kind, Room }
 
@@ -10,7 +10,13 @@ pub type Align = middle | left | right
 // The frame is at the fixture's back left corner, and faces away from its wall.
 pub data Placement { frame: Frame, align: Align = :middle }
 
-pub data Layout { swing: Swing, toilet: Placement, basin: Placement, shower: Placement }
+pub data Layout {
+  swing: Swing,
+  toilet: Placement,
+  basin: Placement,
+  shower: Placement,
+  turning_spot: Point? = none,
+}
 
 pub fn Layout.placement(self, kind: Kind) -> Placement {
   match kind {
@@ -113,6 +119,17 @@ pub fn Layout.footprint(self, needs: Needs, kind: Kind) -> Footprint {
   @placement(kind).footprint(needs, kind)
 }
 
+pub fn Layout.turning_circle(self, needs: Needs) -> Circle? {
+  Circle { center: try @turning_spot, diameter: try needs.turning_circle }
+}
+
+fn Layout.has_room_to_turn(self, room: Room, needs: Needs) -> Bool {
+  if needs.turning_circle is none { return true }
+  circle = @turning_circle(needs) else return false
+  room.has_free_circle(circle, @swing)
+    and Kind.all.all(kind => not circle.overlaps(@footprint(needs, kind).body))
+}
+
 // Whether the square centimeter at (x, y) is put to two uses that rule each other out.
 pub spec fn Layout.is_contested(self, room: Room, needs: Needs, x: Int, y: Int) -> Bool {
   toilet = @footprint(needs, :toilet)
@@ -123,10 +140,15 @@ pub spec fn Layout.is_contested(self, room: Room, needs: Needs, x: Int, y: Int) 
   is_space = toilet.keeps_clear(x, y) or basin.keeps_clear(x, y) or shower.keeps_clear(x, y)
   is_swept = room.door.arc(@swing) is some(arc) and arc.passes_over(x, y)
   is_solid = any solid in room.solids { solid.covers(x, y) }
+  is_circle = @turning_circle(needs) is some(circle) and circle.touches(x, y)
+
+  // The circle and the swing are both curved, so they can share a square without overlapping.
   fixtures + Int(is_space) + Int(is_swept or is_solid) > 1
+    or (is_circle and (fixtures > 0 or is_solid))
 }
 
 pub fn Layout.fits(self, room: Room, needs: Needs) -> Bool {
+  claim if result and needs.turning_circle is not none { @turning_circle(needs) is not none }
   claim if result {
     every x: Int, y: Int { not @is_contested(room, needs, x, y) }
   }
@@ -141,6 +163,7 @@ pub fn Layout.fits(self, room: Room, needs: Needs) -> Bool {
     and not toilet.clashes_with(basin)
     and not toilet.clashes_with(shower)
     and not basin.clashes_with(shower)
+    and @has_room_to_turn(room, needs)
 }
 
 // New pipe runs parallel to the walls, from a fixture's outlet to its drain.

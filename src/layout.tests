@@ -78,3 +78,20 @@ test "pipe is measured from each outlet, parallel to the walls" {
 }
 
 test "the sample layout fits" { expect roomy_layout.fits(plain_room(300, 300), usual_needs) }
+
+test "a turning circle is in the room, and clear of the fixtures and the door's swing" {
+  room = plain_room(300, 300)
+  needs = Needs { ..usual_needs, turning_circle: 150 }
+  expect Layout { ..roomy_layout, turning_spot: each(at(75, 75), at(185, 95), at(140, 160)) }.fits(
+    room, needs,
+  )
+  expect not Layout {
+    ..roomy_layout,
+    turning_spot: each(at(74, 75), at(186, 95), at(500, 500)),
+  }.fits(room, needs)
+
+  expect not roomy_layout.fits(room, needs)
+
+  expect room.has_free_circle(Circle { center: at(100, 155), diameter: 150 }, :in_left)
+  expect not room.has_free_circle(Circle { center: at(100, 154), diameter: 150 }, :in_left)
+}

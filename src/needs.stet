@@ -28,6 +28,8 @@ pub data Needs {
   // The clear space that's beside the toilet, and begins at the wall behind it.
   transfer: Space,
   transfer_side: Side,
+  // The diameter of a clear circle, which may be anywhere that the chair can get to.
+  turning_circle: Length? = none,
 }
 
 pub fn Needs.fixture(self, kind: Kind) -> edit Fixture {

@@ -2,7 +2,7 @@
 import ./chair { Heading, Pose, heading_of, opposite }
 import ./door { Swing }
 import ./floor { Berth, Floor, Reach, pitch }
-import ./geometry { Facing, Rect }
+import ./geometry { Circle, Facing, Point, Rect }
 import ./layout { Footprint, Layout, Placement }
 import ./needs { Needs }
 import ./room { Kind, Room }
@@ -60,25 +60,54 @@ fn Stretch.parking_area(self, needs: Needs, heading: Heading) -> Rect {
   frame.rect(left, size.depth - chair.bottom, right - left + @slack, reach)
 }
 
-// `floor` is the room without its fixtures, and with the door open.
-pub type Pilot { room: Room, needs: Needs, swing: Swing, floor: Floor, start: Pose }
+// `floor` is the room without its fixtures, and with the door open. `turning_spots` are where the
+// turning circle would fit in that room.
+pub type Pilot {
+  room: Room,
+  needs: Needs,
+  swing: Swing,
+  floor: Floor,
+  start: Pose,
+  turning_spots: List<Point>,
+}
 
 pub fn Pilot.new(room: Room, needs: Needs, swing: Swing) -> Pilot {
   door = room.door
   at = door.frame.point(door.width / 2, -needs.chair.nose().round_up(pitch))
   var floor = Floor.new(room.outline.bounds().hull(hall(door, needs.chair)), at, needs.chair)
   for solid in barriers(room, needs.chair, swing) { floor.block(solid) }
-  Pilot { room, needs, swing, floor, start: Pose { at, heading: heading_of(door.frame.facing) } }
+  turning_spots = floor.points_where(center => {
+    needs.turning_circle is some(diameter)
+      and room.has_free_circle(Circle { center, diameter }, swing)
+  })
+
+  start = Pose { at, heading: heading_of(door.frame.facing) }
+  Pilot { room, needs, swing, floor, start, turning_spots }
 }
 
 fn Pilot.furnished(self, stretches: [Stretch]) -> Floor {
   var floor = copy @floor
-  for stretch in stretches {
-    body = stretch.core(@needs).body
-    if not body.is_empty() { floor.block(body) }
-  }
-
+  for body in @bodies(stretches) { floor.block(body) }
   floor
+}
+
+fn Pilot.bodies(self, stretches: [Stretch]) -> List<Rect> {
+  stretches.map(stretch => stretch.core(@needs).body).filter(body => not body.is_empty())
+}
+
+// The first place for the turning circle that's clear of the fixtures, and passes the test.
+fn Pilot.spot_among(self, stretches: [Stretch], test: fn(Point) -> Bool) -> Point? {
+  diameter = try @needs.turning_circle
+  bodies = @bodies(stretches)
+  @turning_spots.first_where(
+    center => bodies.all(body => not Circle { center, diameter }.overlaps(body)) and test(center)
+  )
+}
+
+// Returns none if no turning circle is needed, or the chair can't get to one.
+pub fn Pilot.turning_spot(self, stretches: [Stretch]) -> Point? {
+  reached = @furnished(stretches).explore(@start)
+  @spot_among(stretches, center => reached.has(center))
 }
 
 fn Pilot.stops(self, reached: Reach, stretch: Stretch) -> List<Pose> {
@@ -86,10 +115,16 @@ fn Pilot.stops(self, reached: Reach, stretch: Stretch) -> List<Pose> {
   poses.filter(pose => can_shut_door(@room.door, @swing, @needs.chair, pose))
 }
 
-// If this is false, no choice of placements from these stretches has a trip. If none of them has
-// any slack, and this is true, there is a trip.
+// If this is false, no choice of placements from these stretches has both a trip and any turning
+// circle that's needed. If none of them has any slack, and this is true, it has both.
 pub fn Pilot.may_reach(self, stretches: [Stretch]) -> Bool {
+  needs_circle = @needs.turning_circle is not none
+
+  // This is quicker.
+  if needs_circle and @spot_among(stretches, _ => true) is none { return false }
+
   reached = @furnished(stretches).explore(@start)
+  if needs_circle and @spot_among(stretches, center => reached.has(center)) is none { return false }
   stretches.all(stretch => not @stops(reached, stretch).is_empty())
 }
 

@@ -77,3 +77,14 @@ test "two stretches' cores clash only if all of their placements do" (
     }
   }
 }
+
+test "a turning circle counts only if the chair can get to it" {
+  needs = Needs { ..usual_needs, turning_circle: 280 }
+  stretches = stretches_of(roomy_layout)
+  for (gap, is_passable) in [(90, true), (60, false)] {
+    room = plain_room(700, 300, [rect(310, 0, 320, 120), rect(310, 120 + gap, 320, 300)])
+    pilot = Pilot.new(room, needs, roomy_layout.swing)
+    expect pilot.may_reach(stretches) == is_passable
+    expect (pilot.turning_spot(stretches) is not none) == is_passable
+  }
+}

@@ -55,6 +55,7 @@ fn describe_lack(lack: Lack) -> Text {
     :chair => "The chair's route"
     :transfer => "The transfer space"
     :front(kind) => "The space in front of the {kind.name}"
+    :turning_circle => "The turning circle"
   }
 
   detail = if part is :chair {
@@ -93,6 +94,12 @@ fn describe(plan: Plan) -> List<Text> {
         "  Clear for transfer, on the sitter's {plan.needs.transfer_side.name}: {extent(space)}"
       )
     }
+  }
+
+  if plan.layout.turning_circle(plan.needs) is some(circle) {
+    lines.push(
+      "The turning circle is {circle.diameter} cm across, around {coordinates(circle.center)}."
+    )
   }
 
   lines.push("Seen from the hall, the door {plan.layout.swing.description}.")

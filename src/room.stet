@@ -1,6 +1,6 @@
 // What's already there, and stays: the walls, the door, the drains and other obstacles.
 import ./door { Door, Swing }
-import ./geometry { Frame, Point, Rect }
+import ./geometry { Circle, Frame, Point, Rect }
 import ./outline { Outline }
 
 pub type Kind = toilet | basin | shower
@@ -78,6 +78,13 @@ fn without_doorway(wall: Rect, door: Door) -> List<Rect> {
 pub fn Room.has_free(self, rect: Rect) -> Bool {
   @solids.all(solid => not solid.overlaps(rect))
     and @outline.surrounds(Point { x: rect.left, y: rect.bottom })
+}
+
+// The same for a circle, which also has to be clear of the door's swing.
+pub fn Room.has_free_circle(self, circle: Circle, swing: Swing) -> Bool {
+  @solids.all(solid => not circle.overlaps(solid))
+    and not (@door.arc(swing) is some(arc) and arc.overlaps_circle(circle))
+    and @outline.surrounds(circle.center)
 }
 
 // Whether the door can open this way without hitting a wall or an obstacle.

@@ -80,6 +80,7 @@ pub fn toy_survey(seed: Int) -> Survey {
     },
     transfer: toy_space(edit rng, 7, 9),
     transfer_side: if rng.below(2) == 0 { :left } else { :right },
+    turning_circle: if seed % 3 == 1 { 14 + seed / 2 } else { none },
   }
 
   Survey {

@@ -163,7 +163,13 @@ fn Search.next(edit self) -> Layout? {
     } else if pilot.may_reach(cheapest) {
       @used_walls.add(walls)
       [toilet, basin, shower] = arrays.map(options, option => option.cheapest)
-      return Layout { swing: @survey.swings[family.swing], toilet, basin, shower }
+      return Layout {
+        swing: @survey.swings[family.swing],
+        toilet,
+        basin,
+        shower,
+        turning_spot: pilot.turning_spot(cheapest),
+      }
     } else {
       @split_widest(family, [0, 1, 2])
     }

@@ -44,8 +44,15 @@ fn best_by_brute_force(survey: Survey) -> List<(Int, Int)> {
           walls = [toilet.wall, basin.wall, shower.wall]
           score = (toilet.pipe + basin.pipe + shower.pipe, rank)
           if best.get(walls) is some(other) and other <= score { continue }
+          spots = [toilet, basin, shower]
+          stretches = Kind.all.map(kind => Stretch { kind, first: spots[Int(kind)].placement })
           layout = Layout {
             swing,
+            turning_spot: if needs.turning_circle is none {
+              none
+            } else {
+              pilot.turning_spot(stretches)
+            },
             toilet: toilet.placement,
             basin: basin.placement,
             shower: shower.placement,

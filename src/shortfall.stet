@@ -8,9 +8,9 @@ import ./room { Kind }
 import ./search
 import ./survey { Survey }
 
-pub type Part = body(Kind) | chair | transfer | front(Kind)
+pub type Part = body(Kind) | chair | transfer | front(Kind) | turning_circle
 
-// A chair's depth is its length.
+// A chair's depth is its length, and a circle has only a width.
 pub type Axis = width | depth
 
 pub data Measure { part: Part, axis: Axis }
@@ -28,6 +28,7 @@ const parts: List<Part> = [
 ]
 
 const measures: List<Measure> = parts.flat_map(part => Axis.all.map(axis => Measure { part, axis }))
+  + [Measure { part: :turning_circle, axis: :width }]
 
 fn Measure.of(self, needs: Needs) -> Length {
   space = match @part {
@@ -35,6 +36,7 @@ fn Measure.of(self, needs: Needs) -> Length {
     :chair => Space { width: needs.chair.width, depth: needs.chair.length }
     :transfer => needs.transfer
     :front(kind) => needs.fixture(kind).front
+    :turning_circle => return needs.turning_circle else 1  // Without one, there's nothing to cut.
   }
 
   if @axis is :width { space.width } else { space.depth }
@@ -50,6 +52,7 @@ fn Measure.set(self, edit needs: Needs, length: Length) {
     :chair => if @axis is :width { needs.chair.width = length } else { needs.chair.length = length }
     :transfer => @resize(edit needs.transfer, length)
     :front(kind) => @resize(edit needs.fixture(kind).front, length)
+    :turning_circle => if needs.turning_circle is not none { needs.turning_circle = length }
   }
 }
 

@@ -68,3 +68,11 @@ test "the needs less the lacks have a plan, and a smaller cut to all of them has
   expect plan.needs.transfer_side == survey.needs.transfer_side
   expect search.best_layout(cut_down(survey, even_cuts(lacks[0].centimeters() - 1, false))) is none
 }
+
+test "a turning circle that's too wide for the room lacks the difference" {
+  var survey = roomy_survey()
+  survey.needs.turning_circle = 55
+  [lack] = lacks_of(survey) else panic("only the circle is too large")
+  expect lack.measure.part == :turning_circle
+  expect lack.available == 48  // The room has 50, but the grid puts the center 1 cm off its middle.
+}

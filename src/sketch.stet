@@ -76,6 +76,10 @@ pub fn draw(plan: Plan) -> Text {
   var canvas = Canvas.new(room.outline.bounds().hull(arc?.square else room.door.threshold()))
 
   footprints = Kind.all.map(kind => layout.footprint(plan.needs, kind))
+  if layout.turning_circle(plan.needs) is some(circle) {
+    canvas.paint('.', (_, middle) => circle.overlaps(middle))
+  }
+
   for footprint in footprints { canvas.fill('.', footprint.front) }
   for footprint in footprints {
     if footprint.transfer is some(space) { canvas.fill(':', space) }

@@ -23,6 +23,7 @@ data SurveyForm is Json {
   drains: List<DrainForm>,
   door: DoorForm,
   chair: ChairForm,
+  turning_circle: Length?,
   toilet: ToiletForm,
   basin: FixtureForm,
   shower: FixtureForm,
@@ -116,6 +117,7 @@ fn SurveyForm.needs(self) -> Needs {
     shower: @shower.fixture(),
     transfer: Space { width: transfer.width, depth: transfer.depth },
     transfer_side: transfer.side,
+    turning_circle: @turning_circle,
   }
 }
 

@@ -35,6 +35,9 @@ test "each number in the example ends up in its place" {
   }
 
   expect Survey.read(example.replace(`"left"`, `"right"`)).needs.transfer_side == :right
+  expect Survey.read(
+    example.replace(`"chair"`, `"turning_circle": 150, "chair"`)
+  ).needs.turning_circle == 150
 }
 
 test "swings that hit an obstacle are left out" {

@@ -102,6 +102,14 @@ fn View.label(edit self, rect: Rect, text: Str) {
 }
 
 fn View.draw_spaces(edit self, plan: Plan) {
+  if plan.layout.turning_circle(plan.needs) is some(circle) {
+    Point { x, y } = @pixel(circle.center)
+    radius = circle.diameter * per_centimeter / 2
+    @shapes.push(
+      "<circle cx='{x}' cy='{y}' r='{radius}' fill='#3a9d5d' fill-opacity='0.15' stroke='#3a9d5d'/>\n"
+    )
+  }
+
   for kind in Kind.all {
     footprint = plan.layout.footprint(plan.needs, kind)
     @rect(footprint.front, "#3a9d5d", 0.15)
