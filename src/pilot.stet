@@ -67,6 +67,7 @@ pub type Pilot {
   needs: Needs,
   swing: Swing,
   floor: Floor,
+  bare_reach: Reach,
   start: Pose,
   turning_spots: List<Point>,
 }
@@ -82,7 +83,7 @@ pub fn Pilot.new(room: Room, needs: Needs, swing: Swing) -> Pilot {
   })
 
   start = Pose { at, heading: heading_of(door.frame.facing) }
-  Pilot { room, needs, swing, floor, start, turning_spots }
+  Pilot { room, needs, swing, floor, bare_reach: floor.explore(start), start, turning_spots }
 }
 
 fn Pilot.furnished(self, stretches: [Stretch]) -> Floor {
@@ -113,6 +114,11 @@ pub fn Pilot.turning_spot(self, stretches: [Stretch]) -> Point? {
 fn Pilot.stops(self, reached: Reach, stretch: Stretch) -> List<Pose> {
   poses = stretch.berths(@needs).flat_map(berth => reached.poses_in(berth))
   poses.filter(pose => can_shut_door(@room.door, @swing, @needs.chair, pose))
+}
+
+// Whether the chair could get to this placement if no fixture were in its way. This is quick.
+pub fn Pilot.reaches_if_bare(self, kind: Kind, placement: Placement) -> Bool {
+  not @stops(@bare_reach, Stretch { kind, first: placement }).is_empty()
 }
 
 // If this is false, no choice of placements from these stretches has both a trip and any turning

@@ -64,10 +64,11 @@ type Search {
 fn Search.new(survey: Survey) -> Search {
   var search = Search { survey }
   for index, swing in survey.swings {
-    search.pilots.push(Pilot.new(survey.room, survey.needs, swing))
-    toilets = search.add_options(:toilet, swing)
-    basins = search.add_options(:basin, swing)
-    showers = search.add_options(:shower, swing)
+    pilot = Pilot.new(survey.room, survey.needs, swing)
+    toilets = search.add_options(:toilet, swing, pilot)
+    basins = search.add_options(:basin, swing, pilot)
+    showers = search.add_options(:shower, swing, pilot)
+    search.pilots.push(pilot)
     for toilet in toilets {
       for basin in basins {
         for shower in showers { search.consider(index, [toilet, basin, shower]) }
@@ -82,7 +83,7 @@ fn Search.new(survey: Survey) -> Search {
 }
 
 // Adds an option for each longest stretch that suits the fixture, and returns their indexes.
-fn Search.add_options(edit self, kind: Kind, swing: Swing) -> List<Int> {
+fn Search.add_options(edit self, kind: Kind, swing: Swing, pilot: Pilot) -> List<Int> {
   Survey { room, needs, .. } = copy @survey
   aligns: List<Align> = if needs.fixture(kind).may_shift { Align.all } else { [:middle] }
   var added = List<Int>()
@@ -93,7 +94,7 @@ fn Search.add_options(edit self, kind: Kind, swing: Swing) -> List<Int> {
       // The last offset is past the wall's end, so it always ends the run.
       for offset in 0..=wall.length {
         placement = Placement { frame: wall.frame.moved_right(offset), align }
-        if placement.suits(room, needs, kind, swing) {
+        if placement.suits(room, needs, kind, swing) and pilot.reaches_if_bare(kind, placement) {
           run.push(@add_single(kind, placement, index))
         } else if not run.is_empty() {
           added.push(@join(run))
