@@ -46,7 +46,7 @@ fn main() -> u8 {
 
   plans = search.best_plans(survey, options.plans)
   report = if plans.is_empty() {
-    Report.of_shortfall(shortfall.closest_attempt(survey))
+    Report.of_shortfall(survey, shortfall.closest_attempt(survey))
   } else {
     Report.of_plans(plans)
   }

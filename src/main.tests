@@ -77,3 +77,10 @@ test "the picture can't replace the survey, and a failure to save it is reported
     expect run_command("room.json -n 1 --svg missing/plans.svg").exit_code == 3
   })
 }
+
+test "if nothing fits, a slanted wall is pointed out" with scenarios {
+  slanted = toy.replace("[40, 40]", "[41, 40]").replace(`"width": 6`, `"width": 11`)
+  with_survey(slanted, () => {
+    expect run_command("room.json").stdout.contains("Slanted walls take no fixtures.")
+  })
+}

@@ -2,9 +2,10 @@
 import ./chair { heading_of }
 import ./geometry { Facing, Point, Rect }
 import ./plan { Plan }
-import ./room { Kind }
+import ./room { Kind, Room }
 import ./shortfall { Attempt, Lack, Measure }
 import ./sketch
+import ./survey { Survey }
 
 // A drawing, with a title above it and some lines below.
 pub data Sheet { title: Text, plan: Plan, lines: List<Text> }
@@ -25,11 +26,11 @@ pub fn Report.of_plans(plans: [Plan]) -> Report {
   Report { notes: [], sheets }
 }
 
-pub fn Report.of_shortfall(closest: Attempt?) -> Report {
+pub fn Report.of_shortfall(survey: Survey, closest: Attempt?) -> Report {
   attempt = closest else {
     note =
       "No plan fits, however small the fixtures and the chair. Check that nothing blocks the door."
-    return Report { notes: [note], sheets: [] }
+    return Report { notes: [note] + hints(survey), sheets: [] }
   }
 
   worst = attempt.lacks[0].centimeters()
@@ -37,15 +38,25 @@ pub fn Report.of_shortfall(closest: Attempt?) -> Report {
   amount = if total == worst { "{worst} cm" } else { "{worst} cm at worst, and {total} cm in all" }
   var notes: List<Text> = ["No plan fits. The closest attempt lacks {amount}."]
   for lack in attempt.lacks { notes.push("  {describe_lack(lack)}") }
-  if attempt.lacks.any(
-    lack => lack.measure == Measure { part: :chair, axis: :width }
-      and lack.asked > attempt.plan.room.door.width
-  ) {
-    notes.push("The doorway is only {attempt.plan.room.door.width} cm wide.")
-  }
+  notes.append(hints(survey))
 
   title = "Closest attempt, drawn with those smaller sizes. DO NOT BUILD IT."
   Report { notes, sheets: [Sheet { title, plan: attempt.plan, lines: describe(attempt.plan) }] }
+}
+
+// Causes that the drawing wouldn't make obvious.
+fn hints(survey: Survey) -> List<Text> {
+  Room { door, outline, .. } = survey.room
+  var found = List<Text>()
+  if survey.needs.chair.width > door.width {
+    found.push("The doorway is only {door.width} cm wide.")
+  }
+
+  if outline.walls().size < outline.corners.size {
+    found.push("Slanted walls take no fixtures. If one is nearly square, enter it as square.")
+  }
+
+  found
 }
 
 fn describe_lack(lack: Lack) -> Text {
@@ -106,6 +117,9 @@ fn describe(plan: Plan) -> List<Text> {
   reverses = plan.trip.poses.last()?.heading == heading_of(plan.room.door.frame.facing)
   lines.push(
     "The chair comes in forwards, and leaves {if reverses { "backwards" } else { "forwards" }}."
+  )
+  lines.push(
+    "It changes between forward and reverse {plan.trip.reversals().with_noun("time", "times")}."
   )
   lines
 }

@@ -1,6 +1,6 @@
 // What it takes for the chair to get to each fixture and back out. This only judges a trip, and
 // shares none of its collision tests with the code that finds one.
-import ./chair { Chair, Pose, heading_of, opposite }
+import ./chair { Chair, Pose, direction, heading_of, opposite }
 import ./door { Door, Swing }
 import ./geometry { Rect }
 import ./layout { Layout, Placement }
@@ -12,6 +12,22 @@ pub const reach = 10
 
 // `stops` are the poses at which the chair is parked, in the order of Kind.all.
 pub data Trip { poses: List<Pose>, stops: List<Pose> }
+
+// How many times the chair changes between rolling forward and rolling back.
+pub fn Trip.reversals(self) -> Int {
+  var is_forward = true, count = 0
+  for i in 1..@poses.size {
+    (from, to) = (@poses[i - 1].at, @poses[i].at)
+    ahead = direction(@poses[i].heading)
+    progress = (to.x - from.x) * ahead.x + (to.y - from.y) * ahead.y
+    if progress != 0 and (progress > 0) != is_forward {
+      is_forward = not is_forward
+      count += 1
+    }
+  }
+
+  count
+}
 
 // Nobody has measured the hall, so the chair is only given a straight run up to the doorway.
 pub fn hall(door: Door, chair: Chair) -> Rect {

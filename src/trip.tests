@@ -49,6 +49,10 @@ test "a trip that's worked out by hand makes a plan" {
   expect Plan.checked(plain_room(300, 300), usual_needs, roomy_layout, by_hand()) is not none
 }
 
+test "the trip by hand backs up to the toilet, and away from the basin and the shower" {
+  expect by_hand().reversals() == 6
+}
+
 test "a trip doesn't work if anything is in its way" {
   post = rect(140, 50, 141, 51)
   expect not by_hand().works(plain_room(300, 300, [post]), usual_needs, roomy_layout)
