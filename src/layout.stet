@@ -148,6 +148,14 @@ pub spec fn Layout.is_contested(self, room: Room, needs: Needs, x: Int, y: Int) 
 }
 
 pub fn Layout.fits(self, room: Room, needs: Needs) -> Bool {
+  claim if result {
+    every kind: Kind {
+      any wall in room.outline.walls() {
+        wall.backs(@placement(kind).frame, needs.fixture(kind).size.width)
+      }
+    }
+  }
+
   claim if result and needs.turning_circle is not none { @turning_circle(needs) is not none }
   claim if result {
     every x: Int, y: Int { not @is_contested(room, needs, x, y) }

@@ -13,6 +13,9 @@ import ./survey { Survey }
 // Returns up to `count` plans, with the least new pipe first. No two have all three fixtures on the
 // same walls. Of two that need as much pipe, the one with the more welcome swing wins.
 pub fn best_plans(survey: Survey, count: Int) -> List<Plan> {
+  // Each plan was checked against this room and these needs, and not against easier ones.
+  claim every plan in result { plan.room == survey.room and plan.needs == survey.needs }
+
   var search = Search.new(survey), plans = List<Plan>()
   while plans.size < count and search.next() is some(layout) {
     plans.push(plan_for(survey, layout))

@@ -2,9 +2,9 @@
 // shares none of its collision tests with the code that finds one.
 import ./chair { Chair, Pose, direction, heading_of, opposite }
 import ./door { Door, Swing }
-import ./geometry { Rect }
+import ./geometry { Facing, Rect }
 import ./layout { Layout, Placement }
-import ./needs { Needs }
+import ./needs { Needs, Side }
 import ./room { Kind, Room }
 
 // How close, in centimeters, the chair has to park to a fixture.
@@ -52,9 +52,32 @@ pub fn is_in_hall(door: Door, chair: Chair, pose: Pose) -> Bool {
   chair.rect_at(pose) is some(rect) and hall(door, chair).contains(rect)
 }
 
+// Whether `chair` is wholly to this side of `toilet`, and within reach of it.
+spec fn is_on_side(chair: Rect, toilet: Rect, facing: Facing, side: Side) -> Bool {
+  gap = match (facing, side) {
+    (:north, :left) | (:south, :right) => toilet.left - chair.right
+    (:north, :right) | (:south, :left) => chair.left - toilet.right
+    (:east, :left) | (:west, :right) => chair.bottom - toilet.top
+    (:east, :right) | (:west, :left) => toilet.bottom - chair.top
+  }
+
+  0 <= gap <= 10
+}
+
 // Whether the resident can use the fixture from here. They back in beside the toilet, face the
 // basin, and pull up to the shower any way round.
 pub fn is_parked(needs: Needs, kind: Kind, placement: Placement, pose: Pose) -> Bool {
+  // A chair that's parked at the toilet is on the side that the resident needs.
+  claim if result and kind is :toilet {
+    needs.chair.rect_at(pose) is some(parked)
+      and is_on_side(
+        parked,
+        placement.footprint(needs, kind).body,
+        placement.frame.facing,
+        needs.transfer_side,
+      )
+  }
+
   rect = needs.chair.rect_at(pose) else return false
   chair = placement.frame.local_rect(rect)
   size = needs.fixture(kind).size

@@ -1,5 +1,4 @@
 import ./chair { left_of }
-import ./geometry { Facing }
 import ./plan { Plan }
 import ./samples { at, placed, plain_room, rect, roomy_layout, usual_needs }
 
