@@ -1,5 +1,9 @@
+import ./chair { angle_of }
+import ./geometry { Point, Rect }
+import ./outline { Outline }
 import ./room { Drain, Room }
-import ./samples { at, placed, plain_room, roomy_layout, toy_survey, usual_needs }
+import ./samples { at, placed, plain_room, rect, roomy_layout, toy_survey, usual_needs }
+import ./trip { hall }
 
 data Spot { wall: Int, placement: Placement, footprint: Footprint, pipe: Int }
 
@@ -95,4 +99,57 @@ test "fixtures stand on their own drains if they can, with the first swing that 
   [plan] = best_plans(survey, 1) else panic("there's plenty of room")
   expect plan.pipe_length() == 0
   expect plan.layout == Layout { ..roomy_layout, swing: :out_right, basin: placed(300, 40, :west) }
+}
+
+fn turned(point: Point) -> Point { at(-point.y, point.x) }
+
+fn turned_room(room: Room) -> Room {
+  door = room.door
+  Room.new(
+    Outline.new(room.outline.corners.map(turned)),
+    room.obstacles.map(
+      box => Rect.between(turned(at(box.left, box.bottom)), turned(at(box.right, box.top)))
+    ),
+    room.drains.map(drain => Drain { ..drain, at: turned(drain.at) }),
+    (turned(door.frame.origin), turned(door.frame.point(door.width, 0))),
+    door.leaf,
+  )
+}
+
+fn pipe_lengths(survey: Survey) -> List<Int> {
+  best_plans(survey, 3).map(plan => plan.pipe_length())
+}
+
+test "it makes no difference which way up the room is drawn" {
+  set_time_limit(120s)
+  var survey = toy_survey(each(100..108))
+  expected = pipe_lengths(survey)
+  for _ in 0..3 {
+    survey.room = turned_room(survey.room)
+    expect pipe_lengths(survey) == expected
+  }
+}
+
+// This follows points on the chair, and uses neither the walls' solids nor a collision test.
+test "on each trip, the chair stays on the floor of the room or the hall" {
+  set_time_limit(120s)
+  for plan in best_plans(toy_survey(each(200..212)), 2) {
+    chair = plan.needs.chair
+    taken = plan.room.obstacles + Kind.all.map(kind => plan.layout.footprint(plan.needs, kind).body)
+    for pose in plan.trip.poses {
+      (cos, sin) = (angle_of(pose.heading).cos(), angle_of(pose.heading).sin())
+      for along in 0..chair.length {
+        for across in 0..chair.width {
+          (ahead, left) =
+            (F64(along - chair.axle) + 0.5, F64(across) + 0.5 - F64(chair.width) / 2.0)
+          x = pose.at.x + ((ahead * cos - left * sin).floor().to_int() else panic("it's small"))
+          y = pose.at.y + ((ahead * sin + left * cos).floor().to_int() else panic("it's small"))
+          square = rect(x, y, x + 1, y + 1)
+          expect plan.room.outline.surrounds(at(x, y))
+            or hall(plan.room.door, chair).contains(square)
+          expect not taken.any(solid => solid.overlaps(square))
+        }
+      }
+    }
+  }
 }

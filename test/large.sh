@@ -1,0 +1,32 @@
+#!/bin/sh
+# Plans a square room that reaches $1 cm each way from the origin. slow/largest.sh passes the most
+# that a survey allows.
+set -eu
+half=${1:-400}
+
+survey() {
+  cat <<END
+{
+  "walls": [[-$half, -$half], [$half, -$half], [$half, $half], [-$half, $half]],
+  "drains": [{"at": [0, $half], "serves": ["toilet", "basin", "shower"]}],
+  "door": {"from": [0, -$half], "to": [$1, -$half]},
+  "chair": {"width": 66, "length": 104, "axle": 30},
+  "turning_circle": 150,
+  "toilet": {"width": 40, "depth": 70, "front": {"width": 80, "depth": 80},
+    "transfer": {"side": "right", "width": 80, "depth": 120}},
+  "basin": {"width": 50, "depth": 40, "front": {"width": 76, "depth": 110}},
+  "shower": {"width": 90, "depth": 90, "front": {"width": 90, "depth": 90}}
+}
+END
+}
+
+survey 90 > wide.json
+"$PROGRAM" wide.json --svg plans.svg > out
+grep -q '^Plan 3: ' out
+[ "$(grep -c "on the sitter's right" out)" = 3 ]
+
+survey 60 > narrow.json
+code=0
+"$PROGRAM" narrow.json > out || code=$?
+[ "$code" = 1 ]
+grep -qx 'No plan fits. The closest attempt lacks 6 cm.' out
