@@ -4,6 +4,7 @@
 - **Whose left?** The transfer side is taken to be the resident's own, as they sit on the toilet with their back to the wall.
 - **May the chair roll into the shower, or under the basin?** The spec keeps clear spaces off every fixture, so all three are taken to be solid. That can refuse a room that a level-entry shower would rescue.
 - **Must the chair leave facing forwards?** It's taken that it may reverse out. It always comes in forwards, and never turns in the hall, which nobody has measured.
+- **What does an attempt "lack"?** It's taken to be the least amount that, cut from every clear space and from the chair, lets a plan fit. That isn't how far a wall would have to move, so each size that falls short is listed too.
 
 ## Rules that must always hold
 1. No clear space is ever taken up by a fixture, a wall or the door's swing.
@@ -12,3 +13,18 @@
 4. The toilet's transfer space is on the side that I need.
 5. The first plan is the one that needs the least new pipe.
 6. If nothing fits, I'm told how many centimeters are lacking, and that attempt is never passed off as a plan.
+
+## Other rules
+- New pipe is the sum of three runs, each parallel to the axes, from a fixture's outlet to its drain. Runs aren't shared or routed around anything, and a toilet's counts the same as the others.
+- No two plans have all three fixtures on the same walls. Of two with as much pipe, the one whose swing is listed first wins.
+- The chair backs in beside the toilet, within 10 cm of it and of the wall behind.
+- It faces the basin, within 10 cm of its front and of its middle.
+- It parks square to the shower, any way round, within 10 cm of its front and with its own middle within the shower's width.
+- Wherever it parks, it's clear of the doorway and the swing, so the door can be shut.
+- It rolls straight, or turns on the spot around the middle of its axle. It may touch things, but not overlap them.
+- An inward door stands open at a right angle for the whole trip, and is in the chair's way.
+- A swing that hits a wall or an obstacle isn't tried. If they all do, the survey is refused.
+- No fixture stands across the doorway or around a corner.
+- A slanted wall is treated as steps, which take up to 2 cm of the room.
+- In the closest attempt, sizes are given back where they can be, in this order: fixtures, chair, transfer space, front spaces, turning circle. A fixture is only cut if the three wouldn't fit even with a tiny chair and tiny spaces. The chair is shortened from its front.
+- `--svg` replaces its file, unless that's the survey. It's written for a closest attempt too.
