@@ -2,7 +2,6 @@
 // anywhere along a stretch of wall, and halves the stretches. A family of layouts is dropped as
 // soon as all of them must clash or block the chair, so every whole centimeter is covered without
 // being tried.
-import arrays
 import ./door { Swing }
 import ./layout { Align, Footprint, Layout, Placement }
 import ./pilot { Pilot, Stretch }
@@ -136,6 +135,10 @@ fn Search.join(edit self, run: [Int]) -> Int {
   @options.size - 1
 }
 
+fn map_three<T, U>(items: [T; 3], f: fn(T) -> U) -> [U; 3] {
+  [f(items[0]), f(items[1]), f(items[2])]
+}
+
 const pairs = [(0, 1), (0, 2), (1, 2)]
 
 fn Search.consider(edit self, swing: Int, indexes: [Int; 3]) {
@@ -151,22 +154,22 @@ fn Search.consider(edit self, swing: Int, indexes: [Int; 3]) {
 // Returns the layout with the least pipe, of those on walls that no earlier one used.
 fn Search.next(edit self) -> Layout? {
   while @families.pop(comes_first) is some(family) {
-    options = arrays.map(family.options, index => @options[index])
-    walls = arrays.map(options, option => option.wall)
+    options = map_three(family.options, index => @options[index])
+    walls = map_three(options, option => option.wall)
     if @used_walls.has(walls) { continue }
 
     pilot = @pilots[family.swing]
     cheapest =
-      arrays.map(options, option => Stretch { kind: option.stretch.kind, first: option.cheapest })
-    footprints = arrays.map(cheapest, stretch => stretch.core(@survey.needs))
+      map_three(options, option => Stretch { kind: option.stretch.kind, first: option.cheapest })
+    footprints = map_three(cheapest, stretch => stretch.core(@survey.needs))
     if pairs.first_where(((i, j)) => footprints[i].clashes_with(footprints[j])) is some((i, j)) {
       @split_widest(family, [i, j])
-    } else if not pilot.may_reach(arrays.map(options, option => option.stretch)) {
+    } else if not pilot.may_reach(map_three(options, option => option.stretch)) {
       // This is far slower than a test for a clash, so it's saved for when there's none.
       continue
     } else if pilot.may_reach(cheapest) {
       @used_walls.add(walls)
-      [toilet, basin, shower] = arrays.map(options, option => option.cheapest)
+      [toilet, basin, shower] = map_three(options, option => option.cheapest)
       return Layout {
         swing: @survey.swings[family.swing],
         toilet,
