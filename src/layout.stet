@@ -180,6 +180,13 @@ pub data Pipe { outlet: Point, drain: Point }
 pub fn Pipe.length(self) -> Int { @outlet.square_distance_to(@drain) }
 
 pub fn Placement.pipe(self, room: Room, needs: Needs, kind: Kind) -> Pipe {
+  claim any drain in room.drains { drain.serves.has(kind) and drain.at == result.drain }
+  claim every drain in room.drains {
+    if drain.serves.has(kind) {
+      result.length() <= result.outlet.square_distance_to(drain.at)
+    }
+  }
+
   fixture = needs.fixture(kind)
   outlet = @frame.point(fixture.size.width / 2, fixture.outlet)
   Pipe { outlet, drain: room.drain_for(kind, outlet) }

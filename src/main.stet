@@ -7,6 +7,14 @@ import ./shortfall
 import ./survey { Survey }
 import ./svg
 
+// What's offered as a plan is for the room and the needs that were read, so a closest attempt is
+// never passed off as one.
+claim before Report.of_plans(offered) {
+  any Survey.read(_) returned survey {
+    every plan in offered { plan.room == survey.room and plan.needs == survey.needs }
+  }
+}
+
 type PlanCount = Int where it >= 1
 
 // Arranges a toilet, a basin and a shower so that a wheelchair can reach each, with little new
