@@ -1,0 +1,101 @@
+// Reads a report's words and numbers back, as a volunteer who builds from them would.
+import ./door { Swing }
+import ./geometry { Circle, Point, Rect }
+import ./model { Stand }
+import ./room { Kind }
+import ./samples { at, rect }
+import ./sites { Site }
+
+// `stands` are in the order of Kind.all.
+pub data Printed { swing: Swing, stands: List<Stand>, circle: Circle?, pipe: Int }
+
+// Returns the numbers in the line, which has to be `pattern` with a number in place of each #.
+pub fn numbers(line: Str, pattern: Str) -> List<Int> {
+  var found = List<Int>(), rest = line
+  for i, words in pattern.split('#').list() {
+    if i > 0 {
+      end = rest.skip(0, number_bytes)
+      found.push(rest[..end].to_int() else panic("no number in: {line}"))
+      rest = rest[end..]
+    }
+
+    rest = rest.strip_prefix(words) else panic("'{line}' isn't '{pattern}'")
+  }
+
+  expect rest == ""
+  found
+}
+
+const number_bytes = ascii_set("-0123456789")
+
+fn box_after(line: Str, words: Str) -> Rect {
+  found = numbers(line, "{words}(#, #) to (#, #)")
+  rect(found[0], found[1], found[2], found[3])
+}
+
+// Each wall's name, and the direction from it into the room.
+const wall_names: List<(Text, Point)> = [
+  ("left", Point { x: 1, y: 0 }),
+  ("right", Point { x: -1, y: 0 }),
+  ("bottom", Point { x: 0, y: 1 }),
+  ("top", Point { x: 0, y: -1 }),
+]
+
+table swing_in(line: Str) -> Swing? {
+  "Seen from the hall, the door opens inward, hinged on the left." => :in_left
+  "Seen from the hall, the door opens inward, hinged on the right." => :in_right
+  "Seen from the hall, the door opens outward, hinged on the left." => :out_left
+  "Seen from the hall, the door opens outward, hinged on the right." => :out_right
+  "Seen from the hall, the door slides." => :sliding
+  else                                   => none
+}
+
+// Reads the lines below one drawing, and fails the test unless what they say can be built on this
+// site, by all the rules for a layout.
+pub fn read_back(site: Site, paragraph: Str) -> Printed {
+  lines = paragraph.lines()
+  swing = lines.filter_map(swing_in).first() else panic("the door isn't described")
+  expect site.swings.has(swing)
+
+  var printed = Printed { swing, stands: [], circle: none, pipe: 0 }, next = 0
+  for kind in Kind.all {
+    size = if kind is :toilet { 4 } else { 3 }
+    stand = read_stand(site, swing, kind, lines[next..next + size])
+    expect printed.stands.all(other => model.get_along(stand, other))
+    printed.stands.push(stand)
+    printed.pipe += model.least_pipe(site, kind, stand)
+    next += size
+  }
+
+  if site.needs.turning_circle is some(diameter) {
+    found = numbers(lines[next], "The turning circle is {diameter} cm across, around (#, #).")
+    circle = Circle { center: at(found[0], found[1]), diameter }
+    expect model.has_room_for(site, swing, printed.stands.map(stand => stand.body), circle)
+    printed.circle = circle
+  }
+
+  printed
+}
+
+fn read_stand(site: Site, swing: Swing, kind: Kind, lines: [Str]) -> Stand {
+  (wall, inward) = wall_names.first_where(((name, _)) => lines[0].contains(" {name} wall"))
+    else panic("no wall in: {lines[0]}")
+  body = box_after(lines[0].trim_suffix("."), "The {kind.name} is on the {wall} wall, from ")
+  front = box_after(lines[2], "  Clear in front: ")
+  transfer: Rect? = if kind is :toilet {
+    box_after(lines[3], "  Clear for transfer, on the sitter's {site.needs.transfer_side.name}: ")
+  } else {
+    none
+  }
+
+  stand = model.stands(site, swing, kind).first_where(place => {
+    (place.back.inward(), place.body, place.front, place.transfer)
+      == (inward, body, front, transfer)
+  }) else panic("this can't be built: {lines.join("\n")}")
+
+  [length, x, y] = numbers(lines[1], "  Pipe: # cm, to the drain at (#, #)") else panic("it has 3")
+  expect site.drains.any(drain => drain.at == at(x, y) and drain.serves.has(kind))
+  expect length == model.pipe_to(stand, at(x, y))
+  expect length == model.least_pipe(site, kind, stand)
+  stand
+}

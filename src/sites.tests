@@ -1,0 +1,141 @@
+// Bathrooms of real size, as a volunteer would measure them. model.tests judges plans against
+// these, and not against what the program made of them.
+import random
+import ./chair { Chair }
+import ./door { Swing }
+import ./geometry { Point, Rect }
+import ./needs { Fixture, Needs, Space }
+import ./room { Drain }
+import ./samples { at, rect }
+import ./survey { Survey }
+
+// The corners go counterclockwise, and so do the door's ends.
+pub data Site {
+  corners: List<Point>,
+  obstacles: List<Rect> = [],
+  drains: List<Drain>,
+  door: (Point, Point),
+  leaf: Int,
+  swings: List<Swing> = [:in_left, :in_right, :out_left, :out_right],
+  needs: Needs,
+}
+
+// The program's own reading of the site, by way of the file that a volunteer would write.
+pub fn Site.survey(self) -> Survey {
+  Needs { chair, toilet, basin, shower, transfer, transfer_side, turning_circle } = @needs
+  obstacles = @obstacles.map(box => {
+    "\{\"from\": [{box.right}, {box.bottom}], \"to\": [{box.left}, {box.top}]}"
+  })
+
+  drains = @drains.map(drain => {
+    "\{\"at\": {pair(drain.at)}, \"serves\": [{quoted(drain.serves.map(kind => kind.name))}]}"
+  })
+
+  Survey.read("""
+    \{
+      "walls": [{@corners.map(pair).join(", ")}],
+      "obstacles": [{obstacles.join(", ")}],
+      "drains": [{drains.join(", ")}],
+      "door": \{"from": {pair(@door.0)}, "to": {pair(@door.1)}, "leaf": {@leaf},
+        "swings": [{quoted(@swings.map(swing => swing.name))}]},
+      "chair": \{"width": {chair.width}, "length": {chair.length}, "axle": {chair.axle}},
+      {if turning_circle is some(diameter) { "\"turning_circle\": {diameter}," } else { "" }}
+      "toilet": \{{fixture_fields(toilet)},
+        "transfer": \{"side": "{transfer_side.name}", {space_fields(transfer)}}},
+      "basin": \{{fixture_fields(basin)}},
+      "shower": \{{fixture_fields(shower)}}
+    }
+    """)
+}
+
+fn pair(point: Point) -> Text { "[{point.x}, {point.y}]" }
+
+fn quoted(names: [Str]) -> Text { names.map(name => "\"{name}\"").join(", ") }
+
+fn space_fields(space: Space) -> Text { "\"width\": {space.width}, \"depth\": {space.depth}" }
+
+fn fixture_fields(fixture: Fixture) -> Text {
+  front = "\{{space_fields(fixture.front)}, \"may_shift\": {fixture.may_shift}}"
+  "{space_fields(fixture.size)}, \"outlet\": {fixture.outlet}, \"front\": {front}"
+}
+
+// The same room, drawn a quarter turn further counterclockwise.
+pub fn Site.turned(self) -> Site {
+  Site {
+    ..self,
+    corners: @corners.map(turned),
+    obstacles: @obstacles.map(box => rect(-box.top, box.left, -box.bottom, box.right)),
+    drains: @drains.map(drain => Drain { ..drain, at: turned(drain.at) }),
+    door: (turned(@door.0), turned(@door.1)),
+  }
+}
+
+fn turned(point: Point) -> Point { at(-point.y, point.x) }
+
+// A random room about 3 m across, with a radiator. It's a rectangle or an L, or if `may_slant`, it
+// may have a corner cut off.
+pub fn real_site(seed: Int, may_slant: Bool = true) -> Site {
+  var rng = random.new(u64(seed))
+  (width, depth) = (280 + rng.below(90), 280 + rng.below(90))
+  (cut_x, cut_y) = (width - 30 - rng.below(60), depth - 30 - rng.below(60))
+  far_corner: List<Point> = match seed % 3 {
+    0 => [at(width, depth)]
+    1 if may_slant => [at(width, cut_y), at(cut_x, depth)]
+    else => [at(width, cut_y), at(cut_x, cut_y), at(cut_x, depth)]
+  }
+
+  (door_start, door_width) = (15 + rng.below(width - 130), 80 + rng.below(12))
+  radiator = 100 + rng.below(100)
+  var swings: List<Swing> = [:in_left, :in_right]
+  if rng.below(2) == 0 {
+    swings.push([Swing.out_left, :out_right, :sliding][rng.below(3)])
+  }
+
+  rng.shuffle(edit swings)
+
+  var site = Site {
+    corners: [at(0, depth), at(0, 0), at(width, 0)] + far_corner,
+    obstacles: [rect(0, radiator, 10, radiator + 50)],
+    drains: [
+      Drain { at: at(rng.below(cut_x), depth), serves: [:toilet, :basin, :shower] },
+      Drain { at: at(width, rng.below(cut_y)), serves: [:basin, :shower] },
+      Drain { at: at(rng.below(width), rng.below(60)), serves: [:basin] },
+    ],
+    door: (at(door_start, 0), at(door_start + door_width, 0)),
+    leaf: door_width + rng.below(6),
+    swings,
+    needs: real_needs(edit rng),
+  }
+
+  for _ in 0..seed % 4 { site = site.turned() }
+  site
+}
+
+fn real_needs(edit rng: random.Rng) -> Needs {
+  Needs {
+    chair: Chair {
+      width: 58 + rng.below(10),
+      length: 90 + rng.below(16),
+      axle: 28 + rng.below(20),
+    },
+    toilet: real_fixture(edit rng, Space { width: 36, depth: 62 }, Space { width: 70, depth: 70 }),
+    basin: real_fixture(edit rng, Space { width: 45, depth: 35 }, Space { width: 70, depth: 105 }),
+    shower: real_fixture(edit rng, Space { width: 85, depth: 75 }, Space { width: 95, depth: 75 }),
+    transfer: about(edit rng, Space { width: 75, depth: 110 }),
+    transfer_side: if rng.below(2) == 0 { :left } else { :right },
+    turning_circle: if rng.below(2) == 0 { 140 + rng.below(20) } else { none },
+  }
+}
+
+fn real_fixture(edit rng: random.Rng, size: Space, front: Space) -> Fixture {
+  Fixture {
+    size: about(edit rng, size),
+    outlet: rng.below(size.depth / 2),
+    front: about(edit rng, front),
+    may_shift: rng.below(3) == 0,
+  }
+}
+
+fn about(edit rng: random.Rng, least: Space) -> Space {
+  Space { width: least.width + rng.below(12), depth: least.depth + rng.below(12) }
+}
