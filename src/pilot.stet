@@ -105,6 +105,11 @@ fn Pilot.spot_among(self, stretches: [Stretch], test: fn(Point) -> Bool) -> Poin
   )
 }
 
+// Whether any turning circle that's needed could miss the fixtures. This is quick.
+pub fn Pilot.has_room_to_turn(self, stretches: [Stretch]) -> Bool {
+  @needs.turning_circle is none or @spot_among(stretches, _ => true) is not none
+}
+
 // Returns none if no turning circle is needed, or the chair can't get to one.
 pub fn Pilot.turning_spot(self, stretches: [Stretch]) -> Point? {
   reached = @furnished(stretches).explore(@start)
@@ -124,12 +129,8 @@ pub fn Pilot.reaches_if_bare(self, kind: Kind, placement: Placement) -> Bool {
 // If this is false, no choice of placements from these stretches has both a trip and any turning
 // circle that's needed. If none of them has any slack, and this is true, it has both.
 pub fn Pilot.may_reach(self, stretches: [Stretch]) -> Bool {
-  needs_circle = @needs.turning_circle is not none
-
-  // This is quicker.
-  if needs_circle and @spot_among(stretches, _ => true) is none { return false }
-
   reached = @furnished(stretches).explore(@start)
+  needs_circle = @needs.turning_circle is not none
   if needs_circle and @spot_among(stretches, center => reached.has(center)) is none { return false }
   stretches.all(stretch => not @stops(reached, stretch).is_empty())
 }

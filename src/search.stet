@@ -1,7 +1,9 @@
 // Finds the layouts with the least new pipe, by branch and bound. It starts with each fixture
 // anywhere along a stretch of wall, and halves the stretches. A family of layouts is dropped as
 // soon as all of them must clash or block the chair, so every whole centimeter is covered without
-// being tried.
+// being tried. If the chair is blocked, only the stretch of a fixture that's at fault is halved.
+// Halving the others too would find the same fault at each of their places, which takes minutes in
+// a long room.
 import ./door { Swing }
 import ./layout { Align, Footprint, Layout, Placement }
 import ./pilot { Pilot, Stretch }
@@ -40,8 +42,8 @@ data Option {
   stretch: Stretch,
   wall: Int,
   core: Footprint,
-  // Its placement with the shortest pipe, and that pipe's length.
-  cheapest: Placement,
+  // The index of its single placement with the shortest pipe, and that pipe's length.
+  cheapest: Int,
   pipe: Int,
   // Indexes in `Search.options`. It's none if the stretch is one placement.
   halves: (Int, Int)?,
@@ -61,6 +63,8 @@ type Search {
   options: List<Option> = [],
   families: Heap<Family> = Heap(),
   used_walls: Set<[Int; 3]> = Set(),
+  // What each swing's pilot has said of some stretches. Asking it is most of the search's work.
+  verdicts: Map<(Int, List<Stretch>), Bool> = Map(),
 }
 
 fn Search.new(survey: Survey) -> Search {
@@ -116,7 +120,7 @@ fn Search.add_single(edit self, kind: Kind, placement: Placement, wall: Int) -> 
     stretch,
     wall,
     core: stretch.core(@survey.needs),
-    cheapest: placement,
+    cheapest: @options.size,
     pipe,
     halves: none,
   })
@@ -141,10 +145,10 @@ fn map_three<T, U>(items: [T; 3], f: fn(T) -> U) -> [U; 3] {
 
 const pairs = [(0, 1), (0, 2), (1, 2)]
 
+fn Search.clash(self, a: Int, b: Int) -> Bool { @options[a].core.clashes_with(@options[b].core) }
+
 fn Search.consider(edit self, swing: Int, indexes: [Int; 3]) {
-  if pairs.any(((i, j)) => @options[indexes[i]].core.clashes_with(@options[indexes[j]].core)) {
-    return
-  }
+  if pairs.any(((i, j)) => @clash(indexes[i], indexes[j])) { return }
 
   pipe = indexes.sum(index => @options[index].pipe)
   slack = indexes.sum(index => @options[index].stretch.slack)
@@ -154,46 +158,86 @@ fn Search.consider(edit self, swing: Int, indexes: [Int; 3]) {
 // Returns the layout with the least pipe, of those on walls that no earlier one used.
 fn Search.next(edit self) -> Layout? {
   while @families.pop(comes_first) is some(family) {
-    options = map_three(family.options, index => @options[index])
-    walls = map_three(options, option => option.wall)
+    walls = map_three(family.options, index => @options[index].wall)
     if @used_walls.has(walls) { continue }
 
-    pilot = @pilots[family.swing]
-    cheapest =
-      map_three(options, option => Stretch { kind: option.stretch.kind, first: option.cheapest })
-    footprints = map_three(cheapest, stretch => stretch.core(@survey.needs))
-    if pairs.first_where(((i, j)) => footprints[i].clashes_with(footprints[j])) is some((i, j)) {
-      @split_widest(family, [i, j])
-    } else if not pilot.may_reach(map_three(options, option => option.stretch)) {
-      // This is far slower than a test for a clash, so it's saved for when there's none.
+    cheapest = map_three(family.options, index => @options[index].cheapest)
+    if pairs.first_where(((i, j)) => @clash(cheapest[i], cheapest[j])) is some((i, j)) {
+      @split(family, @widest_first(family, [i, j])[0])
+    } else if not @has_room_to_turn(family.swing, family.options) {
       continue
-    } else if pilot.may_reach(cheapest) {
+    } else if not @has_room_to_turn(family.swing, cheapest) {
+      @split(family, @widest_first(family, [0, 1, 2])[0])
+    } else if @blocking_group(family.swing, cheapest) is some(group) {
+      if @worth_moving(family, cheapest, group) is some(fixture) { @split(family, fixture) }
+    } else {
       @used_walls.add(walls)
-      [toilet, basin, shower] = map_three(options, option => option.cheapest)
+      stretches = map_three(cheapest, index => @options[index].stretch)
+      [toilet, basin, shower] = map_three(stretches, stretch => stretch.first)
       return Layout {
         swing: @survey.swings[family.swing],
         toilet,
         basin,
         shower,
-        turning_spot: pilot.turning_spot(cheapest),
+        turning_spot: @pilots[family.swing].turning_spot(stretches),
       }
-    } else {
-      @split_widest(family, [0, 1, 2])
     }
   }
 
   none
 }
 
-// Halves the longest stretch among those of the fixtures that are `at_fault`.
-fn Search.split_widest(edit self, family: Family, at_fault: [Int]) {
-  widest = at_fault.max_by(i => @options[family.options[i]].stretch.slack)
-    else panic("something is at fault")
+// This is far quicker than following the chair, so it's asked first.
+fn Search.has_room_to_turn(self, swing: Int, indexes: [Int; 3]) -> Bool {
+  @pilots[swing].has_room_to_turn(map_three(indexes, index => @options[index].stretch))
+}
+
+const groups: List<List<Int>> = [[0], [1], [2], [0, 1], [0, 2], [1, 2], [0, 1, 2]]
+
+// The fewest of these fixtures that stop the chair, even if the others are left out of the room.
+fn Search.blocking_group(edit self, swing: Int, indexes: [Int; 3]) -> List<Int>? {
+  for group in groups {
+    if not @may_reach(swing, group.map(fixture => indexes[fixture])) { return group }
+  }
+
+  none
+}
+
+// Frees the group's fixtures from their cheapest places, one after another, and returns the first
+// that might then let the chair by. If none does, no layout in the family has a trip.
+fn Search.worth_moving(edit self, family: Family, cheapest: [Int; 3], group: [Int]) -> Int? {
+  var indexes = cheapest
+  for freed in @widest_first(family, group) {
+    indexes[freed] = family.options[freed]
+    if @may_reach(family.swing, group.map(fixture => indexes[fixture])) { return freed }
+  }
+
+  none
+}
+
+fn Search.may_reach(edit self, swing: Int, indexes: [Int]) -> Bool {
+  // The chair rolls over clear spaces, so one verdict does for all the ways to line them up.
+  var stretches = indexes.map(index => @options[index].stretch)
+  for edit stretch in stretches { stretch.first.align = :middle }
+
+  question = (swing, stretches)
+  if @verdicts.get(question) is some(verdict) { return verdict }
+  verdict = @pilots[swing].may_reach(stretches)
+  @verdicts[question] = verdict
+  verdict
+}
+
+fn Search.widest_first(self, family: Family, fixtures: [Int]) -> List<Int> {
+  fixtures.sorted_by(fixture => -@options[family.options[fixture]].stretch.slack)
+}
+
+// Halves the stretch of one of the family's fixtures.
+fn Search.split(edit self, family: Family, fixture: Int) {
   (left, right) =
-    @options[family.options[widest]].halves else panic("a layout with no slack is judged exactly")
+    @options[family.options[fixture]].halves else panic("a layout with no slack is judged exactly")
   for half in [left, right] {
     var indexes = family.options
-    indexes[widest] = half
+    indexes[fixture] = half
     @consider(family.swing, indexes)
   }
 }

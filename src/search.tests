@@ -1,4 +1,4 @@
-import ./chair { angle_of }
+import ./chair { Chair, angle_of }
 import ./geometry { Point, Rect }
 import ./outline { Outline }
 import ./room { Drain, Room }
@@ -73,14 +73,37 @@ fn best_by_brute_force(survey: Survey) -> List<(Int, Int)> {
 
 const toy_rooms = 12
 
-test "the search finds what trying every layout finds" {
-  set_time_limit(120s)
-  survey = toy_survey(each(0..toy_rooms))
+fn expect_same_as_brute_force(survey: Survey) {
   found = best_plans(survey, 1000).map(plan => {
     (plan.pipe_length(), survey.swings.find(plan.layout.swing) else panic("an unlisted swing"))
   })
 
   expect found == best_by_brute_force(survey)
+}
+
+test "the search finds what trying every layout finds" {
+  set_time_limit(120s)
+  expect_same_as_brute_force(toy_survey(each(0..toy_rooms)))
+}
+
+// Here it's mostly the chair that rules a layout out, and one, two or all three fixtures may be at
+// fault.
+test "in a corridor too, the search finds what trying every layout finds" {
+  set_time_limit(120s)
+  seed = each(0..6)
+  (width, depth) = (19 + seed, 44 - 2 * seed)
+  var survey = toy_survey(3 * seed)
+  survey.room = Room.new(
+    Outline.new([at(0, 0), at(width, 0), at(width, depth), at(0, depth)]),
+    [],
+    [Drain { at: at(6, depth / (1 + seed % 2)), serves: [:toilet, :basin, :shower] }],
+    (at(4, 0), at(14, 0)),
+    none,
+  )
+
+  survey.needs.chair = Chair { width: 7 + seed % 2, length: 11, axle: 3 }
+  survey.swings = [:in_left, :sliding]
+  expect_same_as_brute_force(survey)
 }
 
 test "the toy rooms are a mix of those with plans and those without" {
