@@ -22,6 +22,7 @@
 - It parks square to the shower, any way round, within 10 cm of its front and with its own middle within the shower's width.
 - Wherever it parks, it's clear of the doorway and the swing, so the door can be shut.
 - It rolls straight, or turns on the spot around the middle of its axle. It may touch things, but not overlap them.
+- A turning circle is centered on a whole centimeter, so an odd diameter needs 1 cm more between two walls. The chair has to be able to bring the middle of its axle within 1 cm each way of that center.
 - An inward door stands open at a right angle for the whole trip, and is in the chair's way.
 - A swing that hits a wall or an obstacle isn't tried. If they all do, the survey is refused.
 - No fixture stands across the doorway or around a corner.

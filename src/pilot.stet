@@ -60,8 +60,17 @@ fn Stretch.parking_area(self, needs: Needs, heading: Heading) -> Rect {
   frame.rect(left, size.depth - chair.bottom, right - left + @slack, reach)
 }
 
-// `floor` is the room without its fixtures, and with the door open. `turning_spots` are where the
-// turning circle would fit in that room.
+// A turning circle may be centered on any whole centimeter, and not only on the floor's grid, or
+// the door's place would decide whether it fits. These lead from a cell to the points nearest it.
+const nudges = [(0, 0), (-1, 0), (1, 0), (0, -1), (0, 1), (-1, -1), (1, -1), (-1, 1), (1, 1)]
+
+// The floor that a turning circle takes, whichever way it's nudged from `cell`.
+fn circle_core(cell: Point, diameter: Int) -> Circle {
+  Circle { center: cell, diameter: max(diameter - pitch, 0) }
+}
+
+// `floor` is the room without its fixtures, and with the door open. `turning_cells` are those near
+// which the turning circle might fit in that room.
 pub type Pilot {
   room: Room,
   needs: Needs,
@@ -69,7 +78,7 @@ pub type Pilot {
   floor: Floor,
   bare_reach: Reach,
   start: Pose,
-  turning_spots: List<Point>,
+  turning_cells: List<Point>,
 }
 
 pub fn Pilot.new(room: Room, needs: Needs, swing: Swing) -> Pilot {
@@ -77,13 +86,13 @@ pub fn Pilot.new(room: Room, needs: Needs, swing: Swing) -> Pilot {
   at = door.frame.point(door.width / 2, -needs.chair.nose().round_up(pitch))
   var floor = Floor.new(room.outline.bounds().hull(hall(door, needs.chair)), at, needs.chair)
   for solid in barriers(room, needs.chair, swing) { floor.block(solid) }
-  turning_spots = floor.points_where(center => {
+  turning_cells = floor.points_where(cell => {
     needs.turning_circle is some(diameter)
-      and room.has_free_circle(Circle { center, diameter }, swing)
+      and room.has_free_circle(circle_core(cell, diameter), swing)
   })
 
   start = Pose { at, heading: heading_of(door.frame.facing) }
-  Pilot { room, needs, swing, floor, bare_reach: floor.explore(start), start, turning_spots }
+  Pilot { room, needs, swing, floor, bare_reach: floor.explore(start), start, turning_cells }
 }
 
 fn Pilot.furnished(self, stretches: [Stretch]) -> Floor {
@@ -96,13 +105,21 @@ fn Pilot.bodies(self, stretches: [Stretch]) -> List<Rect> {
   stretches.map(stretch => stretch.core(@needs).body).filter(body => not body.is_empty())
 }
 
-// The first place for the turning circle that's clear of the fixtures, and passes the test.
+// The first place for the turning circle that's clear, and whose nearest cell passes the test.
 fn Pilot.spot_among(self, stretches: [Stretch], test: fn(Point) -> Bool) -> Point? {
   diameter = try @needs.turning_circle
   bodies = @bodies(stretches)
-  @turning_spots.first_where(
-    center => bodies.all(body => not Circle { center, diameter }.overlaps(body)) and test(center)
-  )
+  for cell in @turning_cells {
+    if bodies.any(body => circle_core(cell, diameter).overlaps(body)) or not test(cell) { continue }
+    for (x, y) in nudges {
+      circle = Circle { center: Point { x: cell.x + x, y: cell.y + y }, diameter }
+      if not bodies.any(body => circle.overlaps(body)) and @room.has_free_circle(circle, @swing) {
+        return circle.center
+      }
+    }
+  }
+
+  none
 }
 
 // Whether any turning circle that's needed could miss the fixtures. This is quick.
@@ -113,7 +130,7 @@ pub fn Pilot.has_room_to_turn(self, stretches: [Stretch]) -> Bool {
 // Returns none if no turning circle is needed, or the chair can't get to one.
 pub fn Pilot.turning_spot(self, stretches: [Stretch]) -> Point? {
   reached = @furnished(stretches).explore(@start)
-  @spot_among(stretches, center => reached.has(center))
+  @spot_among(stretches, cell => reached.has(cell))
 }
 
 fn Pilot.stops(self, reached: Reach, stretch: Stretch) -> List<Pose> {
@@ -131,7 +148,7 @@ pub fn Pilot.reaches_if_bare(self, kind: Kind, placement: Placement) -> Bool {
 pub fn Pilot.may_reach(self, stretches: [Stretch]) -> Bool {
   reached = @furnished(stretches).explore(@start)
   needs_circle = @needs.turning_circle is not none
-  if needs_circle and @spot_among(stretches, center => reached.has(center)) is none { return false }
+  if needs_circle and @spot_among(stretches, cell => reached.has(cell)) is none { return false }
   stretches.all(stretch => not @stops(reached, stretch).is_empty())
 }
 

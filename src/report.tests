@@ -1,8 +1,12 @@
 import ./door { Swing }
+import ./needs { Needs }
 import ./printed { Printed, numbers, read_back }
+import ./room { Drain }
 import ./samples { at, rect }
 import ./search
 import ./sites { Site, real_site }
+
+const bungalow: Str = embed "../examples/bungalow.json"
 
 // A plan has a title, a drawing and some lines. A drawing may have blank lines in it.
 fn read_plans(site: Site, count: Int) -> List<Printed> {
@@ -43,4 +47,19 @@ test "the printed hinge is on the side where the door has room to open" {
 test "the door is described as the survey asked for it" {
   swing = each(Swing.all)
   expect read_plans(Site { ..real_site(0), swings: [swing] }, 1).map(plan => plan.swing) == [swing]
+}
+
+// The chair's grid follows the door, and these doors put it in each of its three places.
+test "a turning circle as wide as the room fits, wherever the door is" {
+  door = each(48, 49, 50)
+  var site = Site {
+    corners: [at(0, 0), at(180, 0), at(180, 400), at(0, 400)],
+    drains: [Drain { at: at(60, 400), serves: [:toilet, :basin, :shower] }],
+    door: (at(door, 0), at(door + 82, 0)),
+    leaf: 82,
+    needs: Needs { ..Survey.read(bungalow).needs, turning_circle: 180 },
+  }
+
+  if each(false, true) { site = site.turned() }
+  expect read_plans(site, 1).map(plan => plan.pipe) == [358]
 }

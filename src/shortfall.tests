@@ -74,5 +74,5 @@ test "a turning circle that's too wide for the room lacks the difference" {
   survey.needs.turning_circle = 55
   [lack] = lacks_of(survey) else panic("only the circle is too large")
   expect lack.measure.part == :turning_circle
-  expect lack.available == 48  // The room has 50, but the grid puts the center 1 cm off its middle.
+  expect lack.available == 50
 }
