@@ -1,5 +1,8 @@
 import ./door { Swing }
+import ./driving { Course }
+import ./layout { Layout }
 import ./needs { Needs }
+import ./pilot { Pilot }
 import ./printed { Printed, numbers, read_back }
 import ./room { Drain }
 import ./samples { at, rect }
@@ -8,23 +11,31 @@ import ./sites { Site, real_site }
 
 const bungalow: Str = embed "../examples/bungalow.json"
 
-// A plan has a title, a drawing and some lines. A drawing may have blank lines in it.
+// Returns what's printed for the site, once the models have passed each plan and its trip.
 fn read_plans(site: Site, count: Int) -> List<Printed> {
-  paragraphs =
-    Report.of_plans(search.best_plans(site.survey(), count)).text().split_text("\n\n").list()
+  plans = search.best_plans(site.survey(), count)
+  text = Report.of_plans(plans).text()
+
+  // A plan has a title, a drawing and some lines. A drawing may have blank lines in it.
+  paragraphs = text.split_text("\n\n").list()
   titles = paragraphs.filter(paragraph => paragraph.starts_with("Plan "))
-  plans = paragraphs
-    .filter(paragraph => paragraph.starts_with("The toilet "))
-    .map(paragraph => read_back(site, paragraph))
-  expect titles.size == plans.size
+  descriptions = paragraphs.filter(paragraph => paragraph.starts_with("The toilet "))
+  expect titles.size == plans.size and descriptions.size == plans.size
+
+  var found = List<Printed>()
   for i, plan in plans {
-    expect numbers(titles[i], "Plan #: # cm of new pipe") == [i + 1, plan.pipe]
+    printed = read_back(site, descriptions[i])
+    expect numbers(titles[i], "Plan #: # cm of new pipe") == [i + 1, printed.pipe]
+    course = Course.new(site, printed.swing, printed.stands)
+    expect course.allows(plan.trip)
+    expect descriptions[i].ends_with(course.closing_words(plan.trip))
+    found.push(printed)
   }
 
-  plans
+  found
 }
 
-test "each printed plan can be built as it's worded, and the least pipe comes first" {
+test "each printed plan can be built and driven as it's worded, and the least pipe comes first" {
   set_time_limit(120s)
   plans = read_plans(real_site(each(0..12)), 3)
   expect plans.size == 3
@@ -62,4 +73,28 @@ test "a turning circle as wide as the room fits, wherever the door is" {
 
   if each(false, true) { site = site.turned() }
   expect read_plans(site, 1).map(plan => plan.pipe) == [358]
+}
+
+// The door is next to a corner, so the shortest way to the fixtures is through where it stands
+// open.
+test "the chair goes around the open door, and can't hit it unnoticed" {
+  (swing, door) = each((Swing.in_right, 30), (Swing.in_left, 248))
+  site = Site {
+    corners: [at(0, 0), at(360, 0), at(360, 300), at(0, 300)],
+    drains: [Drain { at: at(360 - door, 0), serves: [:toilet, :basin, :shower] }],
+    door: (at(door, 0), at(door + 82, 0)),
+    leaf: 110,
+    swings: [swing],
+    needs: Survey.read(bungalow).needs,
+  }
+
+  [printed] = read_plans(site, 1) else panic("there's plenty of room")
+
+  // The trip that's found with no door in the way goes through it.
+  [plan] = search.best_plans(site.survey(), 1) else panic("there's plenty of room")
+  shortcut = Pilot.new(plan.room, plan.needs, :sliding).trip(plan.layout) else panic("it's easier")
+  expect Course.new(site, :sliding, printed.stands).allows(shortcut)
+  expect not Course.new(site, swing, printed.stands).allows(shortcut)
+  expect shortcut.works(plan.room, plan.needs, Layout { ..plan.layout, swing: :sliding })
+  expect not shortcut.works(plan.room, plan.needs, plan.layout)
 }
