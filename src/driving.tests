@@ -187,3 +187,51 @@ pub fn Course.closing_words(self, trip: Trip) -> Text {
   "The chair comes in forwards, and leaves {if gears.last() == 1 { "forwards" } else { "backwards" }}.\n"
     + "It changes between forward and reverse {(gears.size - 1).with_noun("time", "times")}."
 }
+
+// A careful driver keeps this far from everything, and only stops this many centimeters apart.
+const spare = 2
+const stride = 7
+
+// Whether a careful driver could get to each fixture, and to `spot` if there is one. They keep
+// square to the walls, and turn only where the chair could spin right round. That leaves enough
+// room for a route on any 3 cm grid, so the program mustn't miss such a layout. The site can't
+// have slanted walls.
+pub fn Course.is_easy(self, spot: Point?) -> Bool {
+  (door, chair) = (doorway(@site), @site.needs.chair)
+  anchor = spot else at(0, 0)
+  in_hall = List.filled_by(stride * door.length(), i => {
+    door.point(i / stride, -chair.length - i % stride)
+  })
+
+  starts =
+    in_hall.filter(axle => (axle.x - anchor.x) % stride == 0 and (axle.y - anchor.y) % stride == 0)
+  var pending = starts.map(axle => (axle, door.inward())), seen = Set<(Point, Point)>()
+  var visited = Set<Kind>(), is_at_spot = spot is none
+  while pending.pop() is some((axle, ahead)) {
+    if seen.has((axle, ahead)) { continue }
+    seen.add((axle, ahead))
+    if seen_from(door, rect(axle.x, axle.y, axle.x, axle.y)).top < -chair.length - stride {
+      continue
+    }
+
+    if @hits(F64(axle.x), F64(axle.y), angle_of(ahead), F64(spare)) { continue }
+
+    visited.extend(Kind.all.filter(kind => @is_parked(kind, axle, ahead, 1)))
+    is_at_spot = is_at_spot or axle == spot
+    if visited.size == Kind.all.size and is_at_spot { return true }
+    for way in [stride, -stride] {
+      pending.push((at(axle.x + way * ahead.x, axle.y + way * ahead.y), ahead))
+    }
+
+    if @can_spin(axle) { pending.push((axle, at(-ahead.y, ahead.x))) }
+  }
+
+  false
+}
+
+fn Course.can_spin(self, axle: Point) -> Bool {
+  chair = @site.needs.chair
+  reach = F64(max(chair.axle, chair.length - chair.axle))
+  radius = (reach * reach + F64(chair.width * chair.width) / 4.0).sqrt()
+  @edges.all(edge => edge.distance_to(axle) > radius + F64(2 * spare))
+}

@@ -133,7 +133,7 @@ pub fn has_room_for(site: Site, swing: Swing, bodies: [Rect], circle: Circle) ->
 }
 
 // A fixture in its place. `back` runs along its wall, from the left of someone who sits on it.
-pub data Stand { back: Edge, body: Rect, front: Rect, transfer: Rect?, outlet: Point }
+pub data Stand { wall: Int, back: Edge, body: Rect, front: Rect, transfer: Rect?, outlet: Point }
 
 pub fn Stand.boxes(self) -> List<Rect> {
   if @transfer is some(space) { [@body, @front, space] } else { [@body, @front] }
@@ -158,12 +158,13 @@ pub fn stands(site: Site, swing: Swing, kind: Kind) -> List<Stand> {
   threshold = doorway(site).box(0, 0, doorway(site).length(), 1)
 
   var found = List<Stand>()
-  for wall in edges_of(site.corners) {
+  for index, wall in edges_of(site.corners) {
     if wall.from.x != wall.to.x and wall.from.y != wall.to.y { continue }
     for start in 0..=wall.length() - size.width {
       back = Edge { from: wall.point(start, 0), to: wall.point(start + size.width, 0) }
       for shift in shifts {
         stand = Stand {
+          wall: index,
           back,
           body: back.box(0, 0, size.width, size.depth),
           front: back.box(shift, size.depth, front.width, front.depth),

@@ -1,9 +1,12 @@
 // Reads a report's words and numbers back, as a volunteer who builds from them would.
 import ./door { Swing }
+import ./driving { Course }
 import ./geometry { Circle, Point, Rect }
 import ./model { Stand }
+import ./report { Report }
 import ./room { Kind }
 import ./samples { at, rect }
+import ./search
 import ./sites { Site }
 
 // `stands` are in the order of Kind.all.
@@ -50,9 +53,33 @@ table swing_in(line: Str) -> Swing? {
   else                                   => none
 }
 
+// Returns what's printed for the site, once the models have passed each plan and its trip.
+pub fn read_plans(site: Site, count: Int) -> List<Printed> {
+  plans = search.best_plans(site.survey(), count)
+  text = Report.of_plans(plans).text()
+
+  // A plan has a title, a drawing and some lines. A drawing may have blank lines in it.
+  paragraphs = text.split_text("\n\n").list()
+  titles = paragraphs.filter(paragraph => paragraph.starts_with("Plan "))
+  descriptions = paragraphs.filter(paragraph => paragraph.starts_with("The toilet "))
+  expect titles.size == plans.size and descriptions.size == plans.size
+
+  var found = List<Printed>()
+  for i, plan in plans {
+    printed = read_back(site, descriptions[i])
+    expect numbers(titles[i], "Plan #: # cm of new pipe") == [i + 1, printed.pipe]
+    course = Course.new(site, printed.swing, printed.stands)
+    expect course.allows(plan.trip)
+    expect descriptions[i].ends_with(course.closing_words(plan.trip))
+    found.push(printed)
+  }
+
+  found
+}
+
 // Reads the lines below one drawing, and fails the test unless what they say can be built on this
 // site, by all the rules for a layout.
-pub fn read_back(site: Site, paragraph: Str) -> Printed {
+fn read_back(site: Site, paragraph: Str) -> Printed {
   lines = paragraph.lines()
   swing = lines.filter_map(swing_in).first() else panic("the door isn't described")
   expect site.swings.has(swing)

@@ -3,37 +3,13 @@ import ./driving { Course }
 import ./layout { Layout }
 import ./needs { Needs }
 import ./pilot { Pilot }
-import ./printed { Printed, numbers, read_back }
+import ./printed { read_plans }
 import ./room { Drain }
 import ./samples { at, rect }
 import ./search
 import ./sites { Site, real_site }
 
 const bungalow: Str = embed "../examples/bungalow.json"
-
-// Returns what's printed for the site, once the models have passed each plan and its trip.
-fn read_plans(site: Site, count: Int) -> List<Printed> {
-  plans = search.best_plans(site.survey(), count)
-  text = Report.of_plans(plans).text()
-
-  // A plan has a title, a drawing and some lines. A drawing may have blank lines in it.
-  paragraphs = text.split_text("\n\n").list()
-  titles = paragraphs.filter(paragraph => paragraph.starts_with("Plan "))
-  descriptions = paragraphs.filter(paragraph => paragraph.starts_with("The toilet "))
-  expect titles.size == plans.size and descriptions.size == plans.size
-
-  var found = List<Printed>()
-  for i, plan in plans {
-    printed = read_back(site, descriptions[i])
-    expect numbers(titles[i], "Plan #: # cm of new pipe") == [i + 1, printed.pipe]
-    course = Course.new(site, printed.swing, printed.stands)
-    expect course.allows(plan.trip)
-    expect descriptions[i].ends_with(course.closing_words(plan.trip))
-    found.push(printed)
-  }
-
-  found
-}
 
 test "each printed plan can be built and driven as it's worded, and the least pipe comes first" {
   set_time_limit(120s)
