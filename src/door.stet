@@ -1,4 +1,7 @@
-import ./geometry { Circle, Frame, Point, Rect }
+import ./geometry { Circle, Frame, Point, Rect, Speck, shared_speck }
+import ./proofs/squares { squares_keep_order, triangle_inequality, unscale }
+
+part proofs/door
 
 // Left and right are those of someone who's in the hall, facing into the room.
 pub table Swing | description: Str {
@@ -12,7 +15,37 @@ pub table Swing | description: Str {
 pub fn Swing.is_inward(self) -> Bool { self is :in_left | :in_right }
 
 // The frame is at the left end of the clear opening, and faces into the room.
-pub data Door { frame: Frame, width: Int, leaf: Int }
+pub data Door { frame: Frame, width: Int, leaf: Int } where 0 < width <= leaf
+
+// Whether the door passes over any of the square centimeter whose lower left corner is (x, y). This
+// and `passes_through` say what a swing is without `Door.arc`, which they're there to check.
+pub spec fn Door.passes_over(self, swing: Swing, x: Int, y: Int) -> Bool {
+  (right, ahead) = @frame.square_offset(x, y)
+  (along, out) = match swing {
+    :in_left => (right, ahead)
+    :in_right => (@width - 1 - right, ahead)
+    :out_left => (right, -2 - ahead)
+    :out_right => (@width - 1 - right, -2 - ahead)
+    :sliding => return false
+  }
+
+  along >= 0 and out >= 0 and along * along + out * out < @leaf * @leaf
+}
+
+pub spec fn Door.passes_through(self, swing: Swing, speck: Speck) -> Bool {
+  (along, out) = @hinge_offset(swing, speck)
+  leaf = @leaf * speck.scale
+  swing is not :sliding and along >= 0 and out >= 0 and along * along + out * out <= leaf * leaf
+}
+
+// How far a speck is from the hinge, along the shut door and out the way that it opens.
+pub spec fn Door.hinge_offset(self, swing: Swing, speck: Speck) -> (Int, Int) {
+  (right, ahead) = @frame.speck_offset(speck)
+  (
+    if swing is :in_left | :out_left { right } else { @width * speck.scale - right },
+    if swing is :in_left | :in_right { ahead } else { -speck.scale - ahead },
+  )
+}
 
 // The quarter of a disc that a door passes over: the part of `square` that's near its hinge.
 pub data Arc { hinge: Point, radius: Int, square: Rect }
@@ -32,8 +65,20 @@ pub fn Arc.overlaps(self, rect: Rect) -> Bool {
   rect.overlaps(@square) and rect.distance_squared(@hinge) < @radius * @radius
 }
 
+pub spec fn Arc.holds(self, speck: Speck) -> Bool {
+  radius = @radius * speck.scale
+  @square.holds(speck) and radius >= 0 and speck.distance_squared(@hinge) <= radius * radius
+}
+
 // A circle that overlaps both the square and the whole disc overlaps the quarter that they share.
 pub fn Arc.overlaps_circle(self, circle: Circle) -> Bool {
+  claim every speck: Speck {
+    if circle.holds(speck) and @holds(speck) { result }
+  } by {
+    shared_speck(circle, @square, speck)
+    near_hinge(self, circle, speck)
+  }
+
   widened = Circle { ..circle, diameter: circle.diameter + 2 * @radius }
   circle.overlaps(@square) and widened.overlaps(Rect.between(@hinge, @hinge))
 }
@@ -53,7 +98,21 @@ pub fn Door.arc(self, swing: Swing) -> Arc? {
 }
 
 pub fn Door.sweeps(self, swing: Swing, rect: Rect) -> Bool {
+  claim every x: Int, y: Int {
+    if rect.covers(x, y) and @passes_over(swing, x, y) { result }
+  }
+
   @arc(swing) is some(arc) and arc.overlaps(rect)
+}
+
+pub fn Door.sweeps_circle(self, swing: Swing, circle: Circle) -> Bool {
+  claim every speck: Speck {
+    if circle.holds(speck) and @passes_through(swing, speck) { result }
+  } by {
+    arc_holds(self, swing, speck)
+  }
+
+  @arc(swing) is some(arc) and arc.overlaps_circle(circle)
 }
 
 // An inward door stands open at a right angle, just beside the clear opening.

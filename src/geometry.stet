@@ -1,4 +1,7 @@
 // Shapes on the floor, in whole centimeters. Seen from above, x runs right and y runs up.
+import ./proofs/squares { squares_keep_order, unscale }
+
+part proofs/geometry
 
 pub data Point { x: Int, y: Int }
 
@@ -69,7 +72,35 @@ pub spec fn Circle.touches(self, x: Int, y: Int) -> Bool {
   4 * (across * across + up * up) < @diameter * @diameter
 }
 
+// A point that needn't be on a whole centimeter. It's at (x / scale, y / scale).
+pub spec data Speck { x: Int, y: Int, scale: Int }
+
+// It's in the speck's own units.
+pub spec fn Speck.distance_squared(self, point: Point) -> Int {
+  (across, up) = (@x - point.x * @scale, @y - point.y * @scale)
+  across * across + up * up
+}
+
+pub spec fn Circle.holds(self, speck: Speck) -> Bool {
+  diameter = @diameter * speck.scale
+  speck.scale > 0 and diameter > 0 and 4 * speck.distance_squared(@center) < diameter * diameter
+}
+
+// A speck on the rectangle's edge counts too.
+pub spec fn Rect.holds(self, speck: Speck) -> Bool {
+  @left * speck.scale <= speck.x <= @right * speck.scale
+    and @bottom * speck.scale <= speck.y <= @top * speck.scale
+}
+
+spec fn gap(low: Int, high: Int, at: Int) -> Int { max(0, max(low - at, at - high)) }
+
+pub spec fn gap_squared(rect: Rect, point: Point) -> Int {
+  (across, up) = (gap(rect.left, rect.right, point.x), gap(rect.bottom, rect.top, point.y))
+  across * across + up * up
+}
+
 pub fn Circle.overlaps(self, rect: Rect) -> Bool {
+  claim result == (4 * gap_squared(rect, @center) < @diameter * @diameter)
   claim every x: Int, y: Int {
     if rect.covers(x, y) and @touches(x, y) { result }
   }
@@ -83,6 +114,30 @@ pub type Facing = east | north | west | south
 // Someone who stands at `origin` and looks toward `facing`. It converts between what's to their
 // right or ahead of them and the room's coordinates.
 pub data Frame { origin: Point, facing: Facing }
+
+// How far a speck is to the right and ahead, in its own units. Claims use this and `square_offset`
+// in place of the functions below, so that a slip in one of those can't change the claims too.
+pub spec fn Frame.speck_offset(self, speck: Speck) -> (Int, Int) {
+  (east, north) = (speck.x - @origin.x * speck.scale, speck.y - @origin.y * speck.scale)
+  match @facing {
+    :north => (east, north)
+    :east => (-north, east)
+    :south => (-east, -north)
+    :west => (north, -east)
+  }
+}
+
+// How many squares to the right and ahead the square centimeter with lower left corner (x, y) is.
+// The one that's just to the right of the origin and just ahead of it is (0, 0).
+pub spec fn Frame.square_offset(self, x: Int, y: Int) -> (Int, Int) {
+  (east, north) = (x - @origin.x, y - @origin.y)
+  match @facing {
+    :north => (east, north)
+    :east => (-1 - north, east)
+    :south => (-1 - east, -1 - north)
+    :west => (north, -1 - east)
+  }
+}
 
 pub fn Frame.point(self, right: Int, ahead: Int) -> Point {
   Point { x, y } = @origin

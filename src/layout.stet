@@ -1,6 +1,6 @@
 // Where the fixtures stand, and the rules that keep their clear spaces clear.
 import ./door { Swing }
-import ./geometry { Circle, Facing, Frame, Point, Rect }
+import ./geometry { Circle, Facing, Frame, Point, Rect, Speck }
 import ./needs { Needs, Side }
 import ./room { Kind, Room }
 
@@ -138,11 +138,12 @@ pub spec fn Layout.is_contested(self, room: Room, needs: Needs, x: Int, y: Int) 
   fixtures =
     Int(toilet.body.covers(x, y)) + Int(basin.body.covers(x, y)) + Int(shower.body.covers(x, y))
   is_space = toilet.keeps_clear(x, y) or basin.keeps_clear(x, y) or shower.keeps_clear(x, y)
-  is_swept = room.door.arc(@swing) is some(arc) and arc.passes_over(x, y)
+  is_swept = room.door.passes_over(@swing, x, y)
   is_solid = any solid in room.solids { solid.covers(x, y) }
   is_circle = @turning_circle(needs) is some(circle) and circle.touches(x, y)
 
   // The circle and the swing are both curved, so they can share a square without overlapping.
+  // `fits` has a finer claim for them.
   fixtures + Int(is_space) + Int(is_swept or is_solid) > 1
     or (is_circle and (fixtures > 0 or is_solid))
 }
@@ -159,6 +160,21 @@ pub fn Layout.fits(self, room: Room, needs: Needs) -> Bool {
   claim if result and needs.turning_circle is not none { @turning_circle(needs) is not none }
   claim if result {
     every x: Int, y: Int { not @is_contested(room, needs, x, y) }
+  }
+
+  claim if result and @turning_circle(needs) is some(circle) {
+    every speck: Speck {
+      not (circle.holds(speck) and room.door.passes_through(@swing, speck))
+    }
+  }
+
+  // The door can open all the way.
+  claim if result {
+    every x: Int, y: Int {
+      if room.door.passes_over(@swing, x, y) {
+        every solid in room.open_solids { not solid.covers(x, y) }
+      }
+    }
   }
 
   toilet = @footprint(needs, :toilet)

@@ -41,8 +41,8 @@ pub fn Room.new(
   }
 
   (frame, width) = find_opening(outline, door_ends.0, door_ends.1) else fail BadRoom.door_off_wall
+  if (leaf else width) < width { fail BadRoom.short_leaf }
   door = Door { frame, width, leaf: leaf else width }
-  if door.leaf < width { fail BadRoom.short_leaf }
 
   walls = outline.solids()
   Room {
@@ -83,7 +83,7 @@ pub fn Room.has_free(self, rect: Rect) -> Bool {
 // The same for a circle, which also has to be clear of the door's swing.
 pub fn Room.has_free_circle(self, circle: Circle, swing: Swing) -> Bool {
   @solids.all(solid => not circle.overlaps(solid))
-    and not (@door.arc(swing) is some(arc) and arc.overlaps_circle(circle))
+    and not @door.sweeps_circle(swing, circle)
     and @outline.surrounds(circle.center)
 }
 
