@@ -17,6 +17,13 @@ pub fn Swing.is_inward(self) -> Bool { self is :in_left | :in_right }
 // The frame is at the left end of the clear opening, and faces into the room.
 pub data Door { frame: Frame, width: Int, leaf: Int } where 0 < width <= leaf
 
+// Whether the square centimeter whose lower left corner is (x, y) is in line with the opening, and
+// this many squares into the room. Row -1 is the doorway itself.
+pub spec fn Door.spans(self, x: Int, y: Int, row: Int) -> Bool {
+  (right, ahead) = @frame.square_offset(x, y)
+  0 <= right < @width and ahead == row
+}
+
 // Whether the door passes over any of the square centimeter whose lower left corner is (x, y). This
 // and `passes_through` say what a swing is without `Door.arc`, which they're there to check.
 pub spec fn Door.passes_over(self, swing: Swing, x: Int, y: Int) -> Bool {

@@ -2,6 +2,7 @@
 import ./door { Swing }
 import ./geometry { Circle, Facing, Frame, Point, Rect, Speck }
 import ./needs { Needs, Side }
+import ./outline { Wall }
 import ./room { Kind, Room }
 
 // What the clear space in front of a fixture lines up with.
@@ -48,6 +49,44 @@ pub spec fn is_beside(space: Rect, body: Rect, facing: Facing, side: Side) -> Bo
   }
 }
 
+// How far beyond the front of `body` the nearest side of `space` is.
+pub spec fn gap_in_front(space: Rect, body: Rect, facing: Facing) -> Int {
+  match facing {
+    :north => space.bottom - body.top
+    :south => body.bottom - space.top
+    :east => space.left - body.right
+    :west => body.left - space.right
+  }
+}
+
+// How far `space` sticks out past each side of `body`.
+pub spec fn overhangs(space: Rect, body: Rect, facing: Facing) -> (Int, Int) {
+  if facing is :north | :south {
+    (body.left - space.left, space.right - body.right)
+  } else {
+    (body.bottom - space.bottom, space.top - body.top)
+  }
+}
+
+// Whether `space` begins at the front of `body`, and is centered on it to half a centimeter or,
+// if it may shift, lines up with one of its sides.
+spec fn is_in_front(space: Rect, body: Rect, facing: Facing, may_shift: Bool) -> Bool {
+  (one, other) = overhangs(space, body, facing)
+  gap_in_front(space, body, facing) == 0
+    and (-1 <= one - other <= 1 or (may_shift and (one == 0 or other == 0)))
+}
+
+// Whether all of the back of `body`, which looks toward `facing`, is against the wall.
+spec fn is_against(body: Rect, facing: Facing, wall: Wall) -> Bool {
+  Point { x, y } = wall.frame.origin
+  facing == wall.frame.facing and match facing {
+    :north => body.bottom == y and x <= body.left and body.right <= x + wall.length
+    :south => body.top == y and x - wall.length <= body.left and body.right <= x
+    :east => body.left == x and y - wall.length <= body.bottom and body.top <= y
+    :west => body.right == x and y <= body.bottom and body.top <= y + wall.length
+  }
+}
+
 spec fn has_size(rect: Rect, facing: Facing, width: Int, depth: Int) -> Bool {
   (across, up) = (rect.right - rect.left, rect.top - rect.bottom)
   if facing is :north | :south {
@@ -62,6 +101,7 @@ pub fn Placement.footprint(self, needs: Needs, kind: Kind) -> Footprint {
   spec facing = @frame.facing
   claim has_size(result.body, facing, asked.size.width, asked.size.depth)
   claim has_size(result.front, facing, asked.front.width, asked.front.depth)
+  claim is_in_front(result.front, result.body, facing, @align is not :middle)
   claim if kind is :toilet {
     result.transfer is some(space)
       and has_size(space, facing, needs.transfer.width, needs.transfer.depth)
@@ -107,6 +147,20 @@ pub fn Footprint.clashes_with(self, other: Footprint) -> Bool {
 
 // Whether a fixture could stand here if it were the only one.
 pub fn Placement.suits(self, room: Room, needs: Needs, kind: Kind, swing: Swing) -> Bool {
+  spec placed = @footprint(needs, kind)
+  claim if result {
+    any wall in room.outline.walls() { is_against(placed.body, @frame.facing, wall) }
+  }
+
+  claim if result {
+    is_in_front(placed.front, placed.body, @frame.facing, needs.fixture(kind).may_shift)
+  }
+
+  // It doesn't stand across the doorway.
+  claim if result {
+    every x: Int, y: Int { not (placed.body.covers(x, y) and room.door.spans(x, y, 0)) }
+  }
+
   fixture = needs.fixture(kind)
   footprint = @footprint(needs, kind)
   (@align is :middle or fixture.may_shift)
@@ -157,7 +211,14 @@ pub fn Layout.fits(self, room: Room, needs: Needs) -> Bool {
     }
   }
 
-  claim if result and needs.turning_circle is not none { @turning_circle(needs) is not none }
+  claim if result {
+    every kind: Kind { @placement(kind).suits(room, needs, kind, @swing) }
+  }
+
+  claim if result and needs.turning_circle is some(diameter) {
+    @turning_circle(needs) is some(circle) and circle.diameter == diameter
+  }
+
   claim if result {
     every x: Int, y: Int { not @is_contested(room, needs, x, y) }
   }
