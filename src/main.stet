@@ -8,10 +8,14 @@ import ./survey { Survey }
 import ./svg
 
 // What's offered as a plan is for the room and the needs that were read, so a closest attempt is
-// never passed off as one.
+// never passed off as one. Its door opens in a way that the survey accepts.
 claim before Report.of_plans(offered) {
   any Survey.read(_) returned survey {
-    every plan in offered { plan.room == survey.room and plan.needs == survey.needs }
+    every plan in offered {
+      plan.room == survey.room
+        and plan.needs == survey.needs
+        and survey.swings.has(plan.layout.swing)
+    }
   }
 }
 

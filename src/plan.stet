@@ -15,7 +15,9 @@ pub type Plan {
 
 pub fn Plan.checked(room: Room, needs: Needs, layout: Layout, trip: Trip) -> Plan? {
   claim (result is not none) == (layout.fits(room, needs) and trip.works(room, needs, layout))
-  claim if result is some(plan) { plan.room == room and plan.needs == needs }
+  claim if result is some(plan) {
+    plan.room == room and plan.needs == needs and plan.layout == layout
+  }
 
   if not layout.fits(room, needs) or not trip.works(room, needs, layout) { return none }
   Plan { room, needs, layout, trip }

@@ -16,6 +16,7 @@ import ./survey { Survey }
 pub fn best_plans(survey: Survey, count: Int) -> List<Plan> {
   // Each plan was checked against this room and these needs, and not against easier ones.
   claim every plan in result { plan.room == survey.room and plan.needs == survey.needs }
+  claim every plan in result { survey.swings.has(plan.layout.swing) }
 
   var search = Search.new(survey), plans = List<Plan>()
   while plans.size < count and search.next() is some(layout) {
@@ -68,6 +69,8 @@ type Search {
 }
 
 fn Search.new(survey: Survey) -> Search {
+  claim result.survey.swings == survey.swings
+
   var search = Search { survey }
   for index, swing in survey.swings {
     pilot = Pilot.new(survey.room, survey.needs, swing)
@@ -157,6 +160,9 @@ fn Search.consider(edit self, swing: Int, indexes: [Int; 3]) {
 
 // Returns the layout with the least pipe, of those on walls that no earlier one used.
 fn Search.next(edit self) -> Layout? {
+  claim @survey.swings == old @survey.swings
+  claim if result is some(layout) { @survey.swings.has(layout.swing) }
+
   while @families.pop(comes_first) is some(family) {
     walls = map_three(family.options, index => @options[index].wall)
     if @used_walls.has(walls) { continue }

@@ -59,6 +59,11 @@ data ToiletForm {
 } where outlet <= depth, "its outlet must be within its depth"
 
 pub fn Survey.read(text: Str) -> Survey {
+  claim if succeeds and json.decode_strict<SurveyForm>(text) returns entered {
+    result.needs.transfer_side == entered.toilet.transfer.side
+      and every swing in result.swings { entered.door.swings.has(swing) }
+  }
+
   form = json.decode_strict<SurveyForm>(text) catch e {
     fail BadSurvey { message: describe(e, text) }
   }
