@@ -60,9 +60,25 @@ pub fn Pose.frame(self) -> Frame? {
   }
 }
 
+// What `rect_at` means, spelled out for each heading so that it doesn't depend on Frame.
+pub spec fn Chair.stands_on(self, pose: Pose, rect: Rect) -> Bool {
+  Point { x, y } = pose.at
+  (back, nose, half) = (@axle, @length - @axle, (@width + 1) / 2)
+  reach = (x - rect.left, y - rect.bottom, rect.right - x, rect.top - y)
+  match pose.heading {
+    0 => reach == (back, half, nose, half)
+    6 => reach == (half, back, half, nose)
+    12 => reach == (nose, half, back, half)
+    18 => reach == (half, nose, half, back)
+    else => false
+  }
+}
+
 // The floor that the chair covers, if it's square to the axes. Half centimeters are rounded
 // outward.
 pub fn Chair.rect_at(self, pose: Pose) -> Rect? {
+  claim if result is some(rect) and @width > 0 and @length > 0 { @stands_on(pose, rect) }
+
   frame = try pose.frame()
   half = @width.ceil_div(2)
   frame.rect(-half, -@axle, 2 * half, @length)
@@ -74,41 +90,67 @@ pub fn Chair.radius(self) -> F64 {
   (reach * reach + F64(@width * @width) / 4.0).sqrt()
 }
 
+// Whether one pose follows from the other by a straight roll, or a turn on the spot to the next
+// heading.
+pub spec fn is_one_move(from: Pose, to: Pose) -> Bool {
+  along = direction(from.heading)
+  if from.heading == to.heading {
+    (to.at.x - from.at.x) * along.y == (to.at.y - from.at.y) * along.x
+  } else {
+    from.at == to.at and (to.heading - from.heading).abs() is 1 | 23
+  }
+}
+
 // Whether the chair can get from one pose to the other, in one roll or by turning to the next
 // heading, without overlapping any of `solids` on the way.
 pub fn Chair.can_move(self, from: Pose, to: Pose, solids: [Rect]) -> Bool {
-  if from.heading == to.heading { return @can_roll(from, to.at, solids) }
-  if from.at != to.at { return false }
-  if to.heading == left_of(from.heading) { return @can_turn_left(from, solids) }
-  from.heading == left_of(to.heading) and @can_turn_left(to, solids)
+  claim result == (is_one_move(from, to) and every solid in solids { @misses(from, to, solid) })
+
+  along = direction(from.heading)
+  is_possible = if from.heading == to.heading {
+    (to.at.x - from.at.x) * along.y == (to.at.y - from.at.y) * along.x
+  } else {
+    from.at == to.at
+      and (to.heading == left_of(from.heading) or to.heading == right_of(from.heading))
+  }
+
+  is_possible and solids.all(solid => @misses(from, to, solid))
+}
+
+// Whether the chair stays off `solid` all through one move. This is where the proofs about a trip
+// stop: it's in floating point, and only tested.
+pub fn Chair.misses(self, from: Pose, to: Pose, solid: Rect) -> Bool {
+  if from.heading == to.heading { return @roll_misses(from, to.at, solid) }
+  @left_turn_misses(if to.heading == left_of(from.heading) { from } else { to }, solid)
 }
 
 // This lets the chair touch a solid, despite rounding errors.
 const rounding_allowance = 1e-7
 
-fn Chair.can_roll(self, from: Pose, to: Point, solids: [Rect]) -> Bool {
+fn Chair.roll_misses(self, from: Pose, to: Point, solid: Rect) -> Bool {
   along = direction(from.heading)
   (across, up) = (to.x - from.at.x, to.y - from.at.y)
-  if across * along.y != up * along.x { return false }
-
   distance =
     F64(across * along.x + up * along.y) / F64(along.x * along.x + along.y * along.y).sqrt()
   var swept = @body(from.at, angle_of(from.heading), -rounding_allowance)
   swept.middle += distance / 2.0
   swept.half_length += distance.abs() / 2.0
-  solids.all(solid => not swept.overlaps(solid))
+  not swept.overlaps(solid)
 }
 
 // A turn is tried at so many angles that no part of the chair is ever more than this many
 // centimeters from where it is at one of them. The chair is enlarged by as much.
 const turn_margin = 0.1
 
-fn Chair.can_turn_left(self, from: Pose, solids: [Rect]) -> Bool {
-  turn = turn_after(from.heading)
+fn Chair.left_turn_misses(self, from: Pose, solid: Rect) -> Bool {
+  if F64(solid.distance_squared(from.at)).sqrt() > @radius() + 2.0 * turn_margin { return true }
+
+  (start, turn) = (angle_of(from.heading), turn_after(from.heading))
   steps = (turn * @radius() / (2.0 * turn_margin)).ceil().to_int() else panic("a chair has a size")
   for step in 0..=steps {
-    body = @body(from.at, angle_of(from.heading) + turn * F64(step) / F64(steps), turn_margin)
-    if solids.any(solid => body.overlaps(solid)) { return false }
+    if @body(from.at, start + turn * F64(step) / F64(steps), turn_margin).overlaps(solid) {
+      return false
+    }
   }
 
   true

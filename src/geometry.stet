@@ -23,6 +23,10 @@ pub spec fn Rect.covers(self, x: Int, y: Int) -> Bool {
   @left <= x < @right and @bottom <= y < @top
 }
 
+pub spec fn any_covers(rects: [Rect], x: Int, y: Int) -> Bool {
+  any rect in rects { rect.covers(x, y) }
+}
+
 // Rectangles that only touch don't overlap.
 pub fn Rect.overlaps(self, other: Rect) -> Bool {
   claim every x: Int, y: Int {

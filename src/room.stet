@@ -1,6 +1,6 @@
 // What's already there, and stays: the walls, the door, the drains and other obstacles.
 import ./door { Door, Swing }
-import ./geometry { Circle, Frame, Point, Rect }
+import ./geometry { Circle, Frame, Point, Rect, any_covers }
 import ./outline { Outline }
 
 pub type Kind = toilet | basin | shower
@@ -17,6 +17,13 @@ pub type Room {
   // The same, with a gap for the doorway.
   pub readonly open_solids: List<Rect>,
 }
+  claim @solids == @outline.solids() + @obstacles
+  claim every obstacle in @obstacles { @open_solids.has(obstacle) }
+
+  // Opening the door takes nothing out of the walls but the doorway.
+  claim every x: Int, y: Int {
+    if any_covers(@solids, x, y) and not @door.spans(x, y, -1) { any_covers(@open_solids, x, y) }
+  }
 
 pub type BadRoom = door_off_wall | short_leaf | no_drain(Kind)
 
@@ -67,11 +74,18 @@ fn find_opening(outline: Outline, from: Point, to: Point) -> (Frame, Int)? {
 }
 
 fn without_doorway(wall: Rect, door: Door) -> List<Rect> {
-  if not wall.contains(door.frame.rect(0, -1, door.width, 1)) { return [wall] }
-  span = door.frame.local_rect(wall)
-  before = door.frame.rect(span.left, -1, -span.left, 1)
-  after = door.frame.rect(door.width, -1, span.right - door.width, 1)
-  [before, after].filter(piece => not piece.is_empty())
+  claim every x: Int, y: Int {
+    if wall.covers(x, y) and not door.spans(x, y, -1) { any_covers(result, x, y) }
+  }
+
+  gap = door.frame.rect(0, -1, door.width, 1)
+  if not wall.contains(gap) { return [wall] }
+  [
+    Rect { ..wall, right: gap.left },
+    Rect { ..wall, left: gap.right },
+    Rect { ..gap, bottom: wall.bottom, top: gap.bottom },
+    Rect { ..gap, bottom: gap.top, top: wall.top },
+  ].filter(piece => not piece.is_empty())
 }
 
 // Whether `rect` is inside the room, and clear of its walls and obstacles.

@@ -32,6 +32,11 @@ test "the doorway is the only gap in the walls" {
   }
 }
 
+test "a tiny door at an inside corner doesn't take away the wall around the corner" {
+  room = room_with_door(at(150, 150), at(151, 150))
+  expect room.open_solids.any(solid => solid.overlaps(Rect.between(at(150, 200), at(151, 201))))
+}
+
 test "floor is free only inside the walls, and off the obstacles" {
   room = room_with_door(at(100, 0), at(180, 0), [Rect.between(at(0, 200), at(10, 260))])
   expect room.has_free(Rect.between(at(0, 0), at(300, 150)))
