@@ -4,7 +4,7 @@ import math { pi, tau }
 import ./geometry { Facing, Frame, Point, Rect }
 
 // `axle` is the distance from the back of the chair to its driving axle.
-pub data Chair { width: Int, length: Int, axle: Int }
+pub data Chair { width: Int, length: Int, axle: Int } where width > 0 and length > 0
 
 pub fn Chair.nose(self) -> Int { @length - @axle }
 
@@ -77,7 +77,7 @@ pub spec fn Chair.stands_on(self, pose: Pose, rect: Rect) -> Bool {
 // The floor that the chair covers, if it's square to the axes. Half centimeters are rounded
 // outward.
 pub fn Chair.rect_at(self, pose: Pose) -> Rect? {
-  claim if result is some(rect) and @width > 0 and @length > 0 { @stands_on(pose, rect) }
+  claim if result is some(rect) { @stands_on(pose, rect) }
 
   frame = try pose.frame()
   half = @width.ceil_div(2)

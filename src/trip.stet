@@ -1,9 +1,9 @@
 // What it takes for the chair to get to each fixture and back out. This only judges a trip, and
 // shares none of its collision tests with the code that finds one.
-import ./chair { Chair, Pose, direction, heading_of, opposite }
+import ./chair { Chair, Pose, direction, heading_of, is_one_move, opposite }
 import ./door { Door, Swing }
-import ./geometry { Facing, Rect }
-import ./layout { Layout, Placement }
+import ./geometry { Facing, Rect, any_covers }
+import ./layout { Layout, Placement, gap_in_front, overhangs }
 import ./needs { Needs, Side }
 import ./room { Kind, Room }
 
@@ -35,8 +35,24 @@ pub fn hall(door: Door, chair: Chair) -> Rect {
   door.frame.rect(0, -depth, door.width, depth)
 }
 
+// Whether the square centimeter at (x, y) is a wall, an obstacle, the open door, or the side of a
+// hall that's as wide as the doorway. This is what `barriers` has to cover.
+pub spec fn is_barred(room: Room, chair: Chair, swing: Swing, x: Int, y: Int) -> Bool {
+  door = room.door
+  (right, ahead) = door.frame.square_offset(x, y)
+  is_leaf = 0 <= ahead < door.leaf
+    and ((swing is :in_left and right == -1) or (swing is :in_right and right == door.width))
+  is_hall_side = -chair.length <= ahead < 0 and (right == -1 or right == door.width)
+  is_wall = any_covers(room.solids, x, y) and not door.spans(x, y, -1)
+  is_wall or any_covers(room.obstacles, x, y) or is_leaf or is_hall_side
+}
+
 // All that the chair can hit, apart from the fixtures. The door stays open for the whole trip.
 pub fn barriers(room: Room, chair: Chair, swing: Swing) -> List<Rect> {
+  claim every x: Int, y: Int {
+    if is_barred(room, chair, swing, x, y) { any_covers(result, x, y) }
+  }
+
   door = room.door
   depth = -door.frame.local_rect(hall(door, chair)).bottom
   var solids = room.open_solids + [
@@ -48,12 +64,22 @@ pub fn barriers(room: Room, chair: Chair, swing: Swing) -> List<Rect> {
   solids
 }
 
+// Whether all of the chair is outside the room, and in line with the doorway.
+pub spec fn is_outside(door: Door, chair: Chair, pose: Pose) -> Bool {
+  chair.rect_at(pose) is some(rect) and every x: Int, y: Int {
+    (right, ahead) = door.frame.square_offset(x, y)
+    if rect.covers(x, y) { ahead < 0 and 0 <= right < door.width }
+  }
+}
+
 pub fn is_in_hall(door: Door, chair: Chair, pose: Pose) -> Bool {
+  claim if result { is_outside(door, chair, pose) }
+
   chair.rect_at(pose) is some(rect) and hall(door, chair).contains(rect)
 }
 
 // Whether `chair` is wholly to this side of `toilet`, and within reach of it.
-spec fn is_on_side(chair: Rect, toilet: Rect, facing: Facing, side: Side) -> Bool {
+pub spec fn is_on_side(chair: Rect, toilet: Rect, facing: Facing, side: Side) -> Bool {
   gap = match (facing, side) {
     (:north, :left) | (:south, :right) => toilet.left - chair.right
     (:north, :right) | (:south, :left) => chair.left - toilet.right
@@ -62,6 +88,34 @@ spec fn is_on_side(chair: Rect, toilet: Rect, facing: Facing, side: Side) -> Boo
   }
 
   0 <= gap <= 10
+}
+
+// The heading of a chair that looks toward `facing`.
+pub spec fn looks_toward(pose: Pose, facing: Facing) -> Bool {
+  pose.heading == match facing {
+    :east => 0
+    :north => 6
+    :west => 12
+    :south => 18
+  }
+}
+
+// The rules for parking in NOTES.md, in terms of the rectangles that a plan shows.
+pub spec fn is_within_reach(needs: Needs, kind: Kind, placement: Placement, pose: Pose) -> Bool {
+  chair = needs.chair.rect_at(pose) else return false
+  (body, facing) = (placement.footprint(needs, kind).body, placement.frame.facing)
+  size = needs.fixture(kind).size
+  gap = gap_in_front(chair, body, facing)
+  (one, other) = overhangs(chair, body, facing)
+  match kind {
+    :toilet => is_on_side(chair, body, facing, needs.transfer_side)
+      and looks_toward(pose, facing)
+      and 0 <= gap + size.depth <= 10
+    :basin => 0 <= gap <= 10
+      and (one - other).abs() <= 20
+      and looks_toward(Pose { ..pose, heading: (pose.heading + 12) % 24 }, facing)
+    :shower => 0 <= gap <= 10 and (one - other).abs() <= max(size.width, 20)
+  }
 }
 
 // Whether the resident can use the fixture from here. They back in beside the toilet, face the
@@ -77,6 +131,8 @@ pub fn is_parked(needs: Needs, kind: Kind, placement: Placement, pose: Pose) -> 
         needs.transfer_side,
       )
   }
+
+  claim if result { is_within_reach(needs, kind, placement, pose) }
 
   rect = needs.chair.rect_at(pose) else return false
   chair = placement.frame.local_rect(rect)
@@ -94,21 +150,82 @@ pub fn is_parked(needs: Needs, kind: Kind, placement: Placement, pose: Pose) -> 
   }
 }
 
+pub spec fn is_clear_of_door(door: Door, swing: Swing, chair: Chair, pose: Pose) -> Bool {
+  chair.rect_at(pose) is some(rect) and every x: Int, y: Int {
+    if rect.covers(x, y) {
+      not door.passes_over(swing, x, y) and not door.spans(x, y, -1)
+    }
+  }
+}
+
 pub fn can_shut_door(door: Door, swing: Swing, chair: Chair, pose: Pose) -> Bool {
+  claim if result { is_clear_of_door(door, swing, chair, pose) }
+
   chair.rect_at(pose) is some(rect)
     and not door.sweeps(swing, rect)
     and not rect.overlaps(hall(door, chair))
 }
 
+// Whether the square centimeter at (x, y) has anything on it that the chair mustn't hit.
+pub spec fn is_in_the_way(room: Room, needs: Needs, layout: Layout, x: Int, y: Int) -> Bool {
+  is_barred(room, needs.chair, layout.swing, x, y)
+    or any kind: Kind { layout.footprint(needs, kind).body.covers(x, y) }
+}
+
+// Whether each square that's in the way is part of something that this move misses.
+pub spec fn is_safe(room: Room, needs: Needs, layout: Layout, from: Pose, to: Pose) -> Bool {
+  every x: Int, y: Int {
+    if is_in_the_way(room, needs, layout, x, y) {
+      any solid: Rect { solid.covers(x, y) and needs.chair.misses(from, to, solid) }
+    }
+  }
+}
+
+// All that the chair can hit.
+fn obstructions(room: Room, needs: Needs, layout: Layout) -> List<Rect> {
+  claim every x: Int, y: Int {
+    if is_in_the_way(room, needs, layout, x, y) { any_covers(result, x, y) }
+  }
+
+  barriers(room, needs.chair, layout.swing)
+    + Kind.all.map(kind => layout.footprint(needs, kind).body)
+}
+
 // Whether the chair comes in forwards, parks at each fixture and leaves, without hitting anything.
 pub fn Trip.works(self, room: Room, needs: Needs, layout: Layout) -> Bool {
+  claim if result {
+    @poses.first() is some(start)
+      and is_outside(room.door, needs.chair, start)
+      and looks_toward(start, room.door.frame.facing)
+  }
+
+  claim if result {
+    @poses.last() is some(end) and is_outside(room.door, needs.chair, end)
+  }
+
+  claim if result {
+    every kind: Kind {
+      any stop in @poses {
+        is_within_reach(needs, kind, layout.placement(kind), stop)
+          and is_clear_of_door(room.door, layout.swing, needs.chair, stop)
+      }
+    }
+  }
+
+  claim if result {
+    every i in 1..@poses.size { is_one_move(@poses[i - 1], @poses[i]) }
+  }
+
+  claim if result {
+    every i in 1..@poses.size { is_safe(room, needs, layout, @poses[i - 1], @poses[i]) }
+  }
+
   (door, chair) = (room.door, needs.chair)
   first = @poses.first() else return false
   last = @poses.last() else return false
   if not is_in_hall(door, chair, first) or not is_in_hall(door, chair, last) { return false }
   if first.heading != heading_of(door.frame.facing) or @stops.size != Kind.all.size { return false }
 
-  var solids = barriers(room, chair, layout.swing)
   for i, kind in Kind.all {
     stop = @stops[i]
     if not @poses.has(stop) or not is_parked(needs, kind, layout.placement(kind), stop) {
@@ -116,11 +233,28 @@ pub fn Trip.works(self, room: Room, needs: Needs, layout: Layout) -> Bool {
     }
 
     if not can_shut_door(door, layout.swing, chair, stop) { return false }
-    solids.push(layout.footprint(needs, kind).body)
   }
 
+  @hits_nothing(room, needs, layout)
+}
+
+fn Trip.hits_nothing(self, room: Room, needs: Needs, layout: Layout) -> Bool {
+  claim if result {
+    every i in 1..@poses.size {
+      is_one_move(@poses[i - 1], @poses[i])
+        and is_safe(room, needs, layout, @poses[i - 1], @poses[i])
+    }
+  }
+
+  solids = obstructions(room, needs, layout)
   for i in 1..@poses.size {
-    if not chair.can_move(@poses[i - 1], @poses[i], solids) { return false }
+    invariant every done in 1..i {
+      is_one_move(@poses[done - 1], @poses[done])
+        and is_safe(room, needs, layout, @poses[done - 1], @poses[done])
+    }
+
+    if not needs.chair.can_move(@poses[i - 1], @poses[i], solids) { return false }
+    prove is_safe(room, needs, layout, @poses[i - 1], @poses[i])
   }
 
   true
