@@ -1,12 +1,15 @@
 // Reads a report's words and numbers back, as a volunteer who builds from them would.
+import ./chair { Chair }
 import ./door { Swing }
 import ./driving { Course }
 import ./geometry { Circle, Point, Rect }
 import ./model { Stand }
+import ./needs { Needs, Space }
 import ./report { Report }
 import ./room { Kind }
 import ./samples { at, rect }
 import ./search
+import ./shortfall
 import ./sites { Site }
 
 // `stands` are in the order of Kind.all.
@@ -75,6 +78,70 @@ pub fn read_plans(site: Site, count: Int) -> List<Printed> {
   }
 
   found
+}
+
+// Reads a report that nothing fits, and returns the site with the smaller sizes that it gives. The
+// models have to pass the attempt at those sizes.
+pub fn read_shortfall(site: Site) -> Site {
+  survey = site.survey()
+  expect search.best_plans(survey, 1).is_empty()
+  attempt = shortfall.closest_attempt(survey) else panic("there's no attempt")
+  paragraphs = Report.of_shortfall(survey, attempt).text().split_text("\n\n").list()
+  notes = paragraphs[0].lines()
+
+  var smaller = site, lacks = List<Int>()
+  for line in notes.filter(note => note.starts_with("  ")) {
+    lacks.push(apply_lack(edit smaller.needs, line))
+  }
+
+  amount = if lacks.size == 1 { "" } else { " at worst, and {lacks.sum()} cm in all" }
+  expect numbers(notes[0], "No plan fits. The closest attempt lacks # cm{amount}.").first()
+    == lacks.max()
+
+  description = paragraphs.first_where(paragraph => paragraph.starts_with("The toilet "))
+    else panic("the attempt isn't described")
+  printed = read_back(smaller, description)
+  expect Course.new(smaller, printed.swing, printed.stands).allows(attempt.plan.trip)
+  smaller
+}
+
+// Makes the cut that this line asks for, and returns its size.
+fn apply_lack(edit needs: Needs, line: Str) -> Int {
+  [lack, available, asked] = line.words().filter_map(word => word.trim_suffix(".").to_int())
+    else panic("not three numbers: {line}")
+  expect lack == asked - available and lack > 0
+
+  (subject, _) = line.trim().cut_text(" lacks ")
+  is_width = line.contains(" cm wide")
+  cut = Cut { asked, available, is_width }
+  match subject {
+    "The chair's route" => {
+      var size = Space { width: needs.chair.width, depth: needs.chair.length }
+      cut.apply(edit size)
+      needs.chair = Chair { ..needs.chair, width: size.width, length: size.depth }
+    }
+    "The turning circle" => {
+      expect replace(edit needs.turning_circle, available) == asked
+    }
+    "The transfer space" => cut.apply(edit needs.transfer)
+    "The space in front of the toilet" => cut.apply(edit needs.toilet.front)
+    "The space in front of the basin" => cut.apply(edit needs.basin.front)
+    "The space in front of the shower" => cut.apply(edit needs.shower.front)
+    "The place for the toilet" => cut.apply(edit needs.toilet.size)
+    "The place for the basin" => cut.apply(edit needs.basin.size)
+    "The place for the shower" => cut.apply(edit needs.shower.size)
+    else => panic("no such thing: {line}")
+  }
+
+  lack
+}
+
+data Cut { asked: Int, available: Int, is_width: Bool }
+
+fn Cut.apply(self, edit space: Space) {
+  edit side = if @is_width { space.width } else { space.depth }
+  expect side == @asked
+  side = @available
 }
 
 // Reads the lines below one drawing, and fails the test unless what they say can be built on this

@@ -3,7 +3,7 @@ import ./driving { Course }
 import ./layout { Layout }
 import ./needs { Needs }
 import ./pilot { Pilot }
-import ./printed { read_plans }
+import ./printed { read_plans, read_shortfall }
 import ./room { Drain }
 import ./samples { at, rect }
 import ./search
@@ -73,4 +73,18 @@ test "the chair goes around the open door, and can't hit it unnoticed" {
   expect not Course.new(site, swing, printed.stands).allows(shortcut)
   expect shortcut.works(plan.room, plan.needs, Layout { ..plan.layout, swing: :sliding })
   expect not shortcut.works(plan.room, plan.needs, plan.layout)
+}
+
+test "a survey with the smaller sizes that a shortfall prints has a plan" {
+  set_time_limit(120s)
+  var site = real_site(0)
+  match each(0..5) {
+    0 => (site.needs.chair.width, site.needs.turning_circle) = (95, 150)
+    1 => (site.needs.transfer.depth, site.needs.turning_circle) = (400, none)
+    2 => site.needs.turning_circle = 300
+    3 => (site.needs.toilet.front.width, site.needs.basin.front.depth) = (400, 400)
+    else => site.needs.shower.size.width = 400
+  }
+
+  expect read_plans(read_shortfall(site), 1).size == 1
 }
