@@ -1,5 +1,5 @@
 import ./geometry { Circle, Frame, Point, Rect, Speck, shared_speck }
-import ./proofs/squares { squares_keep_order, triangle_inequality, unscale }
+import ./proofs/squares { squares_keep_order, triangle_inequality }
 
 part proofs/door
 

@@ -18,7 +18,6 @@ proof fn near_hinge(arc: Arc, circle: Circle, speck: Speck) {
     2 * (arc.hinge.y * scale - speck.y),
     2 * arc.radius * scale,
   )
-  unscale(4 * (across * across + up * up), reach * reach, scale * scale)
 }
 
 proof fn arc_holds(door: Door, swing: Swing, speck: Speck) {
@@ -29,7 +28,6 @@ proof fn arc_holds(door: Door, swing: Swing, speck: Speck) {
   leaf = door.leaf * speck.scale
   squares_keep_order(along, leaf)
   squares_keep_order(out, leaf)
-  prove along <= leaf and out <= leaf
   (hinge, start) = if swing is :in_left | :out_left {
     (0, 0)
   } else {
@@ -38,12 +36,10 @@ proof fn arc_holds(door: Door, swing: Swing, speck: Speck) {
 
   (face, back) = if swing.is_inward() { (0, 0) } else { (-1, -1 - door.leaf) }
   (right, ahead) = door.frame.speck_offset(speck)
-  prove start * speck.scale <= right <= (start + door.leaf) * speck.scale by { cases swing }
-  prove back * speck.scale <= ahead <= (back + door.leaf) * speck.scale by { cases swing }
   speck_in_rect(door.frame, start, back, door.leaf, speck)
   speck_distance(door.frame, hinge, face, speck)
   (across, up) = (right - hinge * speck.scale, ahead - face * speck.scale)
-  prove across * across + up * up == along * along + out * out by { cases swing }
+  prove across * across + up * up == along * along + out * out
 }
 
 proof fn speck_in_rect(frame: Frame, start: Int, back: Int, side: Int, speck: Speck) {
@@ -69,7 +65,5 @@ proof fn speck_distance(frame: Frame, right: Int, ahead: Int, speck: Speck) {
   spec offset = frame.speck_offset(speck)
   spec across = offset.0 - right * speck.scale
   spec up = offset.1 - ahead * speck.scale
-  claim speck.distance_squared(frame.point(right, ahead)) == across * across + up * up by {
-    cases frame.facing
-  }
+  claim speck.distance_squared(frame.point(right, ahead)) == across * across + up * up
 }

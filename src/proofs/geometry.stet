@@ -20,6 +20,5 @@ proof fn gap_is_least(low: Int, high: Int, at: Int, inside: Int, scale: Int) {
   claim least * least <= (inside - at * scale) * (inside - at * scale)
 
   distance = max(inside - at * scale, at * scale - inside)
-  prove 0 <= least <= distance
   squares_keep_order(least, distance)
 }
