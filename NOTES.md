@@ -3,7 +3,7 @@
 ## Open questions about the spec
 - **Whose left?** The transfer side is taken to be the resident's own, as they sit on the toilet with their back to the wall.
 - **May the chair roll into the shower, or under the basin?** The spec keeps clear spaces off every fixture, so all three are taken to be solid. That can refuse a room that a level-entry shower would rescue.
-- **Must the chair leave facing forwards?** It's taken that it may reverse out. It always comes in forwards, and never turns in the hall, which nobody has measured.
+- **Must the chair leave facing forwards?** It's taken that it may reverse out. It always comes in forwards. Nobody has measured the hall, so there it keeps to a strip as wide as the doorway.
 - **What does an attempt "lack"?** It's taken to be the least amount that, cut from every clear space and from the chair, lets a plan fit. That isn't how far a wall would have to move, so each size that falls short is listed too.
 
 ## Rules that must always hold
@@ -21,6 +21,7 @@
 - It faces the basin, within 10 cm of its front and of its middle.
 - It parks square to the shower, any way round, within 10 cm of its front and with its own middle within the shower's width.
 - Wherever it parks, it's clear of the doorway and the swing, so the door can be shut.
+- It starts square to the doorway, anywhere across its width. It can't go back out to line up afresh.
 - It rolls straight, or turns on the spot around the middle of its axle. It may touch things, but not overlap them.
 - A turning circle is centered on a whole centimeter, so an odd diameter needs 1 cm more between two walls. The chair has to be able to bring the middle of its axle within 1 cm each way of that center.
 - An inward door stands open at a right angle for the whole trip, and is in the chair's way.

@@ -107,10 +107,13 @@ fn with_turns(headings: u32, free: u32) -> u32 {
   }
 }
 
-pub fn Floor.explore(self, start: Pose) -> Reach {
+pub fn Floor.explore(self, starts: [Pose]) -> Reach {
   var headings = List.filled(@blocked.size, u32(0))
   var pending = List<(Int, u32)>()
-  @arrive(@grid.cell_at(start.at), start.heading, edit headings, edit pending)
+  for start in starts {
+    @arrive(@grid.cell_at(start.at), start.heading, edit headings, edit pending)
+  }
+
   while pending.pop() is some((cell, found)) {
     var rest = found
     while rest != 0 {
@@ -144,6 +147,10 @@ inline fn Floor.arrive(
 }
 
 pub fn Reach.has(self, point: Point) -> Bool { @headings[@grid.cell_at(point)] != 0 }
+
+pub fn Reach.has_pose(self, pose: Pose) -> Bool {
+  (@headings[@grid.cell_at(pose.at)] >> pose.heading & 1) != 0
+}
 
 // The poses with this heading whose axle is inside `area` or on its edge.
 pub data Berth { area: Rect, heading: Heading }

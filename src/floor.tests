@@ -22,7 +22,7 @@ const eastward = Pose { at: at(0, 0), heading: 0 }
 // Whether the chair can turn to face west, in a corridor with this much room on each side.
 fn can_turn_around(half_width: Int) -> Bool {
   bounds = rect(-30, -half_width, 300, half_width)
-  reach = floor_with(bounds, usual_chair, fence(bounds)).explore(eastward)
+  reach = floor_with(bounds, usual_chair, fence(bounds)).explore([eastward])
   not reach.poses_in(Berth { area: bounds, heading: 12 }).is_empty()
 }
 
@@ -54,7 +54,7 @@ test "a pose is reached exactly if there's a route to it, and the route hits not
   solids = fence(bounds) + posts.map(((x, y)) => rect(x, y, x + 5, y + 3))
   floor = floor_with(bounds, chair, solids)
   goal = Pose { at: at(Int(column) % 12 * pitch, Int(row) % 7 * pitch), heading }
-  is_reached = floor.explore(eastward)
+  is_reached = floor.explore([eastward])
       .poses_in(Berth { area: Rect.between(goal.at, goal.at), heading })
     == [goal]
   route = floor.route(eastward, [goal])

@@ -128,3 +128,9 @@ test "a layout that's planted on its own drains is found, with the largest circl
   expect sites.size >= 2
   for site in sites { expect read_plans(site, 1).map(plan => plan.pipe) == [0] }
 }
+
+// The toilet stands just inside the door, and juts 13 cm across it.
+test "a layout is found if the chair has to come in to one side of the doorway" {
+  site = planted_site(266) else panic("it has an easy layout")
+  expect read_plans(site, 1).map(plan => plan.pipe) == [0]
+}

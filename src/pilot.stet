@@ -2,7 +2,7 @@
 import ./chair { Heading, Pose, heading_of, opposite }
 import ./door { Swing }
 import ./floor { Berth, Floor, Reach, pitch }
-import ./geometry { Circle, Facing, Point, Rect }
+import ./geometry { Circle, Facing, Frame, Point, Rect }
 import ./layout { Footprint, Layout, Placement }
 import ./needs { Needs }
 import ./room { Kind, Room }
@@ -77,7 +77,8 @@ pub type Pilot {
   swing: Swing,
   floor: Floor,
   bare_reach: Reach,
-  start: Pose,
+  // Each place across the hall from which the chair could come in, the middle one first.
+  starts: List<Pose>,
   turning_cells: List<Point>,
 }
 
@@ -91,8 +92,14 @@ pub fn Pilot.new(room: Room, needs: Needs, swing: Swing) -> Pilot {
       and room.has_free_circle(circle_core(cell, diameter), swing)
   })
 
-  start = Pose { at, heading: heading_of(door.frame.facing) }
-  Pilot { room, needs, swing, floor, bare_reach: floor.explore(start), start, turning_cells }
+  middle = Frame { origin: at, facing: door.frame.facing }
+  most = door.width / 2 / pitch
+  starts = List
+    .filled_by(2 * most + 1, i => (i - most) * pitch)
+    .sorted_by(right => right.abs())
+    .map(right => Pose { at: middle.point(right, 0), heading: heading_of(middle.facing) })
+    .filter(start => is_in_hall(door, needs.chair, start))
+  Pilot { room, needs, swing, floor, bare_reach: floor.explore(starts), starts, turning_cells }
 }
 
 fn Pilot.furnished(self, stretches: [Stretch]) -> Floor {
@@ -127,10 +134,30 @@ pub fn Pilot.has_room_to_turn(self, stretches: [Stretch]) -> Bool {
   @needs.turning_circle is none or @spot_among(stretches, _ => true) is not none
 }
 
-// Returns none if no turning circle is needed, or the chair can't get to one.
+// Returns none if no turning circle is needed, or no trip could get to one.
 pub fn Pilot.turning_spot(self, stretches: [Stretch]) -> Point? {
-  reached = @furnished(stretches).explore(@start)
+  (_, reached) = try @way_in(@furnished(stretches), stretches)
   @spot_among(stretches, cell => reached.has(cell))
+}
+
+// The first start from which the chair can get to everything, and all that it reaches from there.
+// Something just inside the door can stop it from changing sides, so the middle may not do.
+fn Pilot.way_in(self, floor: Floor, stretches: [Stretch]) -> (Pose, Reach)? {
+  var untried = copy @starts
+  while not untried.is_empty() {
+    start = untried[0]
+    reached = floor.explore([start])
+    if @has_everything(reached, stretches) { return (start, reached) }
+    untried.retain(other => not reached.has_pose(other))
+  }
+
+  none
+}
+
+fn Pilot.has_everything(self, reached: Reach, stretches: [Stretch]) -> Bool {
+  stretches.all(stretch => not @stops(reached, stretch).is_empty())
+    and (@needs.turning_circle is none
+      or @spot_among(stretches, cell => reached.has(cell)) is not none)
 }
 
 fn Pilot.stops(self, reached: Reach, stretch: Stretch) -> List<Pose> {
@@ -146,10 +173,7 @@ pub fn Pilot.reaches_if_bare(self, kind: Kind, placement: Placement) -> Bool {
 // If this is false, no choice of placements from these stretches has both a trip and any turning
 // circle that's needed. If none of them has any slack, and this is true, it has both.
 pub fn Pilot.may_reach(self, stretches: [Stretch]) -> Bool {
-  reached = @furnished(stretches).explore(@start)
-  needs_circle = @needs.turning_circle is not none
-  if needs_circle and @spot_among(stretches, cell => reached.has(cell)) is none { return false }
-  stretches.all(stretch => not @stops(reached, stretch).is_empty())
+  @way_in(@furnished(stretches), stretches) is not none
 }
 
 fn stretches_of(layout: Layout) -> List<Stretch> {
@@ -161,8 +185,8 @@ pub fn Pilot.has_trip(self, layout: Layout) -> Bool { @may_reach(stretches_of(la
 pub fn Pilot.trip(self, layout: Layout) -> Trip? {
   stretches = stretches_of(layout)
   floor = @furnished(stretches)
-  reached = floor.explore(@start)
-  var trip = Trip { poses: [@start], stops: [] }, now = @start
+  (start, reached) = try @way_in(floor, stretches)
+  var trip = Trip { poses: [start], stops: [] }, now = start
   for stretch in stretches {
     leg = try floor.route(now, @stops(reached, stretch))
     now = leg[leg.size - 1]
@@ -177,7 +201,8 @@ pub fn Pilot.trip(self, layout: Layout) -> Trip? {
 
 fn Pilot.exits(self, reached: Reach) -> List<Pose> {
   area = hall(@room.door, @needs.chair)
-  headings = [@start.heading, opposite(@start.heading)]
+  inward = heading_of(@room.door.frame.facing)
+  headings = [inward, opposite(inward)]
   poses = headings.flat_map(heading => reached.poses_in(Berth { area, heading }))
   poses.filter(pose => is_in_hall(@room.door, @needs.chair, pose))
 }

@@ -88,3 +88,13 @@ test "a turning circle counts only if the chair can get to it" {
     expect (pilot.turning_spot(stretches) is not none) == is_passable
   }
 }
+
+// The doorway runs from x = 100 to 180, and the chair is 66 cm wide.
+test "the chair comes in to one side, if a post just inside the door is in the way of the middle" {
+  (post, x) = each((rect(90, 1, 112, 9), 146), (rect(168, 1, 190, 9), 134))
+  room = plain_room(300, 300, [post])
+  layout = Layout { ..roomy_layout, swing: :sliding }
+  trip = Pilot.new(room, usual_needs, :sliding).trip(layout) else panic("68 cm is enough")
+  expect trip.poses[0].at.x == x
+  expect trip.works(room, usual_needs, layout)
+}
