@@ -19,7 +19,7 @@
 - No two plans have all three fixtures on the same walls. Of two with as much pipe, the one whose swing is listed first wins.
 - The chair backs in beside the toilet, within 10 cm of it and of the wall behind.
 - It faces the basin, within 10 cm of its front and of its middle.
-- It parks square to the shower, any way round, within 10 cm of its front and with its own middle within the shower's width.
+- It parks square to the shower, any way round, within 10 cm of its front and with its own middle within the shower's width, or within 10 cm of the shower's middle.
 - Wherever it parks, it's clear of the doorway and the swing, so the door can be shut.
 - It starts square to the doorway, anywhere across its width. It can't go back out to line up afresh.
 - It rolls straight, or turns on the spot around the middle of its axle. It may touch things, but not overlap them.
