@@ -1,7 +1,7 @@
 import ./door { Swing }
 import ./driving { Course }
 import ./layout { Layout }
-import ./needs { Needs }
+import ./needs { Needs, Space }
 import ./pilot { Pilot }
 import ./printed { read_plans, read_shortfall }
 import ./room { Drain }
@@ -87,4 +87,27 @@ test "a survey with the smaller sizes that a shortfall prints has a plan" {
   }
 
   expect read_plans(read_shortfall(site), 1).size == 1
+}
+
+// The shower stands behind the screen, which leaves its first 80 cm open.
+test "the chair parks at a shower's opening, and not behind the screen beside it" {
+  var site = Site {
+    corners: [at(0, 0), at(330, 0), at(330, 300), at(0, 300)],
+    obstacles: [rect(80, 219, 165, 224)],
+    drains: [
+      Drain { at: at(330, 100), serves: [:toilet] },
+      Drain { at: at(0, 100), serves: [:basin] },
+      Drain { at: at(80, 255), serves: [:shower] },
+    ],
+    door: (at(90, 0), at(172, 0)),
+    leaf: 82,
+    needs: Survey.read(bungalow).needs,
+  }
+
+  site.needs.shower.size = Space { width: 160, depth: 76 }
+  site.needs.shower.front.width = 80
+  [plan] = search.best_plans(site.survey(), 1) else panic("there's plenty of room")
+  expect plan.layout.footprint(plan.needs, :shower).body == rect(0, 224, 160, 300)
+  parked = plan.needs.chair.rect_at(plan.trip.stops[2]) else panic("it parks square")
+  expect parked.right <= 80
 }
