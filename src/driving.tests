@@ -152,7 +152,25 @@ fn Course.is_parked(self, kind: Kind, axle: Point, ahead: Point, margin: Int) ->
   }
 
   larger = rect(box.left - margin, box.bottom - margin, box.right + margin, box.top + margin)
-  is_near and model.is_free(@site, @swing, larger)
+  is_near and model.is_free(@site, @swing, larger) and @can_lean_over(kind, larger)
+}
+
+// Whether the floor is clear from a chair that's near the fixture, straight across to it.
+fn Course.can_lean_over(self, kind: Kind, box: Rect) -> Bool {
+  stand = @stands[Int(kind)]
+  (chair, body) = (seen_from(stand.back, box), seen_from(stand.back, stand.body))
+  gap = if kind is not :toilet {
+    rect(max(chair.left, 0), body.top, min(chair.right, body.right), chair.bottom)
+  } else if @site.needs.transfer_side is :left {
+    rect(chair.right, chair.bottom, 0, min(chair.top, body.top))
+  } else {
+    rect(body.right, chair.bottom, chair.left, min(chair.top, body.top))
+  }
+
+  // The door is shut by now, so its swing doesn't count.
+  (width, depth) = (gap.right - gap.left, gap.top - gap.bottom)
+  min(width, depth) <= 0
+    or model.is_free(@site, :sliding, stand.back.box(gap.left, gap.bottom, width, depth))
 }
 
 // Whether the chair comes in forwards, parks at each fixture and leaves, without hitting anything.

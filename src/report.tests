@@ -111,3 +111,28 @@ test "the chair parks at a shower's opening, and not behind the screen beside it
   parked = plan.needs.chair.rect_at(plan.trip.stops[2]) else panic("it parks square")
   expect parked.right <= 80
 }
+
+// Each fixture is drawn to its first place by a drain. Then the adviser asks for less space by one
+// of them, and a screen goes up beside that space, over the fixture's middle.
+test "whichever fixture is partly screened, nothing is between it and the parked chair" {
+  set_time_limit(120s)
+  var site = real_site(each(0..4))
+  [first] = read_plans(site, 1) else panic("there's plenty of room")
+  site.drains = Kind.all.map(kind => Drain { at: first.stands[Int(kind)].outlet, serves: [kind] })
+
+  screened = each(Kind.all)
+  back = first.stands[Int(screened)].back
+  Space { width, depth } = site.needs.fixture(screened).size
+  if screened is :toilet {
+    site.needs.transfer.depth = 20
+    site.obstacles.push(
+      back.box(if site.needs.transfer_side is :left { -1 } else { width }, 20, 1, 30)
+    )
+  } else {
+    site.needs.fixture(screened).front.width = 20
+    site.needs.fixture(screened).may_shift = true
+    site.obstacles.push(back.box(20, depth, width - 20, 1))
+  }
+
+  expect read_plans(site, 1).size == 1
+}

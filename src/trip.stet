@@ -150,6 +150,21 @@ pub fn is_parked(needs: Needs, kind: Kind, placement: Placement, pose: Pose) -> 
   }
 }
 
+// Whether a line along an axis from `a` to `b` can cross the square centimeter at (x, y).
+pub spec fn is_between(a: Rect, b: Rect, x: Int, y: Int) -> Bool {
+  shares_column = a.left <= x < a.right and b.left <= x < b.right
+  shares_row = a.bottom <= y < a.top and b.bottom <= y < b.top
+  (shares_column and (a.top <= y < b.bottom or b.top <= y < a.bottom))
+    or (shares_row and (a.right <= x < b.left or b.right <= x < a.left))
+}
+
+// Whether no wall or obstacle stands between the chair and the fixture.
+pub spec fn is_unscreened(room: Room, fixture: Rect, chair: Chair, pose: Pose) -> Bool {
+  chair.rect_at(pose) is some(rect) and every x: Int, y: Int {
+    if is_between(rect, fixture, x, y) { not any_covers(room.solids, x, y) }
+  }
+}
+
 pub spec fn is_clear_of_door(door: Door, swing: Swing, chair: Chair, pose: Pose) -> Bool {
   chair.rect_at(pose) is some(rect) and every x: Int, y: Int {
     if rect.covers(x, y) {
@@ -207,6 +222,7 @@ pub fn Trip.works(self, room: Room, needs: Needs, layout: Layout) -> Bool {
     every kind: Kind {
       any stop in @poses {
         is_within_reach(needs, kind, layout.placement(kind), stop)
+          and is_unscreened(room, layout.footprint(needs, kind).body, needs.chair, stop)
           and is_clear_of_door(room.door, layout.swing, needs.chair, stop)
       }
     }
