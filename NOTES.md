@@ -20,7 +20,7 @@
 - The chair backs in beside the toilet, within 10 cm of it and of the wall behind.
 - It faces the basin, within 10 cm of its front and of its middle.
 - It parks square to the shower, any way round, within 10 cm of its front and with its own middle within the shower's width, or within 10 cm of the shower's middle.
-- Wherever it parks, it's clear of the doorway and the swing, so the door can be shut.
+- Wherever it parks, it's clear of the doorway and the swing, so the door can be shut. No wall or obstacle stands between any part of it and the fixture.
 - It starts square to the doorway, anywhere across its width. It can't go back out to line up afresh.
 - It rolls straight, or turns on the spot around the middle of its axle. It may touch things, but not overlap them.
 - A turning circle is centered on a whole centimeter, so an odd diameter needs 1 cm more between two walls. The chair has to be able to bring the middle of its axle within 1 cm each way of that center.

@@ -50,6 +50,12 @@ pub fn Rect.intersection(self, other: Rect) -> Rect {
   }
 }
 
+// The floor between two rectangles that don't overlap.
+pub fn Rect.gap_to(self, other: Rect) -> Rect {
+  Rect { left, bottom, right, top } = @intersection(other)
+  Rect.between(Point { x: left, y: bottom }, Point { x: right, y: top })
+}
+
 // The smallest rectangle that contains both.
 pub fn Rect.hull(self, other: Rect) -> Rect {
   Rect {

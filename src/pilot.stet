@@ -6,7 +6,7 @@ import ./geometry { Circle, Facing, Frame, Point, Rect }
 import ./layout { Footprint, Layout, Placement }
 import ./needs { Needs }
 import ./room { Kind, Room }
-import ./trip { Trip, barriers, can_shut_door, hall, is_in_hall, reach }
+import ./trip { Trip, barriers, can_reach_across, can_shut_door, hall, is_in_hall, reach }
 
 // A fixture at `first`, or at any whole centimeter up to `slack` further to its right.
 pub data Stretch { kind: Kind, first: Placement, slack: Int = 0 }
@@ -155,19 +155,30 @@ fn Pilot.way_in(self, floor: Floor, stretches: [Stretch]) -> (Pose, Reach)? {
 }
 
 fn Pilot.has_everything(self, reached: Reach, stretches: [Stretch]) -> Bool {
-  stretches.all(stretch => not @stops(reached, stretch).is_empty())
+  stretches.all(stretch => @has_stop(reached, stretch))
     and (@needs.turning_circle is none
       or @spot_among(stretches, cell => reached.has(cell)) is not none)
 }
 
 fn Pilot.stops(self, reached: Reach, stretch: Stretch) -> List<Pose> {
   poses = stretch.berths(@needs).flat_map(berth => reached.poses_in(berth))
-  poses.filter(pose => can_shut_door(@room.door, @swing, @needs.chair, pose))
+  poses.filter(pose => @may_stop(stretch, pose))
+}
+
+fn Pilot.has_stop(self, reached: Reach, stretch: Stretch) -> Bool {
+  stretch.berths(@needs).any(berth => reached.poses_in(berth).any(pose => @may_stop(stretch, pose)))
+}
+
+// What's between the chair and the fixture is only known once the stretch has no slack.
+fn Pilot.may_stop(self, stretch: Stretch, pose: Pose) -> Bool {
+  body = stretch.first.footprint(@needs, stretch.kind).body
+  can_shut_door(@room.door, @swing, @needs.chair, pose)
+    and (stretch.slack > 0 or can_reach_across(@room, body, @needs.chair, pose))
 }
 
 // Whether the chair could get to this placement if no fixture were in its way. This is quick.
 pub fn Pilot.reaches_if_bare(self, kind: Kind, placement: Placement) -> Bool {
-  not @stops(@bare_reach, Stretch { kind, first: placement }).is_empty()
+  @has_stop(@bare_reach, Stretch { kind, first: placement })
 }
 
 // If this is false, no choice of placements from these stretches has both a trip and any turning

@@ -165,6 +165,15 @@ pub spec fn is_unscreened(room: Room, fixture: Rect, chair: Chair, pose: Pose) -
   }
 }
 
+// A clear space may be narrower than its fixture, so being near the fixture isn't enough.
+pub fn can_reach_across(room: Room, fixture: Rect, chair: Chair, pose: Pose) -> Bool {
+  claim if result { is_unscreened(room, fixture, chair, pose) }
+
+  rect = chair.rect_at(pose) else return false
+  gap = rect.gap_to(fixture)
+  room.solids.all(solid => not solid.overlaps(gap))
+}
+
 pub spec fn is_clear_of_door(door: Door, swing: Swing, chair: Chair, pose: Pose) -> Bool {
   chair.rect_at(pose) is some(rect) and every x: Int, y: Int {
     if rect.covers(x, y) {
@@ -248,6 +257,8 @@ pub fn Trip.works(self, room: Room, needs: Needs, layout: Layout) -> Bool {
       return false
     }
 
+    body = layout.footprint(needs, kind).body
+    if not can_reach_across(room, body, chair, stop) { return false }
     if not can_shut_door(door, layout.swing, chair, stop) { return false }
   }
 
