@@ -95,3 +95,14 @@ test "a turning circle is in the room, and clear of the fixtures and the door's 
   expect room.has_free_circle(Circle { center: at(100, 155), diameter: 150 }, :in_left)
   expect not room.has_free_circle(Circle { center: at(100, 154), diameter: 150 }, :in_left)
 }
+
+// The doorway begins at x = 100, so the open door takes the floor from x = 99.
+test "nothing is put where the door stands open" {
+  room = plain_room(300, 300)
+  var needs = usual_needs
+  needs.basin.front.width = 50
+  expect placed(49, 0, :north).suits(room, needs, :basin, :in_left)
+  expect not placed(50, 0, :north).suits(room, needs, :basin, :in_left)
+  expect room.has_free_circle(Circle { center: at(59, 50), diameter: 80 }, :in_left)
+  expect not room.has_free_circle(Circle { center: at(60, 50), diameter: 80 }, :in_left)
+}
