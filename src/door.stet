@@ -39,6 +39,13 @@ pub spec fn Door.passes_over(self, swing: Swing, x: Int, y: Int) -> Bool {
   along >= 0 and out >= 0 and along * along + out * out < @leaf * @leaf
 }
 
+// Whether the open door stands on the square centimeter whose lower left corner is (x, y).
+pub spec fn Door.rests_on(self, swing: Swing, x: Int, y: Int) -> Bool {
+  (right, ahead) = @frame.square_offset(x, y)
+  0 <= ahead < @leaf
+    and ((swing is :in_left and right == -1) or (swing is :in_right and right == @width))
+}
+
 pub spec fn Door.passes_through(self, swing: Swing, speck: Speck) -> Bool {
   (along, out) = @hinge_offset(swing, speck)
   leaf = @leaf * speck.scale

@@ -193,7 +193,7 @@ pub spec fn Layout.is_contested(self, room: Room, needs: Needs, x: Int, y: Int) 
     Int(toilet.body.covers(x, y)) + Int(basin.body.covers(x, y)) + Int(shower.body.covers(x, y))
   is_space = toilet.keeps_clear(x, y) or basin.keeps_clear(x, y) or shower.keeps_clear(x, y)
   is_swept = room.door.passes_over(@swing, x, y)
-  is_solid = any solid in room.solids { solid.covers(x, y) }
+  is_solid = room.door.rests_on(@swing, x, y) or any solid in room.solids { solid.covers(x, y) }
   is_circle = @turning_circle(needs) is some(circle) and circle.touches(x, y)
 
   // The circle and the swing are both curved, so they can share a square without overlapping.

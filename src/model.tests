@@ -98,8 +98,18 @@ pub fn is_swept(site: Site, swing: Swing, box: Rect) -> Bool {
     and (nearest.x - hinge.x).pow(2) + (nearest.y - hinge.y).pow(2) < site.leaf.pow(2)
 }
 
+// The obstacles, and an inward door where it stands open.
+fn standing(site: Site, swing: Swing) -> List<Rect> {
+  door = doorway(site)
+  match swing {
+    :in_left => site.obstacles + [door.box(-1, 0, 1, site.leaf)]
+    :in_right => site.obstacles + [door.box(door.length(), 0, 1, site.leaf)]
+    :out_left | :out_right | :sliding => site.obstacles
+  }
+}
+
 pub fn is_free(site: Site, swing: Swing, box: Rect) -> Bool {
-  not site.obstacles.any(obstacle => share_floor(obstacle, box))
+  not standing(site, swing).any(obstacle => share_floor(obstacle, box))
     and not is_swept(site, swing, box)
     and not edges_of(site.corners).any(wall => wall.cuts(box))
     and is_indoors(site, box)
@@ -111,7 +121,7 @@ pub fn clearance(site: Site, swing: Swing, bodies: [Rect], center: Point) -> F64
   if not is_free(site, swing, dot) or bodies.any(body => share_floor(body, dot)) { return 0.0 }
 
   var edges = edges_of(site.corners), nearest = F64.infinity()
-  for box in site.obstacles + bodies { edges.append(edges_of(corners_of(box))) }
+  for box in standing(site, swing) + bodies { edges.append(edges_of(corners_of(box))) }
   if swept_square(site, swing) is some((hinge, square)) {
     edges.append(
       edges_of(corners_of(square)).filter(edge => hinge == edge.from or hinge == edge.to)

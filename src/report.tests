@@ -136,3 +136,15 @@ test "whichever fixture is partly screened, nothing is between it and the parked
 
   expect read_plans(site, 1).size == 1
 }
+
+test "a drain at the hinge draws no fixture or clear space onto the open door" {
+  set_time_limit(120s)
+  var site = real_site(each(0..4))
+  (swing, hinge) = each((Swing.in_left, site.door.0), (Swing.in_right, site.door.1))
+  drawn = each(Kind.all)
+  for edit drain in site.drains { drain.serves.retain(kind => kind != drawn) }
+  site.drains.push(Drain { at: hinge, serves: [drawn] })
+  site.swings = [swing]
+  site.needs.turning_circle = none
+  expect read_plans(site, 1).size == 1
+}

@@ -40,8 +40,7 @@ pub fn hall(door: Door, chair: Chair) -> Rect {
 pub spec fn is_barred(room: Room, chair: Chair, swing: Swing, x: Int, y: Int) -> Bool {
   door = room.door
   (right, ahead) = door.frame.square_offset(x, y)
-  is_leaf = 0 <= ahead < door.leaf
-    and ((swing is :in_left and right == -1) or (swing is :in_right and right == door.width))
+  is_leaf = door.rests_on(swing, x, y)
   is_hall_side = -chair.length <= ahead < 0 and (right == -1 or right == door.width)
   is_wall = any_covers(room.solids, x, y) and not door.spans(x, y, -1)
   is_wall or any_covers(room.obstacles, x, y) or is_leaf or is_hall_side
