@@ -24,7 +24,7 @@
 - It starts square to the doorway, anywhere across its width. It can't go back out to line up afresh.
 - It rolls straight, or turns on the spot around the middle of its axle. It may touch things, but not overlap them.
 - A turning circle is centered on a whole centimeter, so an odd diameter needs 1 cm more between two walls. The chair has to be able to bring the middle of its axle within 1 cm each way of that center.
-- An inward door stands open at a right angle for the whole trip, and is in the chair's way.
+- An inward door stands open at a right angle for the whole trip, on a strip 1 cm thick beside the opening. The chair, the fixtures and the clear spaces all keep off that strip, but a wall or an obstacle may be flush with the opening.
 - A swing that hits a wall or an obstacle isn't tried. If they all do, the survey is refused.
 - No fixture stands across the doorway or around a corner.
 - A slanted wall is treated as steps, which take up to 2 cm of the room.

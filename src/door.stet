@@ -119,7 +119,7 @@ pub fn Door.sweeps(self, swing: Swing, rect: Rect) -> Bool {
   @arc(swing) is some(arc) and arc.overlaps(rect)
 }
 
-pub fn Door.sweeps_circle(self, swing: Swing, circle: Circle) -> Bool {
+fn Door.sweeps_circle(self, swing: Swing, circle: Circle) -> Bool {
   claim every speck: Speck {
     if circle.holds(speck) and @passes_through(swing, speck) { result }
   } by {
@@ -136,6 +136,23 @@ pub fn Door.open_leaf(self, swing: Swing) -> Rect? {
     :in_right => @frame.rect(@width, 0, 1, @leaf)
     :out_left | :out_right | :sliding => none
   }
+}
+
+// Whether the door needs any of `rect`, to swing or to stand open.
+pub fn Door.takes(self, swing: Swing, rect: Rect) -> Bool {
+  claim every x: Int, y: Int {
+    if rect.covers(x, y) and (@passes_over(swing, x, y) or @rests_on(swing, x, y)) { result }
+  }
+
+  @sweeps(swing, rect) or (@open_leaf(swing) is some(leaf) and leaf.overlaps(rect))
+}
+
+pub fn Door.takes_circle(self, swing: Swing, circle: Circle) -> Bool {
+  claim every x: Int, y: Int {
+    if circle.touches(x, y) and @rests_on(swing, x, y) { result }
+  }
+
+  @sweeps_circle(swing, circle) or (@open_leaf(swing) is some(leaf) and circle.overlaps(leaf))
 }
 
 // The first centimeter of floor inside the opening.

@@ -166,7 +166,7 @@ pub fn Placement.suits(self, room: Room, needs: Needs, kind: Kind, swing: Swing)
   (@align is :middle or fixture.may_shift)
     and room.outline.walls().any(wall => wall.backs(@frame, fixture.size.width))
     and not footprint.body.overlaps(room.door.threshold())
-    and footprint.rects().all(rect => room.has_free(rect) and not room.door.sweeps(swing, rect))
+    and footprint.rects().all(rect => room.has_free(rect) and not room.door.takes(swing, rect))
 }
 
 pub fn Layout.footprint(self, needs: Needs, kind: Kind) -> Footprint {

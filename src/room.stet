@@ -94,10 +94,10 @@ pub fn Room.has_free(self, rect: Rect) -> Bool {
     and @outline.surrounds(Point { x: rect.left, y: rect.bottom })
 }
 
-// The same for a circle, which also has to be clear of the door's swing.
+// The same for a circle, which also has to be clear of the door.
 pub fn Room.has_free_circle(self, circle: Circle, swing: Swing) -> Bool {
   @solids.all(solid => not circle.overlaps(solid))
-    and not @door.sweeps_circle(swing, circle)
+    and not @door.takes_circle(swing, circle)
     and @outline.surrounds(circle.center)
 }
 
