@@ -148,3 +148,12 @@ test "a drain at the hinge draws no fixture or clear space onto the open door" {
   site.needs.turning_circle = none
   expect read_plans(site, 1).size == 1
 }
+
+test "a shortfall's sizes can be entered, even if they cut a fixture short of its outlet" {
+  set_time_limit(120s)
+  var site = real_site(0)
+  (site.needs.shower.size.depth, site.needs.shower.outlet) = (400, 390)
+  site.needs.turning_circle = none
+  smaller = read_shortfall(site)
+  expect smaller.survey().needs.shower.outlet == smaller.needs.shower.size.depth
+}
