@@ -87,21 +87,25 @@ pub fn read_shortfall(site: Site) -> Site {
   expect search.best_plans(survey, 1).is_empty()
   attempt = shortfall.closest_attempt(survey) else panic("there's no attempt")
   paragraphs = Report.of_shortfall(survey, attempt).text().split_text("\n\n").list()
-  notes = paragraphs[0].lines()
+  smaller = Site { ..site, needs: read_needs(site.needs, paragraphs[0]) }
+  description = paragraphs.first_where(paragraph => paragraph.starts_with("The toilet "))
+    else panic("the attempt isn't described")
+  printed = read_back(smaller, description)
+  expect Course.new(smaller, printed.swing, printed.stands).allows(attempt.plan.trip)
+  smaller
+}
 
-  var smaller = site, lacks = List<Int>()
+// Reads the first paragraph of such a report, and returns the needs with each change that it names.
+pub fn read_needs(asked: Needs, paragraph: Str) -> Needs {
+  notes = paragraph.lines()
+  var smaller = asked, lacks = List<Int>()
   for line in notes.filter(note => note.starts_with("  ")) {
-    lacks.push(apply_lack(edit smaller.needs, line))
+    lacks.push(apply_lack(edit smaller, line))
   }
 
   amount = if lacks.size == 1 { "" } else { " at worst, and {lacks.sum()} cm in all" }
   expect numbers(notes[0], "No plan fits. The closest attempt lacks # cm{amount}.").first()
     == lacks.max()
-
-  description = paragraphs.first_where(paragraph => paragraph.starts_with("The toilet "))
-    else panic("the attempt isn't described")
-  printed = read_back(smaller, description)
-  expect Course.new(smaller, printed.swing, printed.stands).allows(attempt.plan.trip)
   smaller
 }
 

@@ -3,9 +3,9 @@ import ./driving { Course }
 import ./layout { Layout }
 import ./needs { Needs, Space }
 import ./pilot { Pilot }
-import ./printed { read_plans, read_shortfall }
+import ./printed { read_needs, read_plans, read_shortfall }
 import ./room { Drain }
-import ./samples { at, rect }
+import ./samples { at, rect, toy_survey }
 import ./search
 import ./sites { Site, real_site }
 
@@ -156,4 +156,24 @@ test "a shortfall's sizes can be entered, even if they cut a fixture short of it
   site.needs.turning_circle = none
   smaller = read_shortfall(site)
   expect smaller.survey().needs.shower.outlet == smaller.needs.shower.size.depth
+}
+
+// With the axle and the outlets right at the front, any cut in length has to move them.
+test "a shortfall tells of every way in which its attempt differs from the survey" {
+  set_time_limit(120s)
+  var survey = toy_survey(each(0..4))
+  if each(true, false) {
+    survey.needs.chair.length = 50
+  } else {
+    survey.needs.fixture(each(Kind.all)).size.depth = 36
+  }
+
+  survey.needs.chair.axle = survey.needs.chair.length
+  for kind in Kind.all {
+    survey.needs.fixture(kind).outlet = survey.needs.fixture(kind).size.depth
+  }
+
+  attempt = shortfall.closest_attempt(survey) else panic("there's no attempt")
+  (notes, _) = Report.of_shortfall(survey, attempt).text().cut_text("\n\n")
+  expect read_needs(survey.needs, notes) == attempt.plan.needs
 }
