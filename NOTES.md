@@ -28,5 +28,5 @@
 - A swing that hits a wall or an obstacle isn't tried. If they all do, the survey is refused.
 - No fixture stands across the doorway or around a corner.
 - A slanted wall is treated as steps, which take up to 2 cm of the room.
-- In the closest attempt, sizes are given back where they can be, in this order: fixtures, chair, transfer space, front spaces, turning circle. A fixture is only cut if the three wouldn't fit even with a tiny chair and tiny spaces. The chair is shortened from its front.
+- In the closest attempt, sizes are given back where they can be, in this order: fixtures, chair, transfer space, front spaces, turning circle. A fixture is only cut if the three wouldn't fit even with a tiny chair and tiny spaces. The chair is shortened from its front. A cut that goes past the axle or an outlet moves that too, and the report says so.
 - `--svg` replaces its file, unless that's the survey. It's written for a closest attempt too.

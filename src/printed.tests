@@ -103,6 +103,10 @@ pub fn read_needs(asked: Needs, paragraph: Str) -> Needs {
     lacks.push(apply_lack(edit smaller, line))
   }
 
+  for line in notes.filter(note => note.starts_with("That puts ")) {
+    apply_move(edit smaller, line)
+  }
+
   amount = if lacks.size == 1 { "" } else { " at worst, and {lacks.sum()} cm in all" }
   expect numbers(notes[0], "No plan fits. The closest attempt lacks # cm{amount}.").first()
     == lacks.max()
@@ -138,6 +142,16 @@ fn apply_lack(edit needs: Needs, line: Str) -> Int {
   }
 
   lack
+}
+
+fn apply_move(edit needs: Needs, line: Str) {
+  if Kind.all.first_where(kind => line.contains(kind.name)) is some(kind) {
+    found = numbers(line, "That puts the {kind.name}'s outlet # cm from the wall, not #.")
+    expect replace(edit needs.fixture(kind).outlet, found[0]) == found[1]
+  } else {
+    found = numbers(line, "That puts the chair's axle # cm from its back, not #.")
+    expect replace(edit needs.chair.axle, found[0]) == found[1]
+  }
 }
 
 data Cut { asked: Int, available: Int, is_width: Bool }

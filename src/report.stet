@@ -1,6 +1,7 @@
 // The words that go with each drawing.
 import ./chair { heading_of }
 import ./geometry { Facing, Point, Rect }
+import ./needs { Needs }
 import ./plan { Plan }
 import ./room { Kind, Room }
 import ./shortfall { Attempt, Lack, Measure }
@@ -38,6 +39,7 @@ pub fn Report.of_shortfall(survey: Survey, closest: Attempt?) -> Report {
   amount = if total == worst { "{worst} cm" } else { "{worst} cm at worst, and {total} cm in all" }
   var notes: List<Text> = ["No plan fits. The closest attempt lacks {amount}."]
   for lack in attempt.lacks { notes.push("  {describe_lack(lack)}") }
+  notes.append(describe_moves(survey.needs, attempt.plan.needs))
   notes.append(hints(survey))
 
   title = "Closest attempt, drawn with those smaller sizes. DO NOT BUILD IT."
@@ -76,6 +78,24 @@ fn describe_lack(lack: Lack) -> Text {
   }
 
   "{subject} lacks {lack.centimeters()} cm: {detail}, not {lack.asked}."
+}
+
+// A cut that goes past the chair's axle or a fixture's outlet moves that too.
+fn describe_moves(asked: Needs, smaller: Needs) -> List<Text> {
+  var lines = List<Text>()
+  (axle, moved_axle) = (asked.chair.axle, smaller.chair.axle)
+  if moved_axle != axle {
+    lines.push("That puts the chair's axle {moved_axle} cm from its back, not {axle}.")
+  }
+
+  for kind in Kind.all {
+    (outlet, moved) = (asked.fixture(kind).outlet, smaller.fixture(kind).outlet)
+    if moved != outlet {
+      lines.push("That puts the {kind.name}'s outlet {moved} cm from the wall, not {outlet}.")
+    }
+  }
+
+  lines
 }
 
 table wall_behind(facing: Facing) -> Str {
