@@ -254,7 +254,18 @@ pub fn Layout.fits(self, room: Room, needs: Needs) -> Bool {
 // New pipe runs parallel to the walls, from a fixture's outlet to its drain.
 pub data Pipe { outlet: Point, drain: Point }
 
-pub fn Pipe.length(self) -> Int { @outlet.square_distance_to(@drain) }
+pub fn Pipe.length(self) -> Int {
+  spec span = Rect.between(@outlet, @drain)
+  claim result == (span.right - span.left) + (span.top - span.bottom)
+
+  @outlet.square_distance_to(@drain)
+}
+
+spec fn is_outlet_of(body: Rect, facing: Facing, point: Point, behind_front: Int) -> Bool {
+  dot = Rect { left: point.x, bottom: point.y, right: point.x, top: point.y }
+  (one, other) = overhangs(dot, body, facing)
+  gap_in_front(dot, body, facing) == -behind_front and -1 <= one - other <= 1
+}
 
 pub fn Placement.pipe(self, room: Room, needs: Needs, kind: Kind) -> Pipe {
   claim any drain in room.drains { drain.serves.has(kind) and drain.at == result.drain }
@@ -263,6 +274,11 @@ pub fn Placement.pipe(self, room: Room, needs: Needs, kind: Kind) -> Pipe {
       result.length() <= result.outlet.square_distance_to(drain.at)
     }
   }
+
+  // The outlet is as far from the wall as the survey says, and centered to half a centimeter.
+  spec body = @footprint(needs, kind).body
+  spec asked = needs.fixture(kind)
+  claim is_outlet_of(body, @frame.facing, result.outlet, asked.size.depth - asked.outlet)
 
   fixture = needs.fixture(kind)
   outlet = @frame.point(fixture.size.width / 2, fixture.outlet)

@@ -58,10 +58,37 @@ data ToiletForm {
   transfer: TransferForm,
 } where outlet <= depth, "its outlet must be within its depth"
 
+spec fn has_sizes(fixture: Fixture, width: Int, depth: Int, outlet: Int, front: FrontForm) -> Bool {
+  (fixture.size.width, fixture.size.depth, fixture.outlet) == (width, depth, outlet)
+    and (fixture.front.width, fixture.front.depth) == (front.width, front.depth)
+    and fixture.may_shift == front.may_shift
+}
+
+spec fn SurveyForm.asks_for(self, needs: Needs) -> Bool {
+  (chair, transfer) = (needs.chair, needs.transfer)
+  has_sizes(needs.fixture(:toilet), @toilet.width, @toilet.depth, @toilet.outlet, @toilet.front)
+    and has_sizes(needs.fixture(:basin), @basin.width, @basin.depth, @basin.outlet, @basin.front)
+    and has_sizes(
+      needs.fixture(:shower),
+      @shower.width,
+      @shower.depth,
+      @shower.outlet,
+      @shower.front,
+    )
+    and (transfer.width, transfer.depth) == (@toilet.transfer.width, @toilet.transfer.depth)
+    and (chair.width, chair.length, chair.axle) == (@chair.width, @chair.length, @chair.axle)
+    and needs.turning_circle == @turning_circle
+}
+
 pub fn Survey.read(text: Str) -> Survey {
   claim if succeeds and json.decode_strict<SurveyForm>(text) returns entered {
     result.needs.transfer_side == entered.toilet.transfer.side
       and every swing in result.swings { entered.door.swings.has(swing) }
+  }
+
+  // The claims about a plan get their sizes from `needs`, so this ties them to the file.
+  claim if succeeds and json.decode_strict<SurveyForm>(text) returns entered {
+    entered.asks_for(result.needs)
   }
 
   form = json.decode_strict<SurveyForm>(text) catch e {
