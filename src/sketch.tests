@@ -1,5 +1,8 @@
 import ./pilot { Pilot }
+import ./printed { read_plans }
 import ./samples { plain_room, rect, roomy_layout, usual_needs }
+import ./search
+import ./sites { Site, real_site }
 
 const expected: Str = embed "../test/roomy.txt"
 
@@ -8,4 +11,32 @@ test "a plan is drawn from above, with y running up" {
   trip = Pilot.new(room, usual_needs, roomy_layout.swing).trip(roomy_layout) else panic("no trip")
   plan = Plan.checked(room, usual_needs, roomy_layout, trip) else panic("no plan")
   expect "{draw(plan)}\n" == expected
+}
+
+// With no swing outside the walls, the room's top left corner is one character in and one down.
+test "the drawing has each fixture and the transfer space just where the words put them" {
+  site = Site { ..real_site(each(0..4)), swings: [:sliding] }
+  [printed] = read_plans(site, 1) else panic("there's plenty of room")
+  lines = draw(search.best_plans(site.survey(), 1)[0]).lines()
+  expect lines.last() == "Each character is 5 cm wide and 10 cm tall."
+
+  left = site.corners.map(corner => corner.x).min() else panic("it has corners")
+  top = site.corners.map(corner => corner.y).max() else panic("it has corners")
+  [toilet, basin, shower] = printed.stands else panic("there are three")
+  transfer = toilet.transfer else panic("a toilet has one")
+  marked: List<(u8, Rect)> = [
+    ('T', toilet.body),
+    ('B', basin.body),
+    ('S', shower.body),
+    (':', transfer),
+  ]
+  for row, line in lines[..lines.size - 1] {
+    for column, character in line.bytes {
+      if character is '*' | '@' | 'O' | '#' { continue }
+      (x, y) = (left + 5 * column - 3, top - 10 * row + 5)
+      for (mark, box) in marked {
+        expect (character == mark) == (box.left <= x < box.right and box.bottom <= y < box.top)
+      }
+    }
+  }
 }
