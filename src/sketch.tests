@@ -1,6 +1,7 @@
+import ./layout { Layout }
 import ./pilot { Pilot }
 import ./printed { read_plans }
-import ./samples { plain_room, rect, roomy_layout, usual_needs }
+import ./samples { placed, plain_room, rect, roomy_layout, usual_needs }
 import ./search
 import ./sites { Site, real_site }
 
@@ -40,3 +41,21 @@ test "the drawing has each fixture and the transfer space just where the words p
     }
   }
 }
+
+// The room is 9 m wide, so a character is 24 cm tall. The `shallow` fixture is only 20 cm deep.
+fn coarse_drawing(depth: Int, shallow: Kind) -> Text {
+  room = plain_room(900, depth)
+  var needs = usual_needs
+  needs.fixture(shallow).size.depth = 20
+  layout = Layout {
+    swing: :sliding,
+    toilet: placed(300, 0, :north),
+    basin: placed(450, 0, :north),
+    shower: placed(600, 0, :north),
+  }
+
+  trip = Pilot.new(room, needs, :sliding).trip(layout) else panic("no trip")
+  draw(Plan.checked(room, needs, layout, trip) else panic("no plan"))
+}
+
+test "a shallow basin is drawn in a wide room" { expect coarse_drawing(321, :basin).contains("B") }
