@@ -59,3 +59,9 @@ fn coarse_drawing(depth: Int, shallow: Kind) -> Text {
 }
 
 test "a shallow basin is drawn in a wide room" { expect coarse_drawing(321, :basin).contains("B") }
+
+test "every fixture is drawn, wherever the rows of characters fall" {
+  set_time_limit(120s)
+  drawing = coarse_drawing(297 + 4 * each(0..6), each(Kind.all))
+  expect ["T", "B", "S"].all(mark => drawing.contains(mark))
+}
