@@ -16,6 +16,8 @@ pub fn Rect.between(a: Point, b: Point) -> Rect {
   Rect { left: min(a.x, b.x), bottom: min(a.y, b.y), right: max(a.x, b.x), top: max(a.y, b.y) }
 }
 
+pub fn Rect.middle(self) -> Point { Point { x: (@left + @right) / 2, y: (@bottom + @top) / 2 } }
+
 pub fn Rect.is_empty(self) -> Bool { @left >= @right or @bottom >= @top }
 
 // Whether this covers the square centimeter whose lower left corner is (x, y).

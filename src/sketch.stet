@@ -60,6 +60,11 @@ fn Canvas.dot(edit self, mark: u8, point: Point) {
   character = mark
 }
 
+// In a wide room, a rectangle can fall between the middles of two characters.
+fn Canvas.show_if_missing(edit self, mark: u8, rect: Rect) {
+  if not @rows.any(row => row.has(mark)) { @dot(mark, rect.middle()) }
+}
+
 fn Canvas.line(edit self, mark: u8, from: Point, to: Point) {
   steps = max(from.square_distance_to(to) / @width, 1)
   for step in 0..=steps {
@@ -94,6 +99,7 @@ pub fn draw(plan: Plan) -> Text {
 
   for stop in plan.trip.stops { canvas.dot('@', stop.at) }
   for drain in room.drains { canvas.dot('O', drain.at) }
+  for i, kind in Kind.all { canvas.show_if_missing(letter(kind), footprints[i].body) }
 
   lines = canvas.rows.map(row => "{row.utf8_lossy().trim_end()}\n")
   "{lines.join("")}Each character is {canvas.width} cm wide and {2 * canvas.width} cm tall."

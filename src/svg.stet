@@ -96,8 +96,7 @@ fn View.dot(edit self, at: Point, radius: Int, color: Str) {
 
 // It goes a little below the middle, where a shower's outlet would hide it.
 fn View.label(edit self, rect: Rect, text: Str) {
-  Point { x, y } =
-    @pixel(Point { x: (rect.left + rect.right) / 2, y: (rect.bottom + rect.top) / 2 })
+  Point { x, y } = @pixel(rect.middle())
   @shapes.push("<text x='{x}' y='{y + line_height}' text-anchor='middle'>{text}</text>\n")
 }
 
