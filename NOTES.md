@@ -5,6 +5,10 @@
 - **May the chair roll into the shower, or under the basin?** The spec keeps clear spaces off every fixture, so all three are taken to be solid. That can refuse a room that a level-entry shower would rescue.
 - **Must the chair leave facing forwards?** It's taken that it may reverse out. It always comes in forwards. Nobody has measured the hall, so there it keeps to a strip as wide as the doorway.
 - **What does an attempt "lack"?** It's taken to be the least amount that, cut from every clear space and from the chair, lets a plan fit. That isn't how far a wall would have to move, so each size that falls short is listed too.
+- **Should a closest attempt cut the fixtures sooner?** They keep their sizes as long as any chair could pass, even one 4 cm wide. So with the bungalow's needs, a room 135 cm square lacks 75 cm, while one 131 cm square lacks 33. Cutting everything together would make rooms comparable, but would often ask for smaller fixtures.
+- **How exactly can the resident drive?** Routes keep to a 3 cm grid, and rules 5 and 6 go by the routes on it. Of 200 random rooms, a 1 cm grid saved pipe in 18, by up to 67 cm, and found a plan in one that had lacked 1 cm. It took three times as long, and its routes need driving to the centimeter.
+- **How thick is the open door?** It's taken to be 1 cm, with no handle, and hinged at the very end of the clear opening. A real one takes several centimeters more beside the hinge. The survey could ask for that.
+- **Must the chair park on the adviser's clear space?** It's taken that it needn't. At a wide shower with a narrow space, it may park at any part of the front that's open.
 
 ## Rules that must always hold
 1. No clear space is ever taken up by a fixture, a wall or the door's swing.
@@ -23,6 +27,7 @@
 - Wherever it parks, it's clear of the doorway and the swing, so the door can be shut. No wall or obstacle stands between any part of it and the fixture.
 - It starts square to the doorway, anywhere across its width. It can't go back out to line up afresh.
 - It rolls straight, or turns on the spot around the middle of its axle. It may touch things, but not overlap them.
+- In the doorway and where it parks, a chair of odd width counts as half a centimeter wider on each side. So it needs a doorway 1 cm wider than itself.
 - A turning circle is centered on a whole centimeter, so an odd diameter needs 1 cm more between two walls. The chair has to be able to bring the middle of its axle within 1 cm each way of that center.
 - An inward door stands open at a right angle for the whole trip, on a strip 1 cm thick beside the opening. The chair, the fixtures and the clear spaces all keep off that strip, but a wall or an obstacle may be flush with the opening.
 - A swing that hits a wall or an obstacle isn't tried. If they all do, the survey is refused.
