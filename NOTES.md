@@ -1,29 +1,28 @@
 # Notes
 
 ## Open questions about the spec
-- **Whose left?** The transfer side is taken to be the resident's own, as they sit on the toilet with their back to the wall.
-- **May the chair roll into the shower, or under the basin?** The spec keeps clear spaces off every fixture, so all three are taken to be solid. That can refuse a room that a level-entry shower would rescue.
-- **Must the chair leave facing forwards?** It's taken that it may reverse out. It always comes in forwards. Nobody has measured the hall, so there it keeps to a strip as wide as the doorway.
 - **What does an attempt "lack"?** It's taken to be the least amount that, cut from every clear space and from the chair, lets a plan fit. That isn't how far a wall would have to move, so each size that falls short is listed too.
 - **Should a closest attempt cut the fixtures sooner?** They keep their sizes as long as any chair could pass, even one 4 cm wide. So with the bungalow's needs, a room 135 cm square lacks 75 cm, while one 131 cm square lacks 33. Cutting everything together would make rooms comparable, but would often ask for smaller fixtures.
-- **How exactly can the resident drive?** Routes keep to a 3 cm grid, and rules 5 and 6 go by the routes on it. Of 200 random rooms, a 1 cm grid saved pipe in 18, by up to 67 cm, and found a plan in one that had lacked 1 cm. It took three times as long, and its routes need driving to the centimeter.
 - **How thick is the open door?** It's taken to be 1 cm, with no handle, and hinged at the very end of the clear opening. A real one takes several centimeters more beside the hinge. The survey could ask for that.
-- **Must the chair park on the adviser's clear space?** It's taken that it needn't. At a wide shower with a narrow space, it may park at any part of the front that's open.
 
 ## Rules that must always hold
 1. No clear space is ever taken up by a fixture, a wall or the door's swing.
 2. Every fixture stands inside the room with its back to a wall, clear of the others and of the door.
 3. In every plan I'm offered, my chair can get from the door to each fixture and back out without hitting anything.
 4. The toilet's transfer space is on the side that I need.
-5. The first plan is the one that needs the least new pipe.
-6. If nothing fits, I'm told how many centimeters are lacking, and that attempt is never passed off as a plan.
+5. The first plan is the one that needs the least new pipe, going by the routes on the 3 cm grid.
+6. If nothing fits, going by the routes on the 3 cm grid, I'm told how many centimeters are lacking, and that attempt is never passed off as a plan.
 
 ## Other rules
 - New pipe is the sum of three runs, each parallel to the axes, from a fixture's outlet to its drain. Runs aren't shared or routed around anything, and a toilet's counts the same as the others.
 - No two plans have all three fixtures on the same walls. Of two with as much pipe, the one whose swing is listed first wins.
+- The transfer side's left and right are the resident's own, as they sit on the toilet with their back to the wall.
+- All three fixtures are solid, so the chair can't roll into the shower or under the basin.
+- The chair comes in forwards, and may reverse out. In the hall, it keeps to a strip as wide as the doorway.
+- The middle of its axle keeps to a 3 cm grid.
 - The chair backs in beside the toilet, within 10 cm of it and of the wall behind.
 - It faces the basin, within 10 cm of its front and of its middle.
-- It parks square to the shower, any way round, within 10 cm of its front and with its own middle within the shower's width, or within 10 cm of the shower's middle.
+- It parks square to the shower, any way round, within 10 cm of its front and with its own middle within the shower's width, or within 10 cm of the shower's middle. That needn't be on the shower's clear space.
 - Wherever it parks, it's clear of the doorway and the swing, so the door can be shut. No wall or obstacle stands between any part of it and the fixture.
 - It starts square to the doorway, anywhere across its width. It can't go back out to line up afresh.
 - It rolls straight, or turns on the spot around the middle of its axle. It may touch things, but not overlap them.
@@ -34,4 +33,5 @@
 - No fixture stands across the doorway or around a corner.
 - A slanted wall is treated as steps, which take up to 2 cm of the room.
 - In the closest attempt, sizes are given back where they can be, in this order: fixtures, chair, transfer space, front spaces, turning circle. A fixture is only cut if the three wouldn't fit even with a tiny chair and tiny spaces. The chair is shortened from its front. A cut that goes past the axle or an outlet moves that too, and the report says so.
+- The search has no time limit.
 - `--svg` replaces its file, unless that's the survey. It's written for a closest attempt too.
