@@ -10,6 +10,7 @@ import ./search
 import ./sites { Site, real_site }
 
 const bungalow: Str = embed "../examples/bungalow.json"
+const cottage: Str = embed "../examples/cottage.json"
 
 test "each printed plan can be built and driven as it's worded, and the least pipe comes first" {
   set_time_limit(120s)
@@ -176,4 +177,70 @@ test "a shortfall tells of every way in which its attempt differs from the surve
   attempt = shortfall.closest_attempt(survey) else panic("there's no attempt")
   (notes, _) = Report.of_shortfall(survey, attempt).text().cut_text("\n\n")
   expect read_needs(survey.needs, notes) == attempt.plan.needs
+}
+
+// A bare room with one drain, and the bungalow's needs.
+fn cramped_site(width: Int, depth: Int) -> Site {
+  Site {
+    corners: [at(0, 0), at(width, 0), at(width, depth), at(0, depth)],
+    drains: [Drain { at: at(60, depth), serves: [:toilet, :basin, :shower] }],
+    door: (at(20, 0), at(102, 0)),
+    leaf: 82,
+    needs: Survey.read(bungalow).needs,
+  }
+}
+
+fn shortfall_notes(survey: Survey) -> Text {
+  Report.of_shortfall(survey, shortfall.closest_attempt(survey)).notes.join("\n")
+}
+
+test "a room 133 cm square lacks no more than one that's 132" {
+  set_time_limit(120s)
+  expect shortfall_notes(cramped_site(132, 132).survey()).contains(" lacks 33 cm at worst")
+  expect shortfall_notes(cramped_site(133, 133).survey()) == """
+    No plan fits. The closest attempt lacks 33 cm at worst, and 291 cm in all.
+      The place for the shower lacks 33 cm: it's 57 cm deep, not 90.
+      The chair's route lacks 33 cm: a chair 33 cm wide would pass, not 66.
+      The transfer space lacks 33 cm: it's 47 cm wide, not 80.
+      The space in front of the toilet lacks 33 cm: it's 47 cm wide, not 80.
+      The space in front of the shower lacks 33 cm: it's 47 cm deep, not 80.
+      The chair's route lacks 31 cm: a chair 73 cm long would pass, not 104.
+      The place for the toilet lacks 28 cm: it's 12 cm wide, not 40.
+      The space in front of the basin lacks 25 cm: it's 51 cm wide, not 76.
+      The space in front of the toilet lacks 17 cm: it's 63 cm deep, not 80.
+      The space in front of the basin lacks 17 cm: it's 93 cm deep, not 110.
+      The place for the shower lacks 8 cm: it's 82 cm wide, not 90.
+    """
+}
+
+test "in a narrow room, the fixtures are cut along with everything else" {
+  set_time_limit(120s)
+  expect shortfall_notes(cramped_site(120, 180).survey()) == """
+    No plan fits. The closest attempt lacks 23 cm at worst, and 211 cm in all.
+      The place for the toilet lacks 23 cm: it's 47 cm deep, not 70.
+      The place for the shower lacks 23 cm: it's 67 cm wide, not 90.
+      The chair's route lacks 23 cm: a chair 43 cm wide would pass, not 66.
+      The chair's route lacks 23 cm: a chair 81 cm long would pass, not 104.
+      The space in front of the toilet lacks 23 cm: it's 57 cm wide, not 80.
+      The space in front of the basin lacks 23 cm: it's 53 cm wide, not 76.
+      The place for the shower lacks 22 cm: it's 68 cm deep, not 90.
+      The place for the basin lacks 12 cm: it's 28 cm deep, not 40.
+      The transfer space lacks 11 cm: it's 69 cm wide, not 80.
+      The space in front of the shower lacks 11 cm: it's 69 cm deep, not 80.
+      The place for the toilet lacks 10 cm: it's 30 cm wide, not 40.
+      The space in front of the toilet lacks 7 cm: it's 73 cm deep, not 80.
+    """
+}
+
+test "the cottage lacks least with a narrower basin" {
+  set_time_limit(120s)
+  expect shortfall_notes(Survey.read(cottage)) == """
+    No plan fits. The closest attempt lacks 3 cm at worst, and 18 cm in all.
+      The place for the basin lacks 3 cm: it's 47 cm wide, not 50.
+      The chair's route lacks 3 cm: a chair 63 cm wide would pass, not 66.
+      The chair's route lacks 3 cm: a chair 101 cm long would pass, not 104.
+      The transfer space lacks 3 cm: it's 77 cm wide, not 80.
+      The space in front of the toilet lacks 3 cm: it's 77 cm wide, not 80.
+      The space in front of the basin lacks 3 cm: it's 73 cm wide, not 76.
+    """
 }
