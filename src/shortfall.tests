@@ -76,3 +76,39 @@ test "a turning circle that's too wide for the room lacks the difference" {
   expect lack.measure.part == :turning_circle
   expect lack.available == 50
 }
+
+// The survey with this much off every size. It doesn't use the program's list of measures, so that
+// a size which that leaves out is noticed.
+fn shrunk(survey: Survey, cut: Int) -> Survey {
+  var needs = survey.needs
+  for kind in Kind.all {
+    edit fixture = needs.fixture(kind)
+    (fixture.size, fixture.front) = (less(fixture.size, cut), less(fixture.front, cut))
+    fixture.outlet = min(fixture.outlet, fixture.size.depth)
+  }
+
+  needs.transfer = less(needs.transfer, cut)
+  needs.chair.width = max(needs.chair.width - cut, 1)
+  needs.chair.length = max(needs.chair.length - cut, 1)
+  needs.chair.axle = min(needs.chair.axle, needs.chair.length)
+  if needs.turning_circle is some(diameter) { needs.turning_circle = max(diameter - cut, 1) }
+  Survey { ..survey, needs }
+}
+
+fn less(space: Space, cut: Int) -> Space {
+  Space { width: max(space.width - cut, 1), depth: max(space.depth - cut, 1) }
+}
+
+fn expect_least_cut(survey: Survey) {
+  worst = lacks_of(survey)[0].centimeters()
+  expect search.best_layout(shrunk(survey, worst)) is not none
+  for cut in 1..worst { expect search.best_layout(shrunk(survey, cut)) is none }
+}
+
+// A toy survey whose sizes have all grown, so that they're far too large for its room.
+fn overgrown_survey(seed: Int) -> Survey { shrunk(toy_survey(seed), -8) }
+
+test "the worst lack is the least that gives a plan when it's cut from every size" {
+  set_time_limit(120s)
+  expect_least_cut(overgrown_survey(each(0..12)))
+}
