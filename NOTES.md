@@ -1,8 +1,6 @@
 # Notes
 
 ## Open questions about the spec
-- **What does an attempt "lack"?** It's taken to be the least amount that, cut from every clear space and from the chair, lets a plan fit. That isn't how far a wall would have to move, so each size that falls short is listed too.
-- **Should a closest attempt cut the fixtures sooner?** They keep their sizes as long as any chair could pass, even one 4 cm wide. So with the bungalow's needs, a room 135 cm square lacks 75 cm, while one 131 cm square lacks 33. Cutting everything together would make rooms comparable, but would often ask for smaller fixtures.
 - **How thick is the open door?** It's taken to be 1 cm, with no handle, and hinged at the very end of the clear opening. A real one takes several centimeters more beside the hinge. The survey could ask for that.
 
 ## Rules that must always hold
@@ -11,7 +9,7 @@
 3. In every plan I'm offered, my chair can get from the door to each fixture and back out without hitting anything.
 4. The toilet's transfer space is on the side that I need.
 5. The first plan is the one that needs the least new pipe, going by the routes on the 3 cm grid.
-6. If nothing fits, going by the routes on the 3 cm grid, I'm told how many centimeters are lacking, and that attempt is never passed off as a plan.
+6. If nothing fits, going by the routes on the 3 cm grid, I'm told the least that all of my sizes would have to shrink together, and the sizes that I'm given do have a plan. That attempt is never passed off as a plan.
 
 ## Other rules
 - New pipe is the sum of three runs, each parallel to the axes, from a fixture's outlet to its drain. Runs aren't shared or routed around anything, and a toilet's counts the same as the others.
@@ -32,6 +30,7 @@
 - A swing that hits a wall or an obstacle isn't tried. If they all do, the survey is refused.
 - No fixture stands across the doorway or around a corner.
 - A slanted wall is treated as steps, which take up to 2 cm of the room.
-- In the closest attempt, sizes are given back where they can be, in this order: fixtures, chair, transfer space, front spaces, turning circle. A fixture is only cut if the three wouldn't fit even with a tiny chair and tiny spaces. The chair is shortened from its front. A cut that goes past the axle or an outlet moves that too, and the report says so.
+- A closest attempt's worst lack is the least amount that lets a plan fit when it's cut from the fixtures, the chair, the clear spaces and any turning circle together. No size goes below 1 cm. That isn't how far a wall would have to move.
+- Sizes are then given back where they can be, in this order: fixtures, chair, transfer space, front spaces, turning circle. The chair is shortened from its front. A cut that goes past the axle or an outlet moves that too, and the report says so.
 - The search has no time limit.
 - `--svg` replaces its file, unless that's the survey. It's written for a closest attempt too.

@@ -86,8 +86,7 @@ pub fn closest_attempt(survey: Survey) -> Attempt? {
     easiest.swings = [swing]
   }
 
-  // The fixtures keep their sizes, unless they couldn't even if nothing else needed any room.
-  var trial = try (even_cut(easiest, false) else even_cut(easiest, true))
+  var trial = try even_cut(easiest)
   for i in 0..measures.size { trial.give_back(easiest, i) }
 
   smaller = cut_down(survey, trial.cuts)
@@ -106,17 +105,15 @@ pub fn closest_attempt(survey: Survey) -> Attempt? {
 // A layout that works once these cuts are made.
 data Trial { cuts: List<Int>, layout: Layout }
 
-fn even_cut(survey: Survey, cuts_fixtures: Bool) -> Trial? {
+fn even_cut(survey: Survey) -> Trial? {
   most = measures.map(measure => measure.of(survey.needs)).max() else panic("there are measures")
-  cuts = even_cuts(most, cuts_fixtures)
+  cuts = even_cuts(most)
   var trial = Trial { cuts, layout: try search.best_layout(cut_down(survey, cuts)) }
-  trial.lessen(survey, 0, most, cut => even_cuts(cut, cuts_fixtures))
+  trial.lessen(survey, 0, most, even_cuts)
   trial
 }
 
-fn even_cuts(cut: Int, cuts_fixtures: Bool) -> List<Int> {
-  measures.map(measure => if measure.part is :body(_) and not cuts_fixtures { 0 } else { cut })
-}
+fn even_cuts(cut: Int) -> List<Int> { List.filled(measures.size, cut) }
 
 fn Trial.give_back(edit self, survey: Survey, index: Int) {
   before = copy @cuts

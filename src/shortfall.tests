@@ -36,7 +36,7 @@ test "a space that's too deep for the room lacks the difference" {
     == [Lack { measure: Measure { part: :transfer, axis: :depth }, asked: 63, available: 60 }]
 }
 
-test "a fixture is cut only if it's too large by itself" {
+test "a fixture that's too wide for the room lacks the difference" {
   var survey = roomy_survey()
   survey.needs.basin.size.width = 65
   expect lacks_of(survey)
@@ -66,7 +66,7 @@ test "the needs less the lacks have a plan, and a smaller cut to all of them has
   needs.chair.axle = min(needs.chair.axle, needs.chair.length)
   expect plan.needs == needs
   expect plan.needs.transfer_side == survey.needs.transfer_side
-  expect search.best_layout(cut_down(survey, even_cuts(lacks[0].centimeters() - 1, false))) is none
+  expect search.best_layout(cut_down(survey, even_cuts(lacks[0].centimeters() - 1))) is none
 }
 
 test "a turning circle that's too wide for the room lacks the difference" {

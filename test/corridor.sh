@@ -19,4 +19,4 @@ END
 code=0
 timeout 60 "$PROGRAM" corridor.json > out || code=$?
 [ "$code" = 1 ] || { echo "expected exit code 1, but got $code (124 is a timeout)"; exit 1; }
-grep -qx 'No plan fits. The closest attempt lacks 12 cm at worst, and 24 cm in all.' out
+grep -qx 'No plan fits. The closest attempt lacks 7 cm at worst, and 20 cm in all.' out

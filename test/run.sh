@@ -26,7 +26,7 @@ expect_text out 'Plan 3: '
 expect_text out 'TTTT'
 
 expect_exit 1 "$PROGRAM" "$examples/cottage.json"
-expect_text out 'The closest attempt lacks 4 cm at worst'
+expect_text out 'The closest attempt lacks 3 cm at worst'
 
 expect_exit 2 "$PROGRAM" missing
 expect_text err 'no such file or folder'
