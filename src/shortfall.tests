@@ -1,6 +1,10 @@
+import ./chair { Chair }
+import ./geometry { Rect }
 import ./outline { Outline }
-import ./room { Room }
+import ./room { Drain, Room }
 import ./samples { at, rect, toy_survey }
+
+const bungalow: Str = embed "../examples/bungalow.json"
 
 // A toy room with plenty of space. Its door is 10 cm wide.
 fn roomy_survey() -> Survey {
@@ -111,4 +115,39 @@ fn overgrown_survey(seed: Int) -> Survey { shrunk(toy_survey(seed), -8) }
 test "the worst lack is the least that gives a plan when it's cut from every size" {
   set_time_limit(120s)
   expect_least_cut(overgrown_survey(each(0..12)))
+}
+
+// A room that's 163 cm deep, with the bungalow's needs.
+fn shallow_survey(width: Int, obstacles: [Rect], door: (Int, Int)) -> Survey {
+  Survey {
+    ..Survey.read(bungalow),
+    room: Room.new(
+      Outline.new([at(0, 0), at(width, 0), at(width, 163), at(0, 163)]),
+      obstacles,
+      [Drain { at: at(64, 163), serves: [:toilet, :basin, :shower] }],
+      (at(door.0, 0), at(door.1, 0)),
+      none,
+    ),
+  }
+}
+
+test "the least cut is found, even if some larger ones have no plan" {
+  set_time_limit(120s)
+  var survey = shallow_survey(210, [rect(62, 85, 72, 129), rect(0, 122, 10, 151)], (69, 140))
+  edit needs = survey.needs
+  needs.chair = Chair { width: 61, length: 105, axle: 38 }
+  (needs.toilet.size, needs.toilet.front) = (space(41, 72), space(80, 82))
+  (needs.basin.size, needs.basin.front) = (space(49, 32), space(74, 114))
+  (needs.shower.size, needs.shower.front) = (space(97, 97), space(113, 74))
+  needs.turning_circle = 142
+  expect search.best_layout(shrunk(survey, 27)) is none
+  expect_least_cut(survey)
+}
+
+fn space(width: Int, depth: Int) -> Space { Space { width, depth } }
+
+// There's a plan with 5 cm off some sizes, but none with 5 cm off them all.
+test "giving sizes back doesn't bring the worst lack below the least cut" {
+  set_time_limit(120s)
+  expect_least_cut(shallow_survey(240, [rect(0, 94, 10, 128)], (20, 106)))
 }
