@@ -34,7 +34,7 @@ pub fn Report.of_shortfall(survey: Survey, closest: Attempt?) -> Report {
     return Report { notes: [note] + hints(survey), sheets: [] }
   }
 
-  worst = attempt.lacks[0].centimeters()
+  worst = attempt.worst
   total = attempt.lacks.sum(lack => lack.centimeters())
   amount = if total == worst { "{worst} cm" } else { "{worst} cm at worst, and {total} cm in all" }
   var notes: List<Text> = ["No plan fits. The closest attempt lacks {amount}."]

@@ -75,17 +75,41 @@ pub data Lack { measure: Measure, asked: Int, available: Int }
 
 pub fn Lack.centimeters(self) -> Int { @asked - @available }
 
-// `plan` meets only the needs that are left after the `lacks`, of which the largest is first.
-pub data Attempt { plan: Plan, lacks: List<Lack> }
+// `plan` meets only the needs that are left after the `lacks`. The largest of them is first, and is
+// `worst` centimeters.
+pub data Attempt { plan: Plan, worst: Int, lacks: List<Lack> }
+
+// While the question is only whether anything fits, one swing that takes no room will do.
+fn with_easiest_swing(survey: Survey) -> Survey {
+  swing = survey.swings.first_where(swing => not swing.is_inward()) else return survey
+  Survey { ..survey, swings: [swing] }
+}
+
+fn layout_after(survey: Survey, cuts: [Int]) -> Layout? {
+  search.best_layout(cut_down(survey, cuts))
+}
+
+fn largest_size(needs: Needs) -> Int {
+  measures.map(measure => measure.of(needs)).max() else panic("there are measures")
+}
+
+// Whether the search finds a layout once this much is cut from every size.
+spec fn is_enough(survey: Survey, cut: Int) -> Bool {
+  layout_after(survey, even_cuts(cut)) is not none
+}
 
 // This is for a survey that has no plan. It returns none if no cut is enough.
 pub fn closest_attempt(survey: Survey) -> Attempt? {
-  // While the question is only whether anything fits, one swing that takes no room will do.
-  var easiest = survey
-  if survey.swings.first_where(swing => not swing.is_inward()) is some(swing) {
-    easiest.swings = [swing]
+  claim if result is some(attempt) {
+    is_enough(with_easiest_swing(survey), attempt.worst)
+      and every cut in 1..attempt.worst { not is_enough(with_easiest_swing(survey), cut) }
   }
 
+  claim if result is none {
+    every cut in 1..largest_size(survey.needs) { not is_enough(with_easiest_swing(survey), cut) }
+  }
+
+  easiest = with_easiest_swing(survey)
   var trial = try even_cut(easiest)
   for i in 0..measures.size { trial.give_back(easiest, i) }
 
@@ -98,6 +122,7 @@ pub fn closest_attempt(survey: Survey) -> Attempt? {
 
   Attempt {
     plan: search.best_plans(smaller, 1).pop() else panic("the trial's layout is a plan"),
+    worst: lacks.map(lack => lack.centimeters()).max() else panic("there are measures"),
     lacks: lacks.filter(lack => lack.centimeters() > 0).sorted_by(lack => -lack.centimeters()),
   }
 }
@@ -106,9 +131,9 @@ pub fn closest_attempt(survey: Survey) -> Attempt? {
 data Trial { cuts: List<Int>, layout: Layout }
 
 fn even_cut(survey: Survey) -> Trial? {
-  most = measures.map(measure => measure.of(survey.needs)).max() else panic("there are measures")
+  most = largest_size(survey.needs)
   cuts = even_cuts(most)
-  var trial = Trial { cuts, layout: try search.best_layout(cut_down(survey, cuts)) }
+  var trial = Trial { cuts, layout: try layout_after(survey, cuts) }
   trial.lessen(survey, 0, most, even_cuts)
   trial
 }
@@ -144,10 +169,9 @@ fn Trial.lessen(
 
 // Switches to these cuts if any layout works with them. The one in hand often does.
 fn Trial.try_cuts(edit self, survey: Survey, cuts: [Int]) -> Bool {
-  smaller = cut_down(survey, cuts)
-  Survey { room, needs, .. } = smaller
+  Survey { room, needs, .. } = cut_down(survey, cuts)
   if not (@layout.fits(room, needs) and Pilot.new(room, needs, @layout.swing).has_trip(@layout)) {
-    @layout = search.best_layout(smaller) else return false
+    @layout = layout_after(survey, cuts) else return false
   }
 
   @cuts = copy cuts

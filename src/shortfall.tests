@@ -63,7 +63,7 @@ test "the needs less the lacks have a plan, and a smaller cut to all of them has
   set_time_limit(120s)
   survey = toy_survey(each(0..12))
   if search.best_layout(survey) is not none { return }
-  Attempt { plan, lacks } = closest_attempt(survey) else panic("there's no attempt")
+  Attempt { plan, lacks, .. } = closest_attempt(survey) else panic("there's no attempt")
 
   var needs = copy survey.needs
   for lack in lacks { lack.measure.set(edit needs, lack.available) }
@@ -104,7 +104,9 @@ fn less(space: Space, cut: Int) -> Space {
 }
 
 fn expect_least_cut(survey: Survey) {
-  worst = lacks_of(survey)[0].centimeters()
+  expect search.best_layout(survey) is none
+  Attempt { worst, lacks, .. } = closest_attempt(survey) else panic("there's no attempt")
+  expect worst == lacks[0].centimeters()
   expect search.best_layout(shrunk(survey, worst)) is not none
   for cut in 1..worst { expect search.best_layout(shrunk(survey, cut)) is none }
 }
