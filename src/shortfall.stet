@@ -86,7 +86,16 @@ fn with_easiest_swing(survey: Survey) -> Survey {
 }
 
 fn layout_after(survey: Survey, cuts: [Int]) -> Layout? {
-  search.best_layout(cut_down(survey, cuts))
+  smaller = cut_down(survey, cuts)
+
+  // A size that's far too large would otherwise cost a search for each centimeter of it.
+  bounds = survey.room.outline.bounds()
+  longest = max(bounds.right - bounds.left, bounds.top - bounds.bottom)
+  if largest_size(smaller.needs) > longest or smaller.needs.chair.width > survey.room.door.width {
+    return none
+  }
+
+  search.best_layout(smaller)
 }
 
 fn largest_size(needs: Needs) -> Int {
@@ -110,41 +119,46 @@ pub fn closest_attempt(survey: Survey) -> Attempt? {
   }
 
   easiest = with_easiest_swing(survey)
-  var trial = try even_cut(easiest)
-  for i in 0..measures.size { trial.give_back(easiest, i) }
+  (worst, layout) = try least_even_cut(easiest)
+  var trial = Trial { cuts: even_cuts(worst), layout }
+  for i in 0..measures.size {
+    // The last size that lacks the worst keeps its cut, so that the list bears that number out.
+    others = lacks_after(survey, with_cut(trial.cuts, i, 0))
+    if others.any(lack => lack.centimeters() == worst) { trial.give_back(easiest, i) }
+  }
 
   smaller = cut_down(survey, trial.cuts)
+  Attempt {
+    plan: search.best_plans(smaller, 1).pop() else panic("the trial's layout is a plan"),
+    worst,
+    lacks: lacks_after(survey, trial.cuts),
+  }
+}
+
+fn lacks_after(survey: Survey, cuts: [Int]) -> List<Lack> {
+  smaller = cut_down(survey, cuts)
   lacks = measures.map(measure => Lack {
     measure,
     asked: measure.of(survey.needs),
     available: measure.of(smaller.needs),
   })
 
-  Attempt {
-    plan: search.best_plans(smaller, 1).pop() else panic("the trial's layout is a plan"),
-    worst: lacks.map(lack => lack.centimeters()).max() else panic("there are measures"),
-    lacks: lacks.filter(lack => lack.centimeters() > 0).sorted_by(lack => -lack.centimeters()),
-  }
+  lacks.filter(lack => lack.centimeters() > 0).sorted_by(lack => -lack.centimeters())
 }
 
-// A layout that works once these cuts are made.
-data Trial { cuts: List<Int>, layout: Layout }
+// Each cut is tried in turn, since a larger one can lose a plan. It moves the clear spaces, and the
+// places where the chair has to park.
+fn least_even_cut(survey: Survey) -> (Int, Layout)? {
+  for cut in 1..largest_size(survey.needs) {
+    invariant every smaller in 1..cut { not is_enough(survey, smaller) }
 
-fn even_cut(survey: Survey) -> Trial? {
-  most = largest_size(survey.needs)
-  cuts = even_cuts(most)
-  var trial = Trial { cuts, layout: try layout_after(survey, cuts) }
-  trial.lessen(survey, 0, most, even_cuts)
-  trial
+    if layout_after(survey, even_cuts(cut)) is some(layout) { return (cut, layout) }
+  }
+
+  none
 }
 
 fn even_cuts(cut: Int) -> List<Int> { List.filled(measures.size, cut) }
-
-fn Trial.give_back(edit self, survey: Survey, index: Int) {
-  before = copy @cuts
-  if before[index] == 0 or @try_cuts(survey, with_cut(before, index, 0)) { return }
-  @lessen(survey, 0, before[index], cut => with_cut(before, index, cut))
-}
 
 fn with_cut(cuts: [Int], index: Int, cut: Int) -> List<Int> {
   var changed = copy cuts
@@ -152,18 +166,16 @@ fn with_cut(cuts: [Int], index: Int, cut: Int) -> List<Int> {
   changed
 }
 
-// Bisects between a cut that's too small and the one that this trial has.
-fn Trial.lessen(
-  edit self,
-  survey: Survey,
-  too_small: Int,
-  enough: Int,
-  cuts_for: fn(Int) -> List<Int>,
-) {
-  var low = too_small, high = enough
+// A layout that works once these cuts are made.
+data Trial { cuts: List<Int>, layout: Layout }
+
+// Gives back all of one cut, or else bisects between none of it and all of it.
+fn Trial.give_back(edit self, survey: Survey, index: Int) {
+  if @try_cuts(survey, with_cut(@cuts, index, 0)) { return }
+  var low = 0, high = @cuts[index]
   while high - low > 1 {
     middle = (low + high) / 2
-    if @try_cuts(survey, cuts_for(middle)) { high = middle } else { low = middle }
+    if @try_cuts(survey, with_cut(@cuts, index, middle)) { high = middle } else { low = middle }
   }
 }
 
