@@ -8,6 +8,7 @@ import ./room { Drain }
 import ./samples { at, rect, toy_survey }
 import ./search
 import ./sites { Site, real_site }
+import ./survey { BadSurvey }
 
 const bungalow: Str = embed "../examples/bungalow.json"
 const cottage: Str = embed "../examples/cottage.json"
@@ -243,4 +244,40 @@ test "the cottage lacks least with a narrower basin" {
       The space in front of the toilet lacks 3 cm: it's 77 cm wide, not 80.
       The space in front of the basin lacks 3 cm: it's 73 cm wide, not 76.
     """
+}
+
+// Each fixture has a drain of its own, and the door's hinge is at `hinge` on the bottom wall.
+fn thick_door_site(hinge: Int, thickness: Int, basin_drain: Point) -> Site {
+  Site {
+    corners: [at(0, 0), at(300, 0), at(300, 280), at(0, 280)],
+    drains: [
+      Drain { at: at(60, 280), serves: [:toilet] },
+      Drain { at: basin_drain, serves: [:basin] },
+      Drain { at: at(255, 235), serves: [:shower] },
+    ],
+    door: (at(hinge, 0), at(hinge + 82, 0)),
+    leaf: 82,
+    thickness,
+    swings: [:in_left],
+    needs: Survey.read(bungalow).needs,
+  }
+}
+
+test "a clear space ends as far from the hinge as the door is thick" {
+  [printed] =
+    read_plans(thick_door_site(110, 10, at(80, 0)), 1) else panic("there's plenty of room")
+  expect printed.stands[Int(Kind.basin)].front == rect(24, 40, 100, 150)
+  expect printed.pipe == 38
+}
+
+test "a door opens inward only if it has room to stand beside the wall" {
+  (hinge, swing) = each((4, Swing.in_left), (3, Swing.out_left))
+  site = Site { ..thick_door_site(hinge, 4, at(300, 70)), swings: [:in_left, :out_left] }
+  expect read_plans(site, 1).map(plan => (plan.swing, plan.pipe)) == [(swing, 20)]
+}
+
+test "a survey is refused if its door is too thick for its only swing" {
+  expect thick_door_site(3, 4, at(300, 70)).survey() fails BadSurvey {
+    message: "door: each of its swings hits a wall or an obstacle",
+  }
 }

@@ -16,6 +16,7 @@ pub data Site {
   drains: List<Drain>,
   door: (Point, Point),
   leaf: Int,
+  thickness: Int? = none,
   swings: List<Swing> = [:in_left, :in_right, :out_left, :out_right],
   needs: Needs,
 }
@@ -37,6 +38,7 @@ pub fn Site.survey(self) -> Survey {
       "obstacles": [{obstacles.join(", ")}],
       "drains": [{drains.join(", ")}],
       "door": \{"from": {pair(@door.0)}, "to": {pair(@door.1)}, "leaf": {@leaf},
+        {if @thickness is some(thickness) { "\"thickness\": {thickness}," } else { "" }}
         "swings": [{quoted(@swings.map(swing => swing.name))}]},
       "chair": \{"width": {chair.width}, "length": {chair.length}, "axle": {chair.axle}},
       {if turning_circle is some(diameter) { "\"turning_circle\": {diameter}," } else { "" }}
