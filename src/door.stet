@@ -14,8 +14,10 @@ pub table Swing | description: Str {
 
 pub fn Swing.is_inward(self) -> Bool { self is :in_left | :in_right }
 
-// The frame is at the left end of the clear opening, and faces into the room.
-pub data Door { frame: Frame, width: Int, leaf: Int } where 0 < width <= leaf
+// The frame is at the left end of the clear opening, and faces into the room. `thickness` includes
+// the handle, and is none if the survey doesn't give it.
+pub data Door { frame: Frame, width: Int, leaf: Int, thickness: Int? = none }
+  where 0 < width <= leaf and (thickness else 1) > 0
 
 // Whether the square centimeter whose lower left corner is (x, y) is in line with the opening, and
 // this many squares into the room. Row -1 is the doorway itself.
@@ -42,8 +44,13 @@ pub spec fn Door.passes_over(self, swing: Swing, x: Int, y: Int) -> Bool {
 // Whether the open door stands on the square centimeter whose lower left corner is (x, y).
 pub spec fn Door.rests_on(self, swing: Swing, x: Int, y: Int) -> Bool {
   (right, ahead) = @frame.square_offset(x, y)
-  0 <= ahead < @leaf
-    and ((swing is :in_left and right == -1) or (swing is :in_right and right == @width))
+  beyond_hinge = match swing {
+    :in_left => -right
+    :in_right => right - @width + 1
+    :out_left | :out_right | :sliding => return false
+  }
+
+  0 <= ahead < @leaf and 1 <= beyond_hinge <= (@thickness else 1)
 }
 
 pub spec fn Door.passes_through(self, swing: Swing, speck: Speck) -> Bool {

@@ -39,15 +39,7 @@ pub fn Course.new(site: Site, swing: Swing, stands: [Stand]) -> Course {
   // The chair never turns in the hall, which is taken to be no wider than the doorway.
   edges.push(Edge { from: door.from, to: door.point(0, -999) })
   edges.push(Edge { from: door.to, to: door.point(door.length(), -999) })
-  if swing is :in_left {
-    edges.push(Edge { from: door.from, to: door.point(0, site.leaf) })
-  }
-
-  if swing is :in_right {
-    edges.push(Edge { from: door.to, to: door.point(door.length(), site.leaf) })
-  }
-
-  for box in site.obstacles + stands.map(stand => stand.body) {
+  for box in model.standing(site, swing) + stands.map(stand => stand.body) {
     edges.append(edges_of(corners_of(box)))
   }
 

@@ -238,6 +238,15 @@ pub fn Layout.fits(self, room: Room, needs: Needs) -> Bool {
     }
   }
 
+  // If its thickness was given, it has room to stand open too.
+  claim if result and room.door.thickness is not none {
+    every x: Int, y: Int {
+      if room.door.rests_on(@swing, x, y) {
+        every solid in room.solids { not solid.covers(x, y) }
+      }
+    }
+  }
+
   toilet = @footprint(needs, :toilet)
   basin = @footprint(needs, :basin)
   shower = @footprint(needs, :shower)

@@ -98,14 +98,19 @@ pub fn is_swept(site: Site, swing: Swing, box: Rect) -> Bool {
     and (nearest.x - hinge.x).pow(2) + (nearest.y - hinge.y).pow(2) < site.leaf.pow(2)
 }
 
-// The obstacles, and an inward door where it stands open.
-fn standing(site: Site, swing: Swing) -> List<Rect> {
-  door = doorway(site)
+// Where an inward door stands open.
+pub fn open_door(site: Site, swing: Swing) -> Rect? {
+  (door, thickness) = (doorway(site), site.thickness else 1)
   match swing {
-    :in_left => site.obstacles + [door.box(-1, 0, 1, site.leaf)]
-    :in_right => site.obstacles + [door.box(door.length(), 0, 1, site.leaf)]
-    :out_left | :out_right | :sliding => site.obstacles
+    :in_left => door.box(-thickness, 0, thickness, site.leaf)
+    :in_right => door.box(door.length(), 0, thickness, site.leaf)
+    :out_left | :out_right | :sliding => none
   }
+}
+
+// The obstacles and the open door.
+pub fn standing(site: Site, swing: Swing) -> List<Rect> {
+  if open_door(site, swing) is some(strip) { site.obstacles + [strip] } else { site.obstacles }
 }
 
 pub fn is_free(site: Site, swing: Swing, box: Rect) -> Bool {

@@ -9,6 +9,7 @@ import ./samples { at, rect, toy_survey }
 import ./search
 import ./sites { Site, real_site }
 import ./survey { BadSurvey }
+import ./svg
 
 const bungalow: Str = embed "../examples/bungalow.json"
 const cottage: Str = embed "../examples/cottage.json"
@@ -149,6 +150,33 @@ test "a drain at the hinge draws no fixture or clear space onto the open door" {
   site.swings = [swing]
   site.needs.turning_circle = none
   expect read_plans(site, 1).size == 1
+}
+
+// The drains are beside the hinge, so that the fixtures, the spaces and the chair all crowd there.
+test "whatever the door's thickness, nothing in a plan is where it stands open" {
+  set_time_limit(120s)
+  seed = each(0..8)
+  var site = real_site(seed)
+  (swing, hinge) = each((Swing.in_left, site.door.0), (Swing.in_right, site.door.1))
+  site.drains = [Drain { at: hinge, serves: Kind.all }]
+  (site.swings, site.thickness) = ([swing], 2 * seed + 1)
+  expect read_plans(site, 1).size == 1
+}
+
+test "a closest attempt keeps off the open door, at its whole thickness" {
+  set_time_limit(120s)
+  site = Site { ..cramped_site(200, 200), thickness: 20, swings: [each(:in_left, :in_right)] }
+  expect read_plans(read_shortfall(site), 1).size == 1
+}
+
+test "thickness makes no difference to an outward or sliding door" {
+  site = Site { ..real_site(0), swings: [each(:out_left, :out_right, :sliding)] }
+  [thin, thick] = [site, Site { ..site, thickness: 2000 }].map(either => {
+    Report.of_plans(search.best_plans(either.survey(), 1))
+  }) else panic("there are two")
+
+  expect thin.sheets.size == 1
+  expect thick.text() == thin.text() and svg.draw(thick) == svg.draw(thin)
 }
 
 test "a shortfall's sizes can be entered, even if they cut a fixture short of its outlet" {

@@ -42,6 +42,7 @@ pub fn Room.new(
   drains: [Drain],
   door_ends: (Point, Point),
   leaf: Int?,
+  thickness: Int? = none,
 ) -> Room {
   for kind in Kind.all {
     if not drains.any(drain => drain.serves.has(kind)) { fail BadRoom.no_drain(kind) }
@@ -49,7 +50,7 @@ pub fn Room.new(
 
   (frame, width) = find_opening(outline, door_ends.0, door_ends.1) else fail BadRoom.door_off_wall
   if (leaf else width) < width { fail BadRoom.short_leaf }
-  door = Door { frame, width, leaf: leaf else width }
+  door = Door { frame, width, leaf: leaf else width, thickness }
 
   walls = outline.solids()
   Room {

@@ -38,6 +38,7 @@ data DoorForm {
   from: Spot,
   to: Spot,
   leaf: Length?,
+  thickness: Length?,
   swings: List<Swing> = [:in_left, :in_right, :out_left, :out_right],
 } where not swings.is_empty(), "needs at least one swing"
 
@@ -86,9 +87,9 @@ pub fn Survey.read(text: Str) -> Survey {
       and every swing in result.swings { entered.door.swings.has(swing) }
   }
 
-  // The claims about a plan get their sizes from `needs`, so this ties them to the file.
+  // The claims about a plan get their sizes from these, so this ties them to the file.
   claim if succeeds and json.decode_strict<SurveyForm>(text) returns entered {
-    entered.asks_for(result.needs)
+    entered.asks_for(result.needs) and result.room.door.thickness == entered.door.thickness
   }
 
   form = json.decode_strict<SurveyForm>(text) catch e {
@@ -137,6 +138,7 @@ fn SurveyForm.room(self) -> Room {
     @drains.map(drain => Drain { at: point(drain.at), serves: drain.serves }),
     (point(@door.from), point(@door.to)),
     @door.leaf,
+    @door.thickness,
   )
 }
 

@@ -1,4 +1,6 @@
+import ./model
 import ./samples { at, rect }
+import ./sites { real_site }
 
 const example: Str = embed "../examples/bungalow.json"
 
@@ -48,6 +50,23 @@ test "swings that hit an obstacle are left out" {
   }
 }
 
+// A post stands beside the hinge, and the thickest doors reach the next wall.
+test "an inward swing is tried just if the door has room to stand open, or has no thickness" {
+  var site = real_site(each(0..4))
+  door = model.doorway(site)
+  gap = each(0, 1, 9)
+  (swing, along) = each((Swing.in_left, -gap - 1), (Swing.in_right, door.length() + gap))
+  site.obstacles.push(door.box(along, site.leaf - each(0, 1), 1, 1))
+  site.swings = [swing, :sliding]
+  expect site.survey().swings == site.swings
+
+  for thickness in 1..=300 {
+    site.thickness = thickness
+    strip = model.open_door(site, swing) else panic("it opens inward")
+    expect site.survey().swings.has(swing) == model.is_free(site, :sliding, strip)
+  }
+}
+
 test "a mistake is reported with its place" {
   expect complaint(`"side": "left", `, "") == "line 13: toilet.transfer.side: is needed"
   expect complaint(`"left"`, `"port"`) == "line 13: toilet.transfer.side: must be left or right"
@@ -63,6 +82,10 @@ test "a mistake is reported with its place" {
   expect complaint(`[10, 80]`, `[0, 80]`)
     == "line 3: obstacles[0]: must be two opposite corners of a rectangle"
   expect complaint(`86}`, `86, "swings": []}`) == "line 8: door: needs at least one swing"
+  expect complaint(`86}`, `86, "thickness": 0}`) == "line 8: door.thickness: must be 1 to 2000"
+  expect complaint(`86}`, `86, "thickness": 2001}`) == "line 8: door.thickness: must be 1 to 2000"
+  expect complaint(`86}`, `86, "thickness": 4.5}`)
+    == "line 8: door.thickness: must be a whole number"
   expect complaint(`"toilet", `, "") == "drains: none of them serves the toilet"
   expect complaint(`[172, 0]`, `[172, 5]`)
     == "door: its ends must be two points on one wall, which can't be a slanted one"
