@@ -1,7 +1,7 @@
 # Notes
 
 ## Open questions about the spec
-- **How thick is the open door?** It's taken to be 1 cm, with no handle, and hinged at the very end of the clear opening. A real one takes several centimeters more beside the hinge. The survey could ask for that.
+None.
 
 ## Rules that must always hold
 1. No clear space is ever taken up by a fixture, a wall or the door's swing.
@@ -10,6 +10,7 @@
 4. The toilet's transfer space is on the side that I need.
 5. The first plan is the one that needs the least new pipe, going by the routes on the 3 cm grid.
 6. If nothing fits, going by the routes on the 3 cm grid, I'm told the least that all of my sizes would have to shrink together, and the sizes that I'm given do have a plan. That attempt is never passed off as a plan.
+7. Nothing in a plan, my chair included, is ever where my door stands open, at the thickness that I gave.
 
 ## Other rules
 - New pipe is the sum of three runs, each parallel to the axes, from a fixture's outlet to its drain. Runs aren't shared or routed around anything, and a toilet's counts the same as the others.
@@ -26,8 +27,9 @@
 - It rolls straight, or turns on the spot around the middle of its axle. It may touch things, but not overlap them.
 - In the doorway and where it parks, a chair of odd width counts as half a centimeter wider on each side. So it needs a doorway 1 cm wider than itself.
 - A turning circle is centered on a whole centimeter, so an odd diameter needs 1 cm more between two walls. The chair has to be able to bring the middle of its axle within 1 cm each way of that center.
-- An inward door stands open at a right angle for the whole trip, on a strip 1 cm thick beside the opening. The chair, the fixtures and the clear spaces all keep off that strip, but a wall or an obstacle may be flush with the opening.
-- A swing that hits a wall or an obstacle isn't tried. If they all do, the survey is refused.
+- An inward door stands open at a right angle for the whole trip, on a strip that's as thick as the door and as long as its leaf. The strip is beside the clear opening, on the hinge's side, and things may touch it. A closest attempt never cuts the thickness.
+- If no thickness is given, the strip is 1 cm thick, and a wall or an obstacle may be flush with the opening.
+- A swing that hits a wall or an obstacle isn't tried. If a thickness is given, nor is one whose strip overlaps either. If no swing is left, the survey is refused.
 - No fixture stands across the doorway or around a corner.
 - A slanted wall is treated as steps, which take up to 2 cm of the room.
 - A closest attempt's worst lack is the least amount that lets a plan fit when it's cut from the fixtures, the chair, the clear spaces and any turning circle together. No size goes below 1 cm. That isn't how far a wall would have to move.

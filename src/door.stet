@@ -138,9 +138,10 @@ fn Door.sweeps_circle(self, swing: Swing, circle: Circle) -> Bool {
 
 // An inward door stands open at a right angle, just beside the clear opening.
 pub fn Door.open_leaf(self, swing: Swing) -> Rect? {
+  thickness = @thickness else 1
   match swing {
-    :in_left => @frame.rect(-1, 0, 1, @leaf)
-    :in_right => @frame.rect(@width, 0, 1, @leaf)
+    :in_left => @frame.rect(-thickness, 0, thickness, @leaf)
+    :in_right => @frame.rect(@width, 0, thickness, @leaf)
     :out_left | :out_right | :sliding => none
   }
 }

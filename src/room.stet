@@ -44,6 +44,8 @@ pub fn Room.new(
   leaf: Int?,
   thickness: Int? = none,
 ) -> Room {
+  claim if succeeds { result.door.thickness == thickness }
+
   for kind in Kind.all {
     if not drains.any(drain => drain.serves.has(kind)) { fail BadRoom.no_drain(kind) }
   }
@@ -102,8 +104,13 @@ pub fn Room.has_free_circle(self, circle: Circle, swing: Swing) -> Bool {
     and @outline.surrounds(circle.center)
 }
 
-// Whether the door can open this way without hitting a wall or an obstacle.
+// Whether the door can open this way without hitting a wall or an obstacle. Unless its thickness
+// was given, one of those may be flush with the opening.
 pub fn Room.allows(self, swing: Swing) -> Bool {
+  if @door.thickness is not none and @door.open_leaf(swing) is some(leaf) {
+    if @solids.any(solid => solid.overlaps(leaf)) { return false }
+  }
+
   @open_solids.all(solid => not @door.sweeps(swing, solid))
 }
 

@@ -132,6 +132,8 @@ fn describe(mistake: json.Error, text: Str) -> Text {
 fn point(spot: Spot) -> Point { Point { x: spot.0, y: spot.1 } }
 
 fn SurveyForm.room(self) -> Room {
+  claim if succeeds { result.door.thickness == @door.thickness }
+
   Room.new(
     Outline.new(@walls.map(point)),
     @obstacles.map(obstacle => Rect.between(point(obstacle.from), point(obstacle.to))),
