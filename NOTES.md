@@ -35,4 +35,5 @@ None.
 - A closest attempt's worst lack is the least amount that lets a plan fit when it's cut from the fixtures, the chair, the clear spaces and any turning circle together. No size goes below 1 cm. That isn't how far a wall would have to move.
 - Sizes are then given back where they can be, in this order: fixtures, chair, transfer space, front spaces, turning circle. The last one that lacks the worst amount keeps its cut, even if it could do with less. The chair is shortened from its front. A cut that goes past the axle or an outlet moves that too, and the report says so.
 - The search has no time limit.
+- The picture shows an inward door's strip in brown, if a thickness was given. The terminal's drawing never does.
 - `--svg` replaces its file, unless that's the survey. It's written for a closest attempt too.

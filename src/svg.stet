@@ -120,6 +120,11 @@ fn View.draw_room(edit self, plan: Plan) {
   room = plan.room
   for solid in room.open_solids { @rect(solid, "#333333", 0.8) }
 
+  // Without a thickness, the open door is just the edge of its swing.
+  if room.door.thickness is not none and room.door.open_leaf(plan.layout.swing) is some(leaf) {
+    @rect(leaf, "#8a5a2b", 0.8)
+  }
+
   arc = room.door.arc(plan.layout.swing) else return
 
   // The leaf's tip is at the two corners of the arc's square that are next to the hinge.
