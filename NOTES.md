@@ -28,7 +28,7 @@ None.
 - In the doorway and where it parks, a chair of odd width counts as half a centimeter wider on each side. So it needs a doorway 1 cm wider than itself.
 - A turning circle is centered on a whole centimeter, so an odd diameter needs 1 cm more between two walls. The chair has to be able to bring the middle of its axle within 1 cm each way of that center.
 - An inward door stands open at a right angle for the whole trip, on a strip that's as thick as the door and as long as its leaf. The strip is beside the clear opening, on the hinge's side, and things may touch it. A closest attempt never cuts the thickness.
-- If no thickness is given, the strip is 1 cm thick, and a wall or an obstacle may be flush with the opening.
+- If no thickness is given, the strip is 1 cm thick, and a wall or an obstacle may be flush with the opening. A thickness of `null` is bad input.
 - A swing that hits a wall or an obstacle isn't tried. If a thickness is given, nor is one whose strip overlaps either. If no swing is left, the survey is refused.
 - No fixture stands across the doorway or around a corner.
 - A slanted wall is treated as steps, which take up to 2 cm of the room.

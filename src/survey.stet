@@ -38,9 +38,12 @@ data DoorForm {
   from: Spot,
   to: Spot,
   leaf: Length?,
-  thickness: Length?,
+  // The second `?` tells a null from a missing field, so that it can't pass for a 1 cm door.
+  thickness: Length??,
   swings: List<Swing> = [:in_left, :in_right, :out_left, :out_right],
-} where not swings.is_empty(), "needs at least one swing"
+}
+  where not swings.is_empty(), "needs at least one swing",
+    thickness is not some(none), "its thickness must be 1 to 2000"
 
 data ChairForm { width: Length, length: Length, axle: Distance }
   where axle <= length, "its axle must be within its length"
@@ -89,7 +92,8 @@ pub fn Survey.read(text: Str) -> Survey {
 
   // The claims about a plan get their sizes from these, so this ties them to the file.
   claim if succeeds and json.decode_strict<SurveyForm>(text) returns entered {
-    entered.asks_for(result.needs) and result.room.door.thickness == entered.door.thickness
+    entered.asks_for(result.needs)
+      and result.room.door.thickness == (entered.door.thickness else none)
   }
 
   form = json.decode_strict<SurveyForm>(text) catch e {
@@ -132,7 +136,7 @@ fn describe(mistake: json.Error, text: Str) -> Text {
 fn point(spot: Spot) -> Point { Point { x: spot.0, y: spot.1 } }
 
 fn SurveyForm.room(self) -> Room {
-  claim if succeeds { result.door.thickness == @door.thickness }
+  claim if succeeds { result.door.thickness == (@door.thickness else none) }
 
   Room.new(
     Outline.new(@walls.map(point)),
@@ -140,7 +144,7 @@ fn SurveyForm.room(self) -> Room {
     @drains.map(drain => Drain { at: point(drain.at), serves: drain.serves }),
     (point(@door.from), point(@door.to)),
     @door.leaf,
-    @door.thickness,
+    @door.thickness else none,
   )
 }
 

@@ -86,6 +86,8 @@ test "a mistake is reported with its place" {
   expect complaint(`86}`, `86, "thickness": 2001}`) == "line 8: door.thickness: must be 1 to 2000"
   expect complaint(`86}`, `86, "thickness": 4.5}`)
     == "line 8: door.thickness: must be a whole number"
+  expect complaint(`86}`, `86, "thickness": null}`)
+    == "line 8: door: its thickness must be 1 to 2000"
   expect complaint(`"toilet", `, "") == "drains: none of them serves the toilet"
   expect complaint(`[172, 0]`, `[172, 5]`)
     == "door: its ends must be two points on one wall, which can't be a slanted one"
