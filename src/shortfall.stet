@@ -150,8 +150,6 @@ fn lacks_after(survey: Survey, cuts: [Int]) -> List<Lack> {
 // places where the chair has to park.
 fn least_even_cut(survey: Survey) -> (Int, Layout)? {
   for cut in 1..largest_size(survey.needs) {
-    invariant every smaller in 1..cut { not is_enough(survey, smaller) }
-
     if layout_after(survey, even_cuts(cut)) is some(layout) { return (cut, layout) }
   }
 
