@@ -1,7 +1,7 @@
 # Notes
 
 ## Open questions about the spec
-None.
+- **May giving sizes back bring the worst lack below the least even cut?** Rarely (1 of about 1,000 random rooms with no plan), 5 cm off some sizes has a plan while it takes 6 off them all. It's taken that I'm told 6, as rule 6 says, so one size stays cut by more than it has to be.
 
 ## Rules that must always hold
 1. No clear space is ever taken up by a fixture, a wall or the door's swing.
