@@ -1,7 +1,7 @@
 # Notes
 
 ## Open questions about the spec
-- **May giving sizes back bring the worst lack below the least even cut?** Rarely (1 of about 1,000 random rooms with no plan), 5 cm off some sizes has a plan while it takes 6 off them all. It's taken that I'm told 6, as rule 6 says, so one size stays cut by more than it has to be.
+None.
 
 ## Rules that must always hold
 1. No clear space is ever taken up by a fixture, a wall or the door's swing.
@@ -9,19 +9,26 @@
 3. In every plan I'm offered, my chair can get from the door to each fixture and back out without hitting anything.
 4. The toilet's transfer space is on the side that I need.
 5. The first plan is the one that needs the least new pipe, going by the routes on the 3 cm grid.
-6. If nothing fits, going by the routes on the 3 cm grid, I'm told the least that all of my sizes would have to shrink together, and the sizes that I'm given do have a plan. That attempt is never passed off as a plan.
+6. If nothing fits, going by the routes on the 3 cm grid, I'm told the least that all of my sizes would have to shrink together, and the sizes that I'm given do have a plan. A `roll_in` shower may keep its full size while the others shrink. That attempt is never passed off as a plan.
 7. Nothing in a plan, my chair included, is ever where my door stands open, at the thickness that I gave.
+8. My chair never crosses a screen or a step, and never parks on the shower's floor to use the toilet or the basin.
+9. With `roll_in`, every plan takes all of my chair into the shower and back out.
+10. A survey with a `step` shower gets the same answer as it did before there were level ones.
 
 ## Other rules
 - New pipe is the sum of three runs, each parallel to the axes, from a fixture's outlet to its drain. Runs aren't shared or routed around anything, and a toilet's counts the same as the others.
 - No two plans have all three fixtures on the same walls. Of two with as much pipe, the one whose swing is listed first wins.
 - The transfer side's left and right are the resident's own, as they sit on the toilet with their back to the wall.
-- All three fixtures are solid, so the chair can't roll into the shower or under the basin.
+- The toilet, the basin and a `step` shower are solid, so the chair can't roll onto or under them.
+- The chair may roll and turn on the floor of a `level` or `roll_in` shower, and cross any side of it that has no screen. No other fixture, clear space, turning circle, swing or open door may overlap that shower.
+- A screen stands inside the shower's width, for its whole depth. The floor is what the screens leave, and must be at least 1 cm wide.
+- `screens` or `from_door` with a `step` shower is bad input, and so is `null` for any of the shower's fields. `"screens": {}` means no screens.
 - The chair comes in forwards, and may reverse out. In the hall, it keeps to a strip as wide as the doorway.
 - The middle of its axle keeps to a 3 cm grid.
 - The chair backs in beside the toilet, within 10 cm of it and of the wall behind.
 - It faces the basin, within 10 cm of its front and of its middle.
-- It parks square to the shower, any way round, within 10 cm of its front and with its own middle within the shower's width, or within 10 cm of the shower's middle. That needn't be on the shower's clear space.
+- It parks square to a `step` or `level` shower, any way round, within 10 cm of its front and with its own middle within the shower's width, or within 10 cm of the shower's middle. That needn't be on the shower's clear space.
+- At a `roll_in` shower, it parks wholly on the floor, square to it, any way round. If it's too large to, the survey is refused, with both sizes.
 - Wherever it parks, it's clear of the doorway and the swing, so the door can be shut. No wall or obstacle stands between any part of it and the fixture.
 - It starts square to the doorway, anywhere across its width. It can't go back out to line up afresh.
 - It rolls straight, or turns on the spot around the middle of its axle. It may touch things, but not overlap them.
@@ -33,7 +40,13 @@
 - No fixture stands across the doorway or around a corner.
 - A slanted wall is treated as steps, which take up to 2 cm of the room.
 - A closest attempt's worst lack is the least amount that lets a plan fit when it's cut from the fixtures, the chair, the clear spaces and any turning circle together. No size goes below 1 cm. That isn't how far a wall would have to move.
+- Screens and `from_door` are never cut, and the shower's floor stays at least 1 cm wide.
+- With a `roll_in` shower, each amount is tried twice: first with the shower at full size and all else cut, its space in front included, and then with it cut too. The first try that has a plan gives the worst lack.
 - Sizes are then given back where they can be, in this order: fixtures, chair, transfer space, front spaces, turning circle. The last one that lacks the worst amount keeps its cut, even if it could do with less. The chair is shortened from its front. A cut that goes past the axle or an outlet moves that too, and the report says so.
+- Giving sizes back never lowers the worst lack, even if a smaller cut to just some sizes has a plan.
+- If `roll_in` has no plan but `level` would, the notes above the drawing end by saying so.
 - The search has no time limit.
 - The picture shows an inward door's strip in brown, if a thickness was given. The terminal's drawing never does.
+- The terminal's drawing has `#` in every character that a screen overlaps, unless the route or a drain is there. So a fixture that has no other character gets no letter.
+- The picture draws screens like obstacles, and labels the shower "level shower" or "roll-in shower".
 - `--svg` replaces its file, unless that's the survey. It's written for a closest attempt too.
