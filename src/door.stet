@@ -163,5 +163,5 @@ pub fn Door.takes_circle(self, swing: Swing, circle: Circle) -> Bool {
   @sweeps_circle(swing, circle) or (@open_leaf(swing) is some(leaf) and circle.overlaps(leaf))
 }
 
-// The first centimeter of floor inside the opening.
-pub fn Door.threshold(self) -> Rect { @frame.rect(0, 0, @width, 1) }
+// The floor just inside the opening.
+pub fn Door.threshold(self, depth: Int = 1) -> Rect { @frame.rect(0, 0, @width, depth) }

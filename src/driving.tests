@@ -39,7 +39,7 @@ pub fn Course.new(site: Site, swing: Swing, stands: [Stand]) -> Course {
   // The chair never turns in the hall, which is taken to be no wider than the doorway.
   edges.push(Edge { from: door.from, to: door.point(0, -999) })
   edges.push(Edge { from: door.to, to: door.point(door.length(), -999) })
-  for box in model.standing(site, swing) + stands.map(stand => stand.body) {
+  for box in model.standing(site, swing) + stands.flat_map(stand => stand.raised()) {
     edges.append(edges_of(corners_of(box)))
   }
 
@@ -144,6 +144,8 @@ fn Course.is_parked(self, kind: Kind, axle: Point, ahead: Point, margin: Int) ->
   }
 
   larger = rect(box.left - margin, box.bottom - margin, box.right + margin, box.top + margin)
+  is_wet = @stands[Int(Kind.shower)].floor is some(floor) and model.share_floor(floor, larger)
+  if is_wet and kind is not :shower { return false }
   is_near and model.is_free(@site, @swing, larger) and @can_lean_over(kind, larger)
 }
 

@@ -145,6 +145,17 @@ pub fn Footprint.clashes_with(self, other: Footprint) -> Bool {
   @overlaps(other.body) or other.overlaps(@body)
 }
 
+// Returns none unless this is a level shower.
+pub fn Placement.wet_floor(self, needs: Needs, kind: Kind) -> Rect? {
+  if not needs.is_level(kind) { return none }
+  @frame.rect(0, 0, needs.shower.size.width, needs.shower.size.depth)
+}
+
+// The parts of the fixture that the chair can hit.
+pub fn Placement.solids(self, needs: Needs, kind: Kind) -> List<Rect> {
+  if needs.is_level(kind) { [] } else { [@footprint(needs, kind).body] }
+}
+
 // Whether a fixture could stand here if it were the only one.
 pub fn Placement.suits(self, room: Room, needs: Needs, kind: Kind, swing: Swing) -> Bool {
   spec placed = @footprint(needs, kind)
@@ -163,9 +174,10 @@ pub fn Placement.suits(self, room: Room, needs: Needs, kind: Kind, swing: Swing)
 
   fixture = needs.fixture(kind)
   footprint = @footprint(needs, kind)
+  from_door = if needs.is_level(kind) { needs.from_door } else { 1 }
   (@align is :middle or fixture.may_shift)
     and room.outline.walls().any(wall => wall.backs(@frame, fixture.size.width))
-    and not footprint.body.overlaps(room.door.threshold())
+    and not footprint.body.overlaps(room.door.threshold(from_door))
     and footprint.rects().all(rect => room.has_free(rect) and not room.door.takes(swing, rect))
 }
 

@@ -96,6 +96,30 @@ test "a turning circle is in the room, and clear of the fixtures and the door's 
   expect not room.has_free_circle(Circle { center: at(100, 154), diameter: 150 }, :in_left)
 }
 
+// The doorway runs from x = 100 to 180.
+test "a level shower keeps off the floor just inside the door, and one with a step needn't" {
+  room = plain_room(260, 300)
+  var needs = usual_needs
+  expect placed(260, 1, :west).suits(room, needs, :shower, :sliding)
+
+  needs.entry = :level
+  expect placed(260, 60, :west).suits(room, needs, :shower, :sliding)
+  expect not placed(260, 59, :west).suits(room, needs, :shower, :sliding)
+  needs.shower.size.depth = 80
+  expect placed(260, 0, :west).suits(room, needs, :shower, :sliding)
+}
+
+test "a level shower is still a fixture, which no clear space or turning circle overlaps" {
+  room = plain_room(300, 300)
+  var needs = Needs { ..usual_needs, entry: :level }
+  expect Layout { ..roomy_layout, shower: placed(240, 300, :south) }.fits(room, needs)
+  expect not Layout { ..roomy_layout, shower: placed(239, 300, :south) }.fits(room, needs)
+
+  needs.turning_circle = 60
+  expect Layout { ..roomy_layout, turning_spot: at(250, 180) }.fits(room, needs)
+  expect not Layout { ..roomy_layout, turning_spot: at(250, 181) }.fits(room, needs)
+}
+
 // The doorway begins at x = 100, so the open door takes the floor from x = 99.
 test "nothing is put where the door stands open" {
   room = plain_room(300, 300)

@@ -148,7 +148,21 @@ pub fn has_room_for(site: Site, swing: Swing, bodies: [Rect], circle: Circle) ->
 }
 
 // A fixture in its place. `back` runs along its wall, from the left of someone who sits on it.
-pub data Stand { wall: Int, back: Edge, body: Rect, front: Rect, transfer: Rect?, outlet: Point }
+// Only a level shower has a `floor`.
+pub data Stand {
+  wall: Int,
+  back: Edge,
+  body: Rect,
+  front: Rect,
+  transfer: Rect?,
+  outlet: Point,
+  floor: Rect?,
+}
+
+// What the chair can't roll over.
+pub fn Stand.raised(self) -> List<Rect> {
+  if @floor is none { [@body] } else { [] }
+}
 
 pub fn Stand.boxes(self) -> List<Rect> {
   if @transfer is some(space) { [@body, @front, space] } else { [@body, @front] }
@@ -170,7 +184,9 @@ pub fn stands(site: Site, swing: Swing, kind: Kind) -> List<Stand> {
   spare = size.width - front.width
   shifts: List<Int> = if fixture.may_shift { [spare >> 1, 0, spare] } else { [spare >> 1] }
   beside = if needs.transfer_side is :right { size.width } else { -transfer.width }
-  threshold = doorway(site).box(0, 0, doorway(site).length(), 1)
+  is_level = kind is :shower and needs.entry is not :step
+  threshold =
+    doorway(site).box(0, 0, doorway(site).length(), if is_level { needs.from_door } else { 1 })
 
   var found = List<Stand>()
   for index, wall in edges_of(site.corners) {
@@ -189,6 +205,7 @@ pub fn stands(site: Site, swing: Swing, kind: Kind) -> List<Stand> {
             none
           },
           outlet: back.point(size.width / 2, fixture.outlet),
+          floor: if is_level { back.box(0, 0, size.width, size.depth) } else { none },
         }
 
         if share_floor(stand.body, threshold) { continue }

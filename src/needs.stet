@@ -20,6 +20,11 @@ pub data Fixture {
 // The resident's own, as they sit on the toilet.
 pub type Side = left | right
 
+// Only a shower with a step keeps the chair out. The others are level with the floor.
+pub type Entry = step | level
+
+pub const usual_from_door: Length = 60
+
 pub data Needs {
   chair: Chair,
   toilet: Fixture,
@@ -30,6 +35,9 @@ pub data Needs {
   transfer_side: Side,
   // The diameter of a clear circle, which may be anywhere that the chair can get to.
   turning_circle: Length? = none,
+  entry: Entry = :step,
+  // How far a level shower has to be from the doorway, to keep water out of the hall.
+  from_door: Length = usual_from_door,
 }
 
 pub fn Needs.fixture(self, kind: Kind) -> edit Fixture {
@@ -39,3 +47,6 @@ pub fn Needs.fixture(self, kind: Kind) -> edit Fixture {
     :shower => @shower
   }
 }
+
+// Whether this fixture is a shower that the chair can roll over.
+pub fn Needs.is_level(self, kind: Kind) -> Bool { kind is :shower and @entry is not :step }

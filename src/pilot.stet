@@ -6,7 +6,9 @@ import ./geometry { Circle, Facing, Frame, Point, Rect }
 import ./layout { Footprint, Layout, Placement }
 import ./needs { Needs }
 import ./room { Kind, Room }
-import ./trip { Trip, barriers, can_reach_across, can_shut_door, hall, is_in_hall, reach }
+import ./trip {
+  Trip, barriers, can_reach_across, can_shut_door, hall, is_in_hall, reach, stays_dry,
+}
 
 // A fixture at `first`, or at any whole centimeter up to `slack` further to its right.
 pub data Stretch { kind: Kind, first: Placement, slack: Int = 0 }
@@ -30,6 +32,18 @@ pub fn Stretch.core(self, needs: Needs) -> Footprint {
       none
     },
   }
+}
+
+// The same for the parts that the chair can hit.
+fn Stretch.solid_cores(self, needs: Needs) -> List<Rect> {
+  (first, last) = (@first.solids(needs, @kind), @placement(@slack).solids(needs, @kind))
+  List.filled_by(first.size, i => first[i].intersection(last[i]))
+}
+
+// The same for a level shower's floor.
+fn Stretch.wet_core(self, needs: Needs) -> Rect? {
+  first = try @first.wet_floor(needs, @kind)
+  first.intersection(try @placement(@slack).wet_floor(needs, @kind))
 }
 
 // Where the chair's axle can be when it's parked at some placement in the stretch.
@@ -104,8 +118,17 @@ pub fn Pilot.new(room: Room, needs: Needs, swing: Swing) -> Pilot {
 
 fn Pilot.furnished(self, stretches: [Stretch]) -> Floor {
   var floor = copy @floor
-  for body in @bodies(stretches) { floor.block(body) }
+  for solid in stretches.flat_map(stretch => stretch.solid_cores(@needs)) {
+    if not solid.is_empty() { floor.block(solid) }
+  }
+
   floor
+}
+
+// Returns none unless one of the stretches is a level shower's.
+fn Pilot.wet_floor(self, stretches: [Stretch]) -> Rect? {
+  shower = try stretches.first_where(stretch => stretch.kind is :shower)
+  shower.wet_core(@needs)
 }
 
 fn Pilot.bodies(self, stretches: [Stretch]) -> List<Rect> {
@@ -155,30 +178,34 @@ fn Pilot.way_in(self, floor: Floor, stretches: [Stretch]) -> (Pose, Reach)? {
 }
 
 fn Pilot.has_everything(self, reached: Reach, stretches: [Stretch]) -> Bool {
-  stretches.all(stretch => @has_stop(reached, stretch))
+  wet_floor = @wet_floor(stretches)
+  stretches.all(stretch => @has_stop(reached, stretch, wet_floor))
     and (@needs.turning_circle is none
       or @spot_among(stretches, cell => reached.has(cell)) is not none)
 }
 
-fn Pilot.stops(self, reached: Reach, stretch: Stretch) -> List<Pose> {
+fn Pilot.stops(self, reached: Reach, stretch: Stretch, wet_floor: Rect?) -> List<Pose> {
   poses = stretch.berths(@needs).flat_map(berth => reached.poses_in(berth))
-  poses.filter(pose => @may_stop(stretch, pose))
+  poses.filter(pose => @may_stop(stretch, wet_floor, pose))
 }
 
-fn Pilot.has_stop(self, reached: Reach, stretch: Stretch) -> Bool {
-  stretch.berths(@needs).any(berth => reached.poses_in(berth).any(pose => @may_stop(stretch, pose)))
+fn Pilot.has_stop(self, reached: Reach, stretch: Stretch, wet_floor: Rect?) -> Bool {
+  stretch.berths(@needs).any(berth => {
+    reached.poses_in(berth).any(pose => @may_stop(stretch, wet_floor, pose))
+  })
 }
 
 // What's between the chair and the fixture is only known once the stretch has no slack.
-fn Pilot.may_stop(self, stretch: Stretch, pose: Pose) -> Bool {
+fn Pilot.may_stop(self, stretch: Stretch, wet_floor: Rect?, pose: Pose) -> Bool {
   body = stretch.first.footprint(@needs, stretch.kind).body
   can_shut_door(@room.door, @swing, @needs.chair, pose)
+    and stays_dry(stretch.kind, wet_floor, @needs.chair, pose)
     and (stretch.slack > 0 or can_reach_across(@room, body, @needs.chair, pose))
 }
 
 // Whether the chair could get to this placement if no fixture were in its way. This is quick.
 pub fn Pilot.reaches_if_bare(self, kind: Kind, placement: Placement) -> Bool {
-  @has_stop(@bare_reach, Stretch { kind, first: placement })
+  @has_stop(@bare_reach, Stretch { kind, first: placement }, none)
 }
 
 // If this is false, no choice of placements from these stretches has both a trip and any turning
@@ -199,7 +226,7 @@ pub fn Pilot.trip(self, layout: Layout) -> Trip? {
   (start, reached) = try @way_in(floor, stretches)
   var trip = Trip { poses: [start], stops: [] }, now = start
   for stretch in stretches {
-    leg = try floor.route(now, @stops(reached, stretch))
+    leg = try floor.route(now, @stops(reached, stretch, @wet_floor(stretches)))
     now = leg[leg.size - 1]
     trip.poses.extend(leg[1..])
     trip.stops.push(now)

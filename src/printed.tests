@@ -179,6 +179,12 @@ fn read_back(site: Site, paragraph: Str) -> Printed {
     next += size
   }
 
+  if site.needs.entry is not :step {
+    expect lines[next] == "  Build it level with the floor, so that the chair can roll over it."
+    next += 1
+  }
+
+  expect not lines[next].starts_with(" ")
   if site.needs.turning_circle is some(diameter) {
     found = numbers(lines[next], "The turning circle is {diameter} cm across, around (#, #).")
     circle = Circle { center: at(found[0], found[1]), diameter }

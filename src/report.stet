@@ -120,6 +120,10 @@ fn describe(plan: Plan) -> List<Text> {
     )
     lines.push("  Pipe: {pipe.length()} cm, to the drain at {coordinates(pipe.drain)}")
     lines.push("  Clear in front: {extent(footprint.front)}")
+    if plan.needs.is_level(kind) {
+      lines.push("  Build it level with the floor, so that the chair can roll over it.")
+    }
+
     if footprint.transfer is some(space) {
       lines.push(
         "  Clear for transfer, on the sitter's {plan.needs.transfer_side.name}: {extent(space)}"

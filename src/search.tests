@@ -106,6 +106,20 @@ test "in a corridor too, the search finds what trying every layout finds" {
   expect_same_as_brute_force(survey)
 }
 
+// The clear spaces are smaller than the chair, so it could park on the shower's floor.
+fn level_toy_survey(seed: Int) -> Survey {
+  var survey = toy_survey(seed)
+  (survey.needs.entry, survey.needs.from_door) = (:level, 1 + seed % 7)
+  survey.needs.transfer.width -= 3
+  survey.needs.basin.front.depth -= 3
+  survey
+}
+
+test "with a level shower too, the search finds what trying every layout finds" {
+  set_time_limit(120s)
+  expect_same_as_brute_force(level_toy_survey(each(0..4)))
+}
+
 test "the toy rooms are a mix of those with plans and those without" {
   hopeless = List.filled_by(toy_rooms, toy_survey).count(survey => best_plans(survey, 1).is_empty())
   expect toy_rooms / 4 <= hopeless <= toy_rooms * 3 / 4

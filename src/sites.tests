@@ -23,7 +23,7 @@ pub data Site {
 
 // The program's own reading of the site, by way of the file that a volunteer would write.
 pub fn Site.survey(self) -> Survey {
-  Needs { chair, toilet, basin, shower, transfer, transfer_side, turning_circle } = @needs
+  Needs { chair, toilet, basin, shower, transfer, transfer_side, turning_circle, .. } = @needs
   obstacles = @obstacles.map(box => {
     "\{\"from\": [{box.right}, {box.bottom}], \"to\": [{box.left}, {box.top}]}"
   })
@@ -45,7 +45,7 @@ pub fn Site.survey(self) -> Survey {
       "toilet": \{{fixture_fields(toilet)},
         "transfer": \{"side": "{transfer_side.name}", {space_fields(transfer)}}},
       "basin": \{{fixture_fields(basin)}},
-      "shower": \{{fixture_fields(shower)}}
+      "shower": \{{fixture_fields(shower)}{entry_fields(@needs)}}
     }
     """)
 }
@@ -59,6 +59,11 @@ fn space_fields(space: Space) -> Text { "\"width\": {space.width}, \"depth\": {s
 fn fixture_fields(fixture: Fixture) -> Text {
   front = "\{{space_fields(fixture.front)}, \"may_shift\": {fixture.may_shift}}"
   "{space_fields(fixture.size)}, \"outlet\": {fixture.outlet}, \"front\": {front}"
+}
+
+fn entry_fields(needs: Needs) -> Text {
+  if needs.entry is :step { return "" }
+  ", \"entry\": \"{needs.entry.name}\", \"from_door\": {needs.from_door}"
 }
 
 // The same room, drawn a quarter turn further counterclockwise.
@@ -110,6 +115,15 @@ pub fn real_site(seed: Int, may_slant: Bool = true) -> Site {
   }
 
   for _ in 0..seed % 4 { site = site.turned() }
+  site
+}
+
+// The same with a level shower, which a drain near the door may draw into the chair's way.
+pub fn level_site(seed: Int, may_slant: Bool = true) -> Site {
+  var site = real_site(seed, may_slant), rng = random.new(u64(seed))
+  site.needs.entry = :level
+  site.needs.from_door = 1 + rng.below(120)
+  site.drains[2].serves.push(:shower)
   site
 }
 

@@ -4,7 +4,7 @@ import scan
 import ./chair { Chair }
 import ./door { Swing }
 import ./geometry { Point, Rect }
-import ./needs { Fixture, Length, Needs, Side, Space }
+import ./needs { Entry, Fixture, Length, Needs, Side, Space, usual_from_door }
 import ./outline { BadOutline, Outline }
 import ./room { BadRoom, Drain, Kind, Room }
 
@@ -26,7 +26,7 @@ data SurveyForm is Json {
   turning_circle: Length?,
   toilet: ToiletForm,
   basin: FixtureForm,
-  shower: FixtureForm,
+  shower: ShowerForm,
 }
 
 data ObstacleForm { from: Spot, to: Spot }
@@ -61,6 +61,19 @@ data ToiletForm {
   front: FrontForm,
   transfer: TransferForm,
 } where outlet <= depth, "its outlet must be within its depth"
+
+data ShowerForm {
+  width: Length,
+  depth: Length,
+  outlet: Distance = 0,
+  front: FrontForm,
+  entry: Entry = :step,
+  from_door: Length?,
+}
+  where outlet <= depth, "its outlet must be within its depth",
+    entry is not :step or from_door is none, "with a step, it can't have from_door"
+
+ShowerForm is Json { null_is_none = false }
 
 spec fn has_sizes(fixture: Fixture, width: Int, depth: Int, outlet: Int, front: FrontForm) -> Bool {
   (fixture.size.width, fixture.size.depth, fixture.outlet) == (width, depth, outlet)
@@ -158,7 +171,13 @@ fn SurveyForm.needs(self) -> Needs {
     transfer: Space { width: transfer.width, depth: transfer.depth },
     transfer_side: transfer.side,
     turning_circle: @turning_circle,
+    entry: @shower.entry,
+    from_door: @shower.from_door else usual_from_door,
   }
+}
+
+fn ShowerForm.fixture(self) -> Fixture {
+  FixtureForm { width: @width, depth: @depth, outlet: @outlet, front: @front }.fixture()
 }
 
 fn FixtureForm.fixture(self) -> Fixture {

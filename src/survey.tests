@@ -96,6 +96,38 @@ test "a mistake is reported with its place" {
   expect complaint(`30},`, `30}`) == "must be JSON, but has a syntax error at line 10, column 3"
 }
 
+// What's wrong with the example once its shower has these fields too.
+fn shower_complaint(fields: Str) -> Text { complaint(`"outlet": 45`, "\"outlet\": 45, {fields}") }
+
+fn needs_with(fields: Str) -> Needs {
+  Survey.read(example.replace(`"outlet": 45`, "\"outlet\": 45, {fields}")).needs
+}
+
+test "a shower has a step unless it's said to be level, and then keeps 60 cm from the door" {
+  usual = Survey.read(example).needs
+  expect usual.entry == :step and needs_with(`"entry": "step"`) == usual
+  expect needs_with(`"entry": "level"`) == Needs { ..usual, entry: :level, from_door: 60 }
+  expect needs_with(`"entry": "level", "from_door": 2000`).from_door == 2000
+}
+
+const bad_lengths: List<(Text, Text)> = [
+  ("0", "must be 1 to 2000"),
+  ("2001", "must be 1 to 2000"),
+  ("1.5", "must be a whole number"),
+  (`"60"`, "must be a whole number"),
+  ("null", "is null"),
+]
+
+test "only a level shower has a distance from the door, which is a whole number from 1 to 2000" {
+  expect shower_complaint(each(`"from_door": 60`, `"entry": "step", "from_door": 60`))
+    == "line 19: shower: with a step, it can't have from_door"
+  (value, reason) = each(bad_lengths)
+  expect shower_complaint("\"entry\": \"level\", \"from_door\": {value}")
+    == "line 20: shower.from_door: {reason}"
+  expect shower_complaint("\"entry\": {value}").starts_with("line 20: shower.entry: ")
+  expect complaint(`"depth": 40`, `"depth": 40, "entry": "level"`).contains("isn't allowed here")
+}
+
 test "a damaged file is read or refused, and never causes a panic" (position: u16, byte: u8?) {
   var bytes = copy example.bytes
   index = Int(position) % bytes.size

@@ -189,10 +189,18 @@ pub fn can_shut_door(door: Door, swing: Swing, chair: Chair, pose: Pose) -> Bool
     and not rect.overlaps(hall(door, chair))
 }
 
+// Whether a chair that's parked at this fixture is kept off a shower's wet floor, if it has to be.
+pub fn stays_dry(kind: Kind, wet_floor: Rect?, chair: Chair, pose: Pose) -> Bool {
+  wet = wet_floor else return true
+  kind is :shower or (chair.rect_at(pose) is some(rect) and not rect.overlaps(wet))
+}
+
 // Whether the square centimeter at (x, y) has anything on it that the chair mustn't hit.
 pub spec fn is_in_the_way(room: Room, needs: Needs, layout: Layout, x: Int, y: Int) -> Bool {
   is_barred(room, needs.chair, layout.swing, x, y)
-    or any kind: Kind { layout.footprint(needs, kind).body.covers(x, y) }
+    or layout.footprint(needs, :toilet).body.covers(x, y)
+    or layout.footprint(needs, :basin).body.covers(x, y)
+    or (needs.entry is :step and layout.footprint(needs, :shower).body.covers(x, y))
 }
 
 // Whether each square that's in the way is part of something that this move misses.
@@ -211,7 +219,9 @@ fn obstructions(room: Room, needs: Needs, layout: Layout) -> List<Rect> {
   }
 
   barriers(room, needs.chair, layout.swing)
-    + Kind.all.map(kind => layout.footprint(needs, kind).body)
+    + layout.toilet.solids(needs, :toilet)
+    + layout.basin.solids(needs, :basin)
+    + layout.shower.solids(needs, :shower)
 }
 
 // Whether the chair comes in forwards, parks at each fixture and leaves, without hitting anything.
@@ -250,6 +260,7 @@ pub fn Trip.works(self, room: Room, needs: Needs, layout: Layout) -> Bool {
   if not is_in_hall(door, chair, first) or not is_in_hall(door, chair, last) { return false }
   if first.heading != heading_of(door.frame.facing) or @stops.size != Kind.all.size { return false }
 
+  wet_floor = layout.shower.wet_floor(needs, :shower)
   for i, kind in Kind.all {
     stop = @stops[i]
     if not @poses.has(stop) or not is_parked(needs, kind, layout.placement(kind), stop) {
@@ -259,6 +270,7 @@ pub fn Trip.works(self, room: Room, needs: Needs, layout: Layout) -> Bool {
     body = layout.footprint(needs, kind).body
     if not can_reach_across(room, body, chair, stop) { return false }
     if not can_shut_door(door, layout.swing, chair, stop) { return false }
+    if not stays_dry(kind, wet_floor, chair, stop) { return false }
   }
 
   @hits_nothing(room, needs, layout)

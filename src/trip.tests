@@ -66,6 +66,19 @@ test "a trip doesn't work if anything is in its way" {
   expect not by_hand().works(plain_room(300, 300), usual_needs, moved)
 }
 
+test "the chair may turn over a level shower" {
+  moved = Layout { ..roomy_layout, shower: placed(270, 300, :south) }
+  expect by_hand().works(plain_room(300, 300), Needs { ..usual_needs, entry: :level }, moved)
+}
+
+// The chair's side is at x = 141 when it's parked at the toilet.
+test "the chair may touch a level shower's floor at the toilet, but not stand on it" {
+  var needs = Needs { ..usual_needs, entry: :level }
+  needs.shower.size.width = each(159, 160)
+  expect by_hand().works(plain_room(300, 300), needs, roomy_layout)
+    == (needs.shower.size.width == 159)
+}
+
 test "a trip doesn't work if any of it is missing" {
   var trip = by_hand()
   match each(0..6) {

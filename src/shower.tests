@@ -1,0 +1,67 @@
+// Showers that are level with the floor, in rooms of real size. The models judge each plan.
+import ./geometry { Point }
+import ./needs { Needs, Space }
+import ./printed { read_plans }
+import ./room { Drain, Kind }
+import ./samples { at, rect }
+import ./sites { Site, level_site }
+import ./survey { Survey }
+
+const bungalow: Str = embed "../examples/bungalow.json"
+
+// A bare room with the bungalow's needs, a level shower and a drain for each fixture.
+fn small_site(far_corner: Point, door: Int, drains: [Point]) -> Site {
+  Site {
+    corners: [at(0, 0), at(far_corner.x, 0), far_corner, at(0, far_corner.y)],
+    drains: Kind.all.map(kind => Drain { at: drains[Int(kind)], serves: [kind] }),
+    door: (at(door, 0), at(door + 82, 0)),
+    leaf: 82,
+    swings: [:out_left],
+    needs: Needs { ..Survey.read(bungalow).needs, entry: :level },
+  }
+}
+
+fn least_pipe(site: Site) -> Int? { read_plans(site, 1).first()?.pipe }
+
+test "each plan with a level shower can be built and driven as it's worded" {
+  set_time_limit(120s)
+  plans = read_plans(level_site(each(0..8)), 2)
+  expect plans.size == 2
+  expect plans.map(plan => plan.pipe).is_sorted()
+}
+
+test "a room that's too small with a step has a plan with a level shower" {
+  set_time_limit(120s)
+  var site = small_site(at(215, 220), 20, [at(140, 220), at(215, 70), at(45, 55)])
+  expect least_pipe(site) == 313
+  site.needs.entry = :step
+  expect least_pipe(site) is none
+}
+
+fn drain_by_door_site() -> Site {
+  small_site(at(210, 235), 80, [at(70, 235), at(210, 140), at(165, 125)])
+}
+
+test "a level shower that may be near the door saves pipe" {
+  set_time_limit(120s)
+  var site = drain_by_door_site()
+  expect least_pipe(site) is some(pipe) and pipe > 125
+  site.needs.from_door = 1
+  expect least_pipe(site) == 125
+}
+
+// The drains put the shower right beside a clear space that's much smaller than the chair.
+test "the chair doesn't park on the wet floor, even where that would save pipe" {
+  set_time_limit(120s)
+  var site = small_site(at(300, 300), 100, [at(60, 280), at(0, 100), at(255, 255)])
+  if each(true, false) {
+    site.needs.transfer.width = 20
+    site.drains[2].at = at(145, 255)
+  } else {
+    site.needs.basin.front = Space { width: 20, depth: 20 }
+    site.needs.basin.size.width = 40
+    site.drains[1].at = at(300, 190)
+  }
+
+  expect least_pipe(site) is some(pipe) and pipe > 0
+}
