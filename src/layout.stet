@@ -148,12 +148,28 @@ pub fn Footprint.clashes_with(self, other: Footprint) -> Bool {
 // Returns none unless this is a level shower.
 pub fn Placement.wet_floor(self, needs: Needs, kind: Kind) -> Rect? {
   if not needs.is_level(kind) { return none }
-  @frame.rect(0, 0, needs.shower.size.width, needs.shower.size.depth)
+  size = needs.shower.size
+  @frame.rect(needs.screens.left, 0, size.width - needs.screens.total(), size.depth)
+}
+
+// This is for a shower, and returns none if it has no screen on that side.
+pub fn Placement.screen(self, needs: Needs, side: Side) -> Rect? {
+  size = needs.shower.size
+  (start, thickness) = match side {
+    :left => (0, needs.screens.left)
+    :right => (size.width - needs.screens.right, needs.screens.right)
+  }
+
+  if thickness == 0 { none } else { @frame.rect(start, 0, thickness, size.depth) }
+}
+
+pub fn Placement.screens(self, needs: Needs) -> List<Rect> {
+  Side.all.filter_map(side => @screen(needs, side))
 }
 
 // The parts of the fixture that the chair can hit.
 pub fn Placement.solids(self, needs: Needs, kind: Kind) -> List<Rect> {
-  if needs.is_level(kind) { [] } else { [@footprint(needs, kind).body] }
+  if needs.is_level(kind) { @screens(needs) } else { [@footprint(needs, kind).body] }
 }
 
 // Whether a fixture could stand here if it were the only one.

@@ -2,6 +2,7 @@
 // records, but none of its geometry, so that one slip can't be in both. Keep it that way.
 import ./door { Swing }
 import ./geometry { Circle, Point, Rect }
+import ./needs { Side }
 import ./room { Kind }
 import ./samples { at, rect }
 import ./sites { Site }
@@ -148,7 +149,7 @@ pub fn has_room_for(site: Site, swing: Swing, bodies: [Rect], circle: Circle) ->
 }
 
 // A fixture in its place. `back` runs along its wall, from the left of someone who sits on it.
-// Only a level shower has a `floor`.
+// Only a level shower has a `floor` or `screens`, and the left one comes first.
 pub data Stand {
   wall: Int,
   back: Edge,
@@ -157,11 +158,12 @@ pub data Stand {
   transfer: Rect?,
   outlet: Point,
   floor: Rect?,
+  screens: List<(Side, Rect)>,
 }
 
 // What the chair can't roll over.
 pub fn Stand.raised(self) -> List<Rect> {
-  if @floor is none { [@body] } else { [] }
+  if @floor is none { [@body] } else { @screens.map(((_, screen)) => screen) }
 }
 
 pub fn Stand.boxes(self) -> List<Rect> {
@@ -184,6 +186,7 @@ pub fn stands(site: Site, swing: Swing, kind: Kind) -> List<Stand> {
   spare = size.width - front.width
   shifts: List<Int> = if fixture.may_shift { [spare >> 1, 0, spare] } else { [spare >> 1] }
   beside = if needs.transfer_side is :right { size.width } else { -transfer.width }
+  (left, right) = (needs.screens.left, needs.screens.right)
   is_level = kind is :shower and needs.entry is not :step
   threshold =
     doorway(site).box(0, 0, doorway(site).length(), if is_level { needs.from_door } else { 1 })
@@ -193,6 +196,12 @@ pub fn stands(site: Site, swing: Swing, kind: Kind) -> List<Stand> {
     if wall.from.x != wall.to.x and wall.from.y != wall.to.y { continue }
     for start in 0..=wall.length() - size.width {
       back = Edge { from: wall.point(start, 0), to: wall.point(start + size.width, 0) }
+      screens = [
+        (Side.left, back.box(0, 0, left, size.depth)),
+        (Side.right, back.box(size.width, 0, -right, size.depth)),
+      ].filter(
+        ((_, screen)) => is_level and screen.left < screen.right and screen.bottom < screen.top
+      )
       for shift in shifts {
         stand = Stand {
           wall: index,
@@ -205,7 +214,12 @@ pub fn stands(site: Site, swing: Swing, kind: Kind) -> List<Stand> {
             none
           },
           outlet: back.point(size.width / 2, fixture.outlet),
-          floor: if is_level { back.box(0, 0, size.width, size.depth) } else { none },
+          floor: if is_level {
+            back.box(left, 0, size.width - left - right, size.depth)
+          } else {
+            none
+          },
+          screens,
         }
 
         if share_floor(stand.body, threshold) { continue }

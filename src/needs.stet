@@ -17,11 +17,19 @@ pub data Fixture {
   may_shift: Bool = false,
 }
 
-// The resident's own, as they sit on the toilet.
+// The resident's own, with their back to a fixture's wall.
 pub type Side = left | right
 
 // Only a shower with a step keeps the chair out. The others are level with the floor.
 pub type Entry = step | level
+
+pub type Thickness = Int where 0 <= it <= 2000
+
+// The fixed panels inside a level shower's sides, as seen by a bather with their back to its wall.
+// A side that has none is 0.
+pub data Screens { left: Thickness = 0, right: Thickness = 0 }
+
+pub fn Screens.total(self) -> Int { @left + @right }
 
 pub const usual_from_door: Length = 60
 
@@ -36,6 +44,7 @@ pub data Needs {
   // The diameter of a clear circle, which may be anywhere that the chair can get to.
   turning_circle: Length? = none,
   entry: Entry = :step,
+  screens: Screens = Screens {},
   // How far a level shower has to be from the doorway, to keep water out of the hall.
   from_door: Length = usual_from_door,
 }

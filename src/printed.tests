@@ -182,6 +182,10 @@ fn read_back(site: Site, paragraph: Str) -> Printed {
   if site.needs.entry is not :step {
     expect lines[next] == "  Build it level with the floor, so that the chair can roll over it."
     next += 1
+    for (side, screen) in printed.stands[Int(Kind.shower)].screens {
+      expect box_after(lines[next], "  Screen, on the bather's {side.name}: ") == screen
+      next += 1
+    }
   }
 
   expect not lines[next].starts_with(" ")

@@ -1,7 +1,7 @@
 // The words that go with each drawing.
 import ./chair { heading_of }
 import ./geometry { Facing, Point, Rect }
-import ./needs { Needs }
+import ./needs { Needs, Side }
 import ./plan { Plan }
 import ./room { Kind, Room }
 import ./shortfall { Attempt, Lack, Measure }
@@ -120,10 +120,7 @@ fn describe(plan: Plan) -> List<Text> {
     )
     lines.push("  Pipe: {pipe.length()} cm, to the drain at {coordinates(pipe.drain)}")
     lines.push("  Clear in front: {extent(footprint.front)}")
-    if plan.needs.is_level(kind) {
-      lines.push("  Build it level with the floor, so that the chair can roll over it.")
-    }
-
+    if plan.needs.is_level(kind) { lines.append(describe_level_shower(plan)) }
     if footprint.transfer is some(space) {
       lines.push(
         "  Clear for transfer, on the sitter's {plan.needs.transfer_side.name}: {extent(space)}"
@@ -145,6 +142,16 @@ fn describe(plan: Plan) -> List<Text> {
   lines.push(
     "It changes between forward and reverse {plan.trip.reversals().with_noun("time", "times")}."
   )
+  lines
+}
+
+fn describe_level_shower(plan: Plan) -> List<Text> {
+  var lines: List<Text> = ["  Build it level with the floor, so that the chair can roll over it."]
+  for side in Side.all {
+    screen = plan.layout.shower.screen(plan.needs, side) else continue
+    lines.push("  Screen, on the bather's {side.name}: {extent(screen)}")
+  }
+
   lines
 }
 

@@ -110,6 +110,7 @@ test "in a corridor too, the search finds what trying every layout finds" {
 fn level_toy_survey(seed: Int) -> Survey {
   var survey = toy_survey(seed)
   (survey.needs.entry, survey.needs.from_door) = (:level, 1 + seed % 7)
+  (survey.needs.screens.left, survey.needs.screens.right) = (seed % 2, seed % 3)
   survey.needs.transfer.width -= 3
   survey.needs.basin.front.depth -= 3
   survey

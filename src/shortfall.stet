@@ -60,11 +60,16 @@ fn Measure.resize(self, edit space: Space, length: Length) {
   if @axis is :width { space.width = length } else { space.depth = length }
 }
 
-// `cuts` has the centimeters to take off each of the measures. None goes below 1 cm.
+// Nothing goes below 1 cm, and that includes the floor between a shower's screens.
+fn Measure.least(self, needs: Needs) -> Int {
+  if @part is :body(:shower) and @axis is :width { needs.screens.total() + 1 } else { 1 }
+}
+
+// `cuts` has the centimeters to take off each of the measures.
 fn cut_down(survey: Survey, cuts: [Int]) -> Survey {
   var needs = survey.needs
   for i, measure in measures {
-    measure.set(edit needs, max(measure.of(survey.needs) - cuts[i], 1))
+    measure.set(edit needs, max(measure.of(survey.needs) - cuts[i], measure.least(survey.needs)))
   }
 
   needs.chair.axle = min(needs.chair.axle, needs.chair.length)  // The front is cut first.

@@ -91,6 +91,8 @@ fn shrunk(survey: Survey, cut: Int) -> Survey {
     fixture.outlet = min(fixture.outlet, fixture.size.depth)
   }
 
+  needs.shower.size.width =
+    max(needs.shower.size.width, needs.screens.left + needs.screens.right + 1)
   needs.transfer = less(needs.transfer, cut)
   needs.chair.width = max(needs.chair.width - cut, 1)
   needs.chair.length = max(needs.chair.length - cut, 1)
@@ -117,6 +119,19 @@ fn overgrown_survey(seed: Int) -> Survey { shrunk(toy_survey(seed), -8) }
 test "the worst lack is the least that gives a plan when it's cut from every size" {
   set_time_limit(120s)
   expect_least_cut(overgrown_survey(each(0..12)))
+}
+
+test "screens and the distance from the door are never cut, and leave the shower some floor" {
+  set_time_limit(120s)
+  var survey = overgrown_survey(each(0..4))
+  (survey.needs.entry, survey.needs.from_door) = (:level, 5)
+  (survey.needs.screens.left, survey.needs.screens.right) = (9, 5)
+  expect_least_cut(survey)
+
+  needs = (closest_attempt(survey) else panic("there's no attempt")).plan.needs
+  expect (needs.screens, needs.from_door) == (survey.needs.screens, 5)
+  expect needs.shower.size.width >= 15
+  expect cut_down(survey, even_cuts(2000)).needs.shower.size == space(15, 1)
 }
 
 // A room that's 163 cm deep, with the bungalow's needs.

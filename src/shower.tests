@@ -50,6 +50,15 @@ test "a level shower that may be near the door saves pipe" {
   expect least_pipe(site) == 125
 }
 
+test "a screen that's only 1 cm thick is still in the chair's way" {
+  set_time_limit(120s)
+  var site = drain_by_door_site()
+  (site.needs.from_door, site.needs.screens.left) = (1, 1)
+  [printed] = read_plans(site, 1) else panic("the shower can go in the far corner")
+  expect printed.pipe == 334
+  expect printed.stands[Int(Kind.shower)].screens == [(:left, rect(120, 145, 210, 146))]
+}
+
 // The drains put the shower right beside a clear space that's much smaller than the chair.
 test "the chair doesn't park on the wet floor, even where that would save pipe" {
   set_time_limit(120s)

@@ -4,7 +4,7 @@ import random
 import ./chair { Chair }
 import ./door { Swing }
 import ./geometry { Point, Rect }
-import ./needs { Fixture, Needs, Space }
+import ./needs { Fixture, Needs, Screens, Space }
 import ./room { Drain }
 import ./samples { at, rect }
 import ./survey { Survey }
@@ -63,7 +63,11 @@ fn fixture_fields(fixture: Fixture) -> Text {
 
 fn entry_fields(needs: Needs) -> Text {
   if needs.entry is :step { return "" }
+  var screens = List<Text>()
+  if needs.screens.left > 0 { screens.push("\"left\": {needs.screens.left}") }
+  if needs.screens.right > 0 { screens.push("\"right\": {needs.screens.right}") }
   ", \"entry\": \"{needs.entry.name}\", \"from_door\": {needs.from_door}"
+    + ", \"screens\": \{{screens.join(", ")}}"
 }
 
 // The same room, drawn a quarter turn further counterclockwise.
@@ -123,6 +127,11 @@ pub fn level_site(seed: Int, may_slant: Bool = true) -> Site {
   var site = real_site(seed, may_slant), rng = random.new(u64(seed))
   site.needs.entry = :level
   site.needs.from_door = 1 + rng.below(120)
+  site.needs.screens = Screens {
+    left: if rng.below(3) == 0 { 0 } else { 1 + rng.below(8) },
+    right: if rng.below(3) == 0 { 0 } else { 1 + rng.below(8) },
+  }
+
   site.drains[2].serves.push(:shower)
   site
 }

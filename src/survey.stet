@@ -4,7 +4,7 @@ import scan
 import ./chair { Chair }
 import ./door { Swing }
 import ./geometry { Point, Rect }
-import ./needs { Entry, Fixture, Length, Needs, Side, Space, usual_from_door }
+import ./needs { Entry, Fixture, Length, Needs, Screens, Side, Space, usual_from_door }
 import ./outline { BadOutline, Outline }
 import ./room { BadRoom, Drain, Kind, Room }
 
@@ -62,18 +62,30 @@ data ToiletForm {
   transfer: TransferForm,
 } where outlet <= depth, "its outlet must be within its depth"
 
+data ScreensForm { left: Length?, right: Length? }
+
+ScreensForm is Json { null_is_none = false }
+
 data ShowerForm {
   width: Length,
   depth: Length,
   outlet: Distance = 0,
   front: FrontForm,
   entry: Entry = :step,
+  screens: ScreensForm?,
   from_door: Length?,
 }
   where outlet <= depth, "its outlet must be within its depth",
-    entry is not :step or from_door is none, "with a step, it can't have from_door"
+    entry is not :step or from_door is none, "with a step, it can't have from_door",
+    entry is not :step or screens is none, "with a step, it can't have screens",
+    screens_of(screens).total() < width, "its screens must leave a floor at least 1 cm wide"
 
 ShowerForm is Json { null_is_none = false }
+
+fn screens_of(form: ScreensForm?) -> Screens {
+  given = form else return Screens {}
+  Screens { left: given.left else 0, right: given.right else 0 }
+}
 
 spec fn has_sizes(fixture: Fixture, width: Int, depth: Int, outlet: Int, front: FrontForm) -> Bool {
   (fixture.size.width, fixture.size.depth, fixture.outlet) == (width, depth, outlet)
@@ -172,6 +184,7 @@ fn SurveyForm.needs(self) -> Needs {
     transfer_side: transfer.side,
     turning_circle: @turning_circle,
     entry: @shower.entry,
+    screens: screens_of(@shower.screens),
     from_door: @shower.from_door else usual_from_door,
   }
 }

@@ -128,6 +128,29 @@ test "only a level shower has a distance from the door, which is a whole number 
   expect complaint(`"depth": 40`, `"depth": 40, "entry": "level"`).contains("isn't allowed here")
 }
 
+test "a level shower may have a screen on either side, or both, that leave it some floor" {
+  (screens, left, right) = each(
+    (`{"left": 4}`, 4, 0),
+    (`{"right": 89}`, 0, 89),
+    (`{"left": 4, "right": 1}`, 4, 1),
+    (`{}`, 0, 0),
+  )
+
+  expect needs_with(`"entry": "level", "screens": ` + screens).screens == Screens { left, right }
+  expect shower_complaint(`"screens": ` + screens)
+    == "line 19: shower: with a step, it can't have screens"
+  expect shower_complaint(`"entry": "level", "screens": {"left": 45, "right": 45}`)
+    == "line 19: shower: its screens must leave a floor at least 1 cm wide"
+}
+
+test "a screen's thickness is a whole number from 1 to 2000" {
+  (side, (value, reason)) = (each("left", "right"), each(bad_lengths))
+  expect shower_complaint("\"entry\": \"level\", \"screens\": \{\"{side}\": {value}}")
+    == "line 20: shower.screens.{side}: {reason}"
+  expect shower_complaint("\"entry\": \"level\", \"screens\": {value}")
+    .starts_with("line 20: shower.screens: ")
+}
+
 test "a damaged file is read or refused, and never causes a panic" (position: u16, byte: u8?) {
   var bytes = copy example.bytes
   index = Int(position) % bytes.size

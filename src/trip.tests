@@ -71,6 +71,14 @@ test "the chair may turn over a level shower" {
   expect by_hand().works(plain_room(300, 300), Needs { ..usual_needs, entry: :level }, moved)
 }
 
+// The shower is on the top wall, so the bather's right is toward the middle of the room.
+test "the chair can't turn over a screen" {
+  moved = Layout { ..roomy_layout, shower: placed(270, 300, :south) }
+  var needs = Needs { ..usual_needs, entry: :level }
+  needs.screens.right = 1
+  expect not by_hand().works(plain_room(300, 300), needs, moved)
+}
+
 // The chair's side is at x = 141 when it's parked at the toilet.
 test "the chair may touch a level shower's floor at the toilet, but not stand on it" {
   var needs = Needs { ..usual_needs, entry: :level }
