@@ -140,6 +140,13 @@ fn Course.is_parked(self, kind: Kind, axle: Point, ahead: Point, margin: Int) ->
       ahead == inward and margin <= gap <= 10 - margin and margin <= chair.bottom <= 10 - margin
     }
     :basin => is_at_front and ahead == at(-inward.x, -inward.y) and twice_off_center <= 20
+    :shower if @site.needs.entry is :roll_in => {
+      floor = stand.floor else panic("it's level")
+      corners_of(box).all(corner => {
+        floor.left + margin <= corner.x <= floor.right - margin
+          and floor.bottom + margin <= corner.y <= floor.top - margin
+      })
+    }
     :shower => is_at_front and twice_off_center <= body.right
   }
 
@@ -183,6 +190,12 @@ pub fn Course.allows(self, trip: Trip) -> Bool {
         and stop.heading % 6 == 0
         and @is_parked(kind, stop.at, ahead_of(stop), 0)
     })
+}
+
+// The floor that the chair covers while it's parked at the shower.
+pub fn Course.shower_stop(self, trip: Trip) -> Rect {
+  stop = trip.stops[Int(Kind.shower)]
+  @chair_box(stop.at, ahead_of(stop))
 }
 
 // What a report should say of the way that the chair leaves, and of how often it reverses.

@@ -8,7 +8,7 @@ import ./model { Stand, get_along }
 import ./printed { read_plans }
 import ./room { Drain, Kind }
 import ./samples { at }
-import ./sites { Site, real_site }
+import ./sites { Site, level_site, real_site, roll_in_site }
 
 data Choice { pipe: Int, stands: List<Stand> }
 
@@ -56,8 +56,8 @@ fn cheapest_fits(site: Site, swing: Swing, most: Int) -> List<Choice> {
 fn walls_of(stands: [Stand]) -> List<Int> { stands.map(stand => stand.wall) }
 
 // Returns how many layouts the program had to match.
-fn compare_with_every_layout(seed: Int) -> Int {
-  var site = real_site(seed, may_slant: false), matched = 0
+fn compare_with_every_layout(take site: Site) -> Int {
+  var matched = 0
   site.needs.turning_circle = none
   plans = read_plans(site, 4)
   expect Set.of(plans.map(plan => walls_of(plan.stands))).size == 4
@@ -78,8 +78,23 @@ fn compare_with_every_layout(seed: Int) -> Int {
 test "no layout that a careful driver could use has less pipe than the plan on its walls" {
   set_time_limit(120s)
   first = each(20, 24, 28, 32)
-  matched = List.filled_by(4, i => compare_with_every_layout(first + i)).sum()
+  matched =
+    List.filled_by(4, i => compare_with_every_layout(real_site(first + i, may_slant: false))).sum()
   expect matched >= 1
+}
+
+test "the same is true with a level or a roll-in shower" {
+  set_time_limit(120s)
+  is_roll_in = each(false, true)
+  sites = List.filled_by(6, i => {
+    if is_roll_in {
+      roll_in_site(20 + i, may_slant: false)
+    } else {
+      level_site(20 + i, may_slant: false)
+    }
+  })
+
+  expect sites.sum(site => compare_with_every_layout(site)) >= 1
 }
 
 // The center of the largest circle that fits, or of one nearly as large.

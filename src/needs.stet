@@ -20,8 +20,9 @@ pub data Fixture {
 // The resident's own, with their back to a fixture's wall.
 pub type Side = left | right
 
-// Only a shower with a step keeps the chair out. The others are level with the floor.
-pub type Entry = step | level
+// Only a shower with a step keeps the chair out. The others are level with the floor. The chair
+// parks in front of a `level` one, and inside a `roll_in`.
+pub type Entry = step | level | roll_in
 
 pub type Thickness = Int where 0 <= it <= 2000
 

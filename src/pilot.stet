@@ -55,10 +55,11 @@ fn Stretch.berths(self, needs: Needs) -> List<Berth> {
     :shower => Facing.all.map(facing => heading_of(facing))
   }
 
-  headings.map(heading => Berth { area: @parking_area(needs, heading), heading })
+  headings.filter_map(heading => Berth { area: try @parking_area(needs, heading), heading })
 }
 
-fn Stretch.parking_area(self, needs: Needs, heading: Heading) -> Rect {
+// Returns none if the chair is too large to park in a roll-in shower this way round.
+fn Stretch.parking_area(self, needs: Needs, heading: Heading) -> Rect? {
   frame = @first.frame
   size = needs.fixture(@kind).size
   at_corner = needs.chair.rect_at(Pose { at: frame.origin, heading }) else panic("it parks square")
@@ -66,6 +67,18 @@ fn Stretch.parking_area(self, needs: Needs, heading: Heading) -> Rect {
   if @kind is :toilet {
     left = if needs.transfer_side is :left { -chair.right - reach } else { size.width - chair.left }
     return frame.rect(left, -chair.bottom, reach + @slack, reach)
+  }
+
+  if @kind is :shower and needs.entry is :roll_in {
+    spare_width = size.width - needs.screens.total() - (chair.right - chair.left)
+    spare_depth = size.depth - (chair.top - chair.bottom)
+    if spare_width < 0 or spare_depth < 0 { return none }
+    return frame.rect(
+      needs.screens.left - chair.left,
+      -chair.bottom,
+      spare_width + @slack,
+      spare_depth,
+    )
   }
 
   leeway = if @kind is :shower { max(size.width, 2 * reach) } else { 2 * reach }

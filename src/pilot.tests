@@ -1,4 +1,5 @@
-import ./needs { Side }
+import ./chair { Chair }
+import ./needs { Screens, Side, Space }
 import ./samples { at, placed, plain_room, rect, roomy_layout, usual_needs }
 import ./trip { is_parked }
 
@@ -50,13 +51,36 @@ test "the berths are exactly the poses that count as parked" (
   stretch = Stretch { kind, first: placed(0, 0, facing) }
   berths = stretch.berths(needs)
   for heading in Facing.all.map(way => heading_of(way)) {
-    area = stretch.parking_area(needs, heading)
+    area = stretch.parking_area(needs, heading) else panic("it parks outside the fixture")
     is_allowed = berths.any(berth => berth.heading == heading)
     for x in [area.left - 1, area.left, area.right, area.right + 1] {
       for y in [area.bottom - 1, area.bottom, area.top, area.top + 1] {
         expect is_parked(needs, kind, stretch.first, Pose { at: at(x, y), heading })
           == (is_allowed and area.distance_squared(at(x, y)) == 0)
       }
+    }
+  }
+}
+
+type Tiny = Int where 0 <= it <= 4
+
+test "in a roll-in shower too, the berths are exactly the poses that count as parked" (
+  facing: Facing,
+  left: Tiny,
+  right: Tiny,
+  floor: (Tiny, Tiny),
+  chair: (Tiny, Tiny, Tiny),
+) {
+  var needs = Needs { ..usual_needs, entry: :roll_in, screens: Screens { left, right } }
+  needs.chair = Chair { width: chair.0 + 1, length: chair.1 + 4, axle: chair.2 }
+  needs.shower.size = Space { width: left + floor.0 + 4 + right, depth: floor.1 + 4 }
+  stretch = Stretch { kind: :shower, first: placed(0, 0, facing) }
+  berths = stretch.berths(needs)
+  for heading in Facing.all.map(way => heading_of(way)) {
+    for i in 0..35 * 35 {
+      axle = at(i / 35 - 17, i % 35 - 17)
+      expect is_parked(needs, :shower, stretch.first, Pose { at: axle, heading })
+        == berths.any(berth => berth.heading == heading and berth.area.distance_squared(axle) == 0)
     }
   }
 }

@@ -13,7 +13,13 @@ import ./shortfall
 import ./sites { Site }
 
 // `stands` are in the order of Kind.all.
-pub data Printed { swing: Swing, stands: List<Stand>, circle: Circle?, pipe: Int }
+pub data Printed {
+  swing: Swing,
+  stands: List<Stand>,
+  circle: Circle?,
+  pipe: Int,
+  parked_inside: Rect? = none,
+}
 
 // Returns the numbers in the line, which has to be `pattern` with a number in place of each #.
 pub fn numbers(line: Str, pattern: Str) -> List<Int> {
@@ -73,6 +79,7 @@ pub fn read_plans(site: Site, count: Int) -> List<Printed> {
     expect numbers(titles[i], "Plan #: # cm of new pipe") == [i + 1, printed.pipe]
     course = Course.new(site, printed.swing, printed.stands)
     expect course.allows(plan.trip)
+    if printed.parked_inside is some(chair) { expect chair == course.shower_stop(plan.trip) }
     expect descriptions[i].ends_with(course.closing_words(plan.trip))
     found.push(printed)
   }
@@ -186,6 +193,11 @@ fn read_back(site: Site, paragraph: Str) -> Printed {
       expect box_after(lines[next], "  Screen, on the bather's {side.name}: ") == screen
       next += 1
     }
+  }
+
+  if site.needs.entry is :roll_in {
+    printed.parked_inside = box_after(lines[next], "  The chair parks inside: ")
+    next += 1
   }
 
   expect not lines[next].starts_with(" ")

@@ -152,6 +152,12 @@ fn describe_level_shower(plan: Plan) -> List<Text> {
     lines.push("  Screen, on the bather's {side.name}: {extent(screen)}")
   }
 
+  if plan.needs.entry is :roll_in {
+    stop = plan.trip.stops[Int(Kind.shower)]
+    parked = plan.needs.chair.rect_at(stop) else panic("a chair parks square")
+    lines.push("  The chair parks inside: {extent(parked)}")
+  }
+
   lines
 }
 

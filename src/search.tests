@@ -121,6 +121,24 @@ test "with a level shower too, the search finds what trying every layout finds" 
   expect_same_as_brute_force(level_toy_survey(each(0..4)))
 }
 
+fn roll_in_toy_survey(seed: Int) -> Survey {
+  var survey = level_toy_survey(seed)
+  survey.needs.entry = :roll_in
+  survey.needs.chair = Chair { width: 6, length: 9, axle: 3 }
+  survey.needs.shower.size.width += 3
+  survey
+}
+
+test "with a roll-in shower too, the search finds what trying every layout finds" {
+  set_time_limit(120s)
+  expect_same_as_brute_force(roll_in_toy_survey(each(0..6)))
+}
+
+test "most toy rooms with a level or a roll-in shower have plans to compare" {
+  surveys = List.filled_by(4, level_toy_survey) + List.filled_by(6, roll_in_toy_survey)
+  expect surveys.count(survey => best_layout(survey) is not none) > surveys.size / 2
+}
+
 test "the toy rooms are a mix of those with plans and those without" {
   hopeless = List.filled_by(toy_rooms, toy_survey).count(survey => best_plans(survey, 1).is_empty())
   expect toy_rooms / 4 <= hopeless <= toy_rooms * 3 / 4

@@ -1,11 +1,11 @@
 // Showers that are level with the floor, in rooms of real size. The models judge each plan.
 import ./geometry { Point }
-import ./needs { Needs, Space }
+import ./needs { Needs, Screens, Space }
 import ./printed { read_plans }
 import ./room { Drain, Kind }
 import ./samples { at, rect }
-import ./sites { Site, level_site }
-import ./survey { Survey }
+import ./sites { Site, level_site, roll_in_site }
+import ./survey { BadSurvey, Survey }
 
 const bungalow: Str = embed "../examples/bungalow.json"
 
@@ -23,10 +23,15 @@ fn small_site(far_corner: Point, door: Int, drains: [Point]) -> Site {
 
 fn least_pipe(site: Site) -> Int? { read_plans(site, 1).first()?.pipe }
 
-test "each plan with a level shower can be built and driven as it's worded" {
+test "each plan with a level or a roll-in shower can be built and driven as it's worded" {
   set_time_limit(120s)
-  plans = read_plans(level_site(each(0..8)), 2)
-  expect plans.size == 2
+  seed = each(0..8)
+  is_roll_in = each(false, true)
+  plans = read_plans(if is_roll_in { roll_in_site(seed) } else { level_site(seed) }, 2)
+
+  // One shower is so shallow that the chair's axle would be within 41 cm of the wall. That chair
+  // needs 44 cm for its last turn.
+  expect plans.size == if is_roll_in and seed == 6 { 0 } else { 2 }
   expect plans.map(plan => plan.pipe).is_sorted()
 }
 
@@ -73,4 +78,38 @@ test "the chair doesn't park on the wet floor, even where that would save pipe" 
   }
 
   expect least_pipe(site) is some(pipe) and pipe > 0
+}
+
+// Gives the site a roll-in shower of this size, with a 4 cm screen on each side.
+fn with_roll_in(take site: Site, width: Int, depth: Int, outlet: Int) -> Site {
+  (site.needs.entry, site.needs.screens) = (:roll_in, Screens { left: 4, right: 4 })
+  (site.needs.shower.size, site.needs.shower.outlet) = (Space { width, depth }, outlet)
+  site
+}
+
+fn bungalow_site() -> Site {
+  Survey { room, needs, .. } = Survey.read(bungalow)
+  Site {
+    corners: room.outline.corners,
+    obstacles: room.obstacles,
+    drains: room.drains,
+    door: (at(90, 0), at(172, 0)),
+    leaf: 86,
+    needs,
+  }
+}
+
+test "the chair parks between a roll-in shower's screens" {
+  set_time_limit(120s)
+  [printed] = read_plans(with_roll_in(bungalow_site(), 152, 91, 45), 1) else panic("there's room")
+  expect printed.pipe == 179
+  expect printed.stands[Int(Kind.shower)].screens
+    == [(:left, rect(189, 98, 280, 102)), (:right, rect(189, 246, 280, 250))]
+  expect printed.parked_inside == rect(191, 120, 257, 224)
+}
+
+test "a roll-in shower is refused if its screens leave too little floor for the chair" {
+  expect with_roll_in(bungalow_site(), 110, 90, 45).survey() fails BadSurvey {
+    message: "shower: its floor is 102 by 90 cm, too small to park a chair of 66 by 104",
+  }
 }

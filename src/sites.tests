@@ -136,6 +136,20 @@ pub fn level_site(seed: Int, may_slant: Bool = true) -> Site {
   site
 }
 
+// The same with a roll-in shower, which is wide or deep enough for the chair's length.
+pub fn roll_in_site(seed: Int, may_slant: Bool = true) -> Site {
+  var site = level_site(seed, may_slant)
+  site.needs.entry = :roll_in
+  edit size = site.needs.shower.size
+  if seed % 2 == 0 {
+    size.width += 60
+  } else {
+    (size.width, size.depth) = (size.width + 5, size.depth + 40)
+  }
+
+  site
+}
+
 fn real_needs(edit rng: random.Rng) -> Needs {
   Needs {
     chair: Chair {

@@ -143,7 +143,21 @@ pub fn Survey.read(text: Str) -> Survey {
     fail BadSurvey { message: "door: each of its swings hits a wall or an obstacle" }
   }
 
-  Survey { room, needs: form.needs(), swings }
+  needs = form.needs()
+  if needs.entry is :roll_in { check_room_to_park(needs) }
+  Survey { room, needs, swings }
+}
+
+fn check_room_to_park(needs: Needs) {
+  Chair { width, length, .. } = needs.chair
+  (across, depth) = (needs.shower.size.width - needs.screens.total(), needs.shower.size.depth)
+  parked = width.round_up(2)
+  if (parked <= across and length <= depth) or (length <= across and parked <= depth) { return }
+
+  odd = if parked == width { "" } else { ". Parked, it counts as {parked} cm wide" }
+  fail BadSurvey {
+    message: "shower: its floor is {across} by {depth} cm, too small to park a chair of {width} by {length}{odd}",
+  }
 }
 
 fn describe(mistake: json.Error, text: Str) -> Text {

@@ -151,6 +151,34 @@ test "a screen's thickness is a whole number from 1 to 2000" {
     .starts_with("line 20: shower.screens: ")
 }
 
+test "a roll-in shower is refused just if the chair can't park on its floor either way round" {
+  (chair, floor, is_enough) = each(
+    (66, (104, 66), true),
+    (66, (66, 104), true),
+    (65, (66, 104), true),
+    (66, (103, 103), false),
+    (66, (200, 65), false),
+    (65, (200, 65), false),
+    (65, (65, 200), false),
+  )
+
+  var site = real_site(0)
+  site.needs.chair = Chair { width: chair, length: 104, axle: 30 }
+  site.needs.shower.size = Space { width: floor.0 + 5, depth: floor.1 }
+  (site.needs.entry, site.needs.screens) = (:level, Screens { left: 4, right: 1 })
+  expect site.survey().needs == site.needs
+
+  site.needs.entry = :roll_in
+  if is_enough {
+    expect site.survey().needs == site.needs
+  } else {
+    odd = if chair == 65 { ". Parked, it counts as 66 cm wide" } else { "" }
+    expect site.survey() fails BadSurvey {
+      message: "shower: its floor is {floor.0} by {floor.1} cm, too small to park a chair of {chair} by 104{odd}",
+    }
+  }
+}
+
 test "a damaged file is read or refused, and never causes a panic" (position: u16, byte: u8?) {
   var bytes = copy example.bytes
   index = Int(position) % bytes.size

@@ -113,12 +113,17 @@ pub spec fn is_within_reach(needs: Needs, kind: Kind, placement: Placement, pose
     :basin => 0 <= gap <= 10
       and (one - other).abs() <= 20
       and looks_toward(Pose { ..pose, heading: (pose.heading + 12) % 24 }, facing)
+    :shower if needs.entry is :roll_in => {
+      (left, right) = (needs.screens.left, needs.screens.right)
+      (low, high) = if facing is :north | :west { (left, right) } else { (right, left) }
+      body.contains(chair) and one <= -low and other <= -high
+    }
     :shower => 0 <= gap <= 10 and (one - other).abs() <= max(size.width, 20)
   }
 }
 
 // Whether the resident can use the fixture from here. They back in beside the toilet, face the
-// basin, and pull up to the shower any way round.
+// basin, and pull up to the shower, or into it, any way round.
 pub fn is_parked(needs: Needs, kind: Kind, placement: Placement, pose: Pose) -> Bool {
   // A chair that's parked at the toilet is on the side that the resident needs.
   claim if result and kind is :toilet {
@@ -145,6 +150,10 @@ pub fn is_parked(needs: Needs, kind: Kind, placement: Placement, pose: Pose) -> 
       pose.heading == away and 0 <= gap <= reach and 0 <= chair.bottom <= reach
     }
     :basin => is_at_front and pose.heading == opposite(away) and twice_off_center <= 2 * reach
+    :shower if needs.entry is :roll_in => needs.screens.left <= chair.left
+      and chair.right <= size.width - needs.screens.right
+      and 0 <= chair.bottom
+      and chair.top <= size.depth
     :shower => is_at_front and twice_off_center <= max(size.width, 2 * reach)
   }
 }
