@@ -98,7 +98,9 @@ pub fn read_shortfall(site: Site) -> Site {
   description = paragraphs.first_where(paragraph => paragraph.starts_with("The toilet "))
     else panic("the attempt isn't described")
   printed = read_back(smaller, description)
-  expect Course.new(smaller, printed.swing, printed.stands).allows(attempt.plan.trip)
+  course = Course.new(smaller, printed.swing, printed.stands)
+  expect course.allows(attempt.plan.trip)
+  if printed.parked_inside is some(chair) { expect chair == course.shower_stop(attempt.plan.trip) }
   smaller
 }
 

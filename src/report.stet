@@ -4,7 +4,7 @@ import ./geometry { Facing, Point, Rect }
 import ./needs { Needs, Side }
 import ./plan { Plan }
 import ./room { Kind, Room }
-import ./shortfall { Attempt, Lack, Measure }
+import ./shortfall { Attempt, Lack, Measure, has_plan_in_front }
 import ./sketch
 import ./survey { Survey }
 
@@ -56,6 +56,10 @@ fn hints(survey: Survey) -> List<Text> {
 
   if outline.walls().size < outline.corners.size {
     found.push("Slanted walls take no fixtures. If one is nearly square, enter it as square.")
+  }
+
+  if has_plan_in_front(survey) {
+    found.push("There is a plan if the chair parks in front of the shower.")
   }
 
   found

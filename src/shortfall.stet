@@ -1,5 +1,6 @@
 // When nothing fits, this finds how much smaller the needs would have to be. Every measurement is
 // cut by the same amount, which is made as small as it can be. Then each gets back all that it can.
+// A smaller roll-in shower can be harder to enter, so each amount is first tried with that spared.
 import ./layout { Layout }
 import ./needs { Length, Needs, Space }
 import ./pilot { Pilot }
@@ -107,9 +108,12 @@ fn largest_size(needs: Needs) -> Int {
   measures.map(measure => measure.of(needs)).max() else panic("there are measures")
 }
 
-// Whether the search finds a layout once this much is cut from every size.
+// Whether the search finds a layout once this much is cut from every size, or from all but those
+// of a roll-in shower.
 spec fn is_enough(survey: Survey, cut: Int) -> Bool {
   layout_after(survey, even_cuts(cut)) is not none
+    or (survey.needs.entry is :roll_in
+      and layout_after(survey, cuts_sparing_shower(cut)) is not none)
 }
 
 // This is for a survey that has no plan. It returns none if no cut is enough.
@@ -124,8 +128,8 @@ pub fn closest_attempt(survey: Survey) -> Attempt? {
   }
 
   easiest = with_easiest_swing(survey)
-  (worst, layout) = try least_even_cut(easiest)
-  var trial = Trial { cuts: even_cuts(worst), layout }
+  (worst, first_trial) = try least_even_cut(easiest)
+  var trial = first_trial
   for i in 0..measures.size {
     // The last size that lacks the worst keeps its cut, so that the list bears that number out.
     others = lacks_after(survey, with_cut(trial.cuts, i, 0))
@@ -138,6 +142,13 @@ pub fn closest_attempt(survey: Survey) -> Attempt? {
     worst,
     lacks: lacks_after(survey, trial.cuts),
   }
+}
+
+// Whether a survey with a roll-in shower would have a plan if that were only a level one.
+pub fn has_plan_in_front(survey: Survey) -> Bool {
+  if survey.needs.entry is not :roll_in { return false }
+  level = Survey { ..survey, needs: Needs { ..survey.needs, entry: :level } }
+  search.best_layout(with_easiest_swing(level)) is not none
 }
 
 fn lacks_after(survey: Survey, cuts: [Int]) -> List<Lack> {
@@ -153,15 +164,24 @@ fn lacks_after(survey: Survey, cuts: [Int]) -> List<Lack> {
 
 // Each cut is tried in turn, since a larger one can lose a plan. It moves the clear spaces, and the
 // places where the chair has to park.
-fn least_even_cut(survey: Survey) -> (Int, Layout)? {
+fn least_even_cut(survey: Survey) -> (Int, Trial)? {
   for cut in 1..largest_size(survey.needs) {
-    if layout_after(survey, even_cuts(cut)) is some(layout) { return (cut, layout) }
+    if survey.needs.entry is :roll_in
+        and Trial.of(survey, cuts_sparing_shower(cut)) is some(trial) {
+      return (cut, trial)
+    }
+
+    if Trial.of(survey, even_cuts(cut)) is some(trial) { return (cut, trial) }
   }
 
   none
 }
 
 fn even_cuts(cut: Int) -> List<Int> { List.filled(measures.size, cut) }
+
+fn cuts_sparing_shower(cut: Int) -> List<Int> {
+  measures.map(measure => if measure.part is :body(:shower) { 0 } else { cut })
+}
 
 fn with_cut(cuts: [Int], index: Int, cut: Int) -> List<Int> {
   var changed = copy cuts
@@ -171,6 +191,10 @@ fn with_cut(cuts: [Int], index: Int, cut: Int) -> List<Int> {
 
 // A layout that works once these cuts are made.
 data Trial { cuts: List<Int>, layout: Layout }
+
+fn Trial.of(survey: Survey, cuts: [Int]) -> Trial? {
+  Trial { layout: try layout_after(survey, cuts), cuts: copy cuts }
+}
 
 // Gives back all of one cut, or else bisects between none of it and all of it.
 fn Trial.give_back(edit self, survey: Survey, index: Int) {

@@ -134,6 +134,43 @@ test "screens and the distance from the door are never cut, and leave the shower
   expect cut_down(survey, even_cuts(2000)).needs.shower.size == space(15, 1)
 }
 
+// The tries at one amount for a roll-in shower, in order.
+fn tries_at(survey: Survey, cut: Int) -> List<Survey> {
+  var spared = shrunk(survey, cut)
+  (spared.needs.shower.size, spared.needs.shower.outlet) =
+    (survey.needs.shower.size, survey.needs.shower.outlet)
+  [spared, shrunk(survey, cut)]
+}
+
+// Returns whether the attempt keeps the shower's full size because its first try had a plan.
+fn expect_first_try_that_works(survey: Survey) -> Bool {
+  expect search.best_layout(survey) is none
+  Attempt { worst, lacks, plan } = closest_attempt(survey) else panic("there's no attempt")
+  expect worst == lacks[0].centimeters()
+  for cut in 1..worst {
+    expect tries_at(survey, cut).all(smaller => search.best_layout(smaller) is none)
+  }
+
+  first = tries_at(survey, worst).find_where(smaller => search.best_layout(smaller) is not none)
+    else panic("neither try has a plan")
+  if first == 0 { expect plan.needs.shower.size == survey.needs.shower.size }
+  first == 0
+}
+
+test "with a roll-in shower, each amount is tried with it at full size, and then with it cut too" {
+  set_time_limit(120s)
+  spared = List.filled_by(10, seed => {
+    var survey = shrunk(toy_survey(seed), -4)
+    (survey.needs.entry, survey.needs.from_door) = (:roll_in, 3)
+    (survey.needs.screens.left, survey.needs.screens.right) = (seed % 2, 1)
+    survey.needs.shower.size =
+      space(survey.needs.chair.length + 3, survey.needs.chair.width + 2 + seed)
+    expect_first_try_that_works(survey)
+  })
+
+  expect spared.has(true) and spared.has(false)
+}
+
 // A room that's 163 cm deep, with the bungalow's needs.
 fn shallow_survey(width: Int, obstacles: [Rect], door: (Int, Int)) -> Survey {
   Survey {

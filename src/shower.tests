@@ -1,9 +1,11 @@
 // Showers that are level with the floor, in rooms of real size. The models judge each plan.
 import ./geometry { Point }
 import ./needs { Needs, Screens, Space }
-import ./printed { read_plans }
+import ./printed { read_plans, read_shortfall }
+import ./report { Report }
 import ./room { Drain, Kind }
 import ./samples { at, rect }
+import ./shortfall
 import ./sites { Site, level_site, roll_in_site }
 import ./survey { BadSurvey, Survey }
 
@@ -112,4 +114,54 @@ test "a roll-in shower is refused if its screens leave too little floor for the 
   expect with_roll_in(bungalow_site(), 110, 90, 45).survey() fails BadSurvey {
     message: "shower: its floor is 102 by 90 cm, too small to park a chair of 66 by 104",
   }
+}
+
+fn shortfall_notes(site: Site) -> Text {
+  survey = site.survey()
+  Report.of_shortfall(survey, shortfall.closest_attempt(survey)).notes.join("\n")
+}
+
+fn hard_to_enter_site() -> Site {
+  with_roll_in(small_site(at(230, 210), 70, [at(30, 210), at(0, 40), at(185, 55)]), 135, 76, 38)
+}
+
+fn too_deep_site() -> Site {
+  with_roll_in(small_site(at(225, 225), 110, [at(140, 225), at(0, 60), at(180, 165)]), 140, 90, 38)
+}
+
+test "a roll-in shower that's hard to enter keeps its size, and parking in front is suggested" {
+  set_time_limit(120s)
+  expect shortfall_notes(hard_to_enter_site()) == """
+    No plan fits. The closest attempt lacks 3 cm at worst, and 5 cm in all.
+      The chair's route lacks 3 cm: a chair 101 cm long would pass, not 104.
+      The chair's route lacks 2 cm: a chair 64 cm wide would pass, not 66.
+    There is a plan if the chair parks in front of the shower.
+    """
+}
+
+test "a roll-in shower that's too large for the room is cut with the rest" {
+  set_time_limit(120s)
+  expect shortfall_notes(too_deep_site()) == """
+    No plan fits. The closest attempt lacks 2 cm at worst, and 7 cm in all.
+      The place for the shower lacks 2 cm: it's 88 cm deep, not 90.
+      The transfer space lacks 2 cm: it's 78 cm wide, not 80.
+      The space in front of the shower lacks 2 cm: it's 78 cm deep, not 80.
+      The space in front of the toilet lacks 1 cm: it's 79 cm wide, not 80.
+    """
+}
+
+test "a roll-in shower has a plan with the smaller sizes that its shortfall prints" {
+  set_time_limit(120s)
+  site = if each(true, false) { hard_to_enter_site() } else { too_deep_site() }
+  expect read_plans(read_shortfall(site), 1).size == 1
+}
+
+test "parking in front is suggested after any other note" {
+  set_time_limit(120s)
+  var site = hard_to_enter_site()
+  site.corners = [at(0, 0), at(230, 0), at(230, 208), at(228, 210), at(0, 210)]
+  expect shortfall_notes(site).ends_with("""
+    enter it as square.
+    There is a plan if the chair parks in front of the shower.
+    """)
 }
