@@ -47,6 +47,6 @@ None.
 - If `roll_in` has no plan but `level` would, the notes above the drawing end by saying so.
 - The search has no time limit.
 - The picture shows an inward door's strip in brown, if a thickness was given. The terminal's drawing never does.
-- The terminal's drawing has `#` in every character that a screen overlaps, unless the route or a drain is there. So a fixture that has no other character gets no letter.
+- The terminal's drawing has `#` in every character that a screen overlaps, unless the route or a drain is there. In a wide room, that can leave a fixture with no letter.
 - The picture draws screens like obstacles, and labels the shower "level shower" or "roll-in shower".
 - `--svg` replaces its file, unless that's the survey. It's written for a closest attempt too.

@@ -60,9 +60,27 @@ fn Canvas.dot(edit self, mark: u8, point: Point) {
   character = mark
 }
 
-// In a wide room, a rectangle can fall between the middles of two characters.
-fn Canvas.show_if_missing(edit self, mark: u8, rect: Rect) {
-  if not @rows.any(row => row.has(mark)) { @dot(mark, rect.middle()) }
+// The floor that's shown by the character which a dot here would replace.
+fn Canvas.floor_around(self, point: Point) -> Rect {
+  left = point.x - (point.x - @bounds.left).floor_mod(@width)
+  top = point.y + (@bounds.top - point.y).floor_mod(2 * @width)
+  Rect { left, bottom: top - 2 * @width, right: left + @width, top }
+}
+
+// In a wide room, a rectangle can fall between the middles of two characters. Its mark then goes in
+// its middle, or in a corner if that would hide a screen.
+fn Canvas.show_if_missing(edit self, mark: u8, rect: Rect, screens: [Rect]) {
+  if @rows.any(row => row.has(mark)) { return }
+  spots = [
+    rect.middle(),
+    Point { x: rect.left, y: rect.top },
+    Point { x: rect.right - 1, y: rect.top },
+    Point { x: rect.left, y: rect.bottom + 1 },
+    Point { x: rect.right - 1, y: rect.bottom + 1 },
+  ]
+
+  clear = spots.first_where(spot => not screens.any(screen => screen.overlaps(@floor_around(spot))))
+  if clear is some(spot) { @dot(mark, spot) }
 }
 
 fn Canvas.line(edit self, mark: u8, from: Point, to: Point) {
@@ -93,13 +111,17 @@ pub fn draw(plan: Plan) -> Text {
   canvas.paint('/', (_, middle) => room.door.sweeps(layout.swing, middle))
   canvas.paint('#', (whole, _) => room.open_solids.any(solid => solid.overlaps(whole)))
   for i, kind in Kind.all { canvas.fill(letter(kind), footprints[i].body) }
+  screens = layout.shower.screens(plan.needs)
+  canvas.paint('#', (whole, _) => screens.any(screen => screen.overlaps(whole)))
   for i in 1..plan.trip.poses.size {
     canvas.line('*', plan.trip.poses[i - 1].at, plan.trip.poses[i].at)
   }
 
   for stop in plan.trip.stops { canvas.dot('@', stop.at) }
   for drain in room.drains { canvas.dot('O', drain.at) }
-  for i, kind in Kind.all { canvas.show_if_missing(letter(kind), footprints[i].body) }
+  for i, kind in Kind.all {
+    canvas.show_if_missing(letter(kind), footprints[i].body, screens)
+  }
 
   lines = canvas.rows.map(row => "{row.utf8_lossy().trim_end()}\n")
   "{lines.join("")}Each character is {canvas.width} cm wide and {2 * canvas.width} cm tall."

@@ -1,9 +1,11 @@
 import ./layout { Layout }
+import ./model { share_floor }
+import ./needs { Needs, Screens }
 import ./pilot { Pilot }
 import ./printed { read_plans }
 import ./samples { placed, plain_room, rect, roomy_layout, usual_needs }
 import ./search
-import ./sites { Site, real_site }
+import ./sites { Site, real_site, roll_in_site }
 
 const expected: Str = embed "../test/roomy.txt"
 
@@ -64,4 +66,58 @@ test "every fixture is drawn, wherever the rows of characters fall" {
   set_time_limit(120s)
   drawing = coarse_drawing(297 + 4 * each(0..6), each(Kind.all))
   expect ["T", "B", "S"].all(mark => drawing.contains(mark))
+}
+
+// The room's top left corner is one character in and one down, and each is `width` cm wide.
+fn expect_screens_drawn(drawing: Str, corner: Point, width: Int, screens: [Rect]) {
+  var count = 0
+  for row, line in drawing.lines() {
+    for column in 0..80 {
+      (x, y) = (corner.x + width * (column - 1), corner.y - 2 * width * row)
+      if screens.any(screen => share_floor(screen, rect(x, y, x + width, y + 2 * width))) {
+        expect line[column] is '#' | '*' | '@' | 'O'
+        count += 1
+      }
+    }
+  }
+
+  expect count >= 1
+}
+
+test "every character that a screen overlaps shows it, or else the route or a drain" {
+  set_time_limit(120s)
+  var site = Site { ..roll_in_site(each(0..4)), swings: [:sliding] }
+  site.needs.screens = Screens { left: 1, right: 7 }
+  [printed] = read_plans(site, 1) else panic("there's plenty of room")
+  corner = Point {
+    x: site.corners.map(point => point.x).min() else panic("it has corners"),
+    y: site.corners.map(point => point.y).max() else panic("it has corners"),
+  }
+
+  screens = printed.stands[Int(Kind.shower)].screens.map(((_, screen)) => screen)
+  expect_screens_drawn(draw(search.best_plans(site.survey(), 1)[0]), corner, 5, screens)
+}
+
+// A character is 12 cm wide here. The shower is narrower than two, and the basin is right beside
+// it.
+test "a letter that has to be squeezed in never hides a screen" {
+  set_time_limit(120s)
+  room = plain_room(900, 300)
+  var needs = Needs { ..usual_needs, entry: :level, screens: Screens { left: 1, right: 1 } }
+  (needs.basin.size.width, needs.basin.front.width) = (14, 14)
+  (needs.shower.size.width, needs.shower.front.width) = (20, 20)
+  (needs.basin.size.depth, needs.shower.size.depth) = (20, 20)
+  x = 600 + each(0, 4, 8, 11)
+  layout = Layout {
+    swing: :sliding,
+    toilet: placed(300, 0, :north),
+    basin: placed(x - 14, 0, :north),
+    shower: placed(x, 0, :north),
+  }
+
+  trip = Pilot.new(room, needs, :sliding).trip(layout) else panic("no trip")
+  drawing = draw(Plan.checked(room, needs, layout, trip) else panic("no plan"))
+  screens = [rect(x, 0, x + 1, 20), rect(x + 19, 0, x + 20, 20)]
+  expect_screens_drawn(drawing, Point { x: 0, y: 300 }, 12, screens)
+  expect drawing.contains("B")
 }

@@ -2,6 +2,7 @@
 import markup
 import ./chair { Pose }
 import ./geometry { Point, Rect }
+import ./needs { Entry }
 import ./plan { Plan }
 import ./report { Report }
 import ./room { Kind }
@@ -83,6 +84,8 @@ fn View.rect(edit self, rect: Rect, color: Str, opacity: F64) {
   )
 }
 
+fn View.solid(edit self, rect: Rect) { @rect(rect, "#333333", 0.8) }
+
 fn View.line(edit self, points: [Point], color: Str, width: Int) {
   @shapes.push(
     "<polyline points='{@points(points)}' fill='none' stroke='{color}' stroke-width='{width}' stroke-linejoin='round'/>\n"
@@ -118,7 +121,7 @@ fn View.draw_spaces(edit self, plan: Plan) {
 
 fn View.draw_room(edit self, plan: Plan) {
   room = plan.room
-  for solid in room.open_solids { @rect(solid, "#333333", 0.8) }
+  for solid in room.open_solids { @solid(solid) }
 
   // Without a thickness, the open door is just the edge of its swing.
   if room.door.thickness is not none and room.door.open_leaf(plan.layout.swing) is some(leaf) {
@@ -142,10 +145,20 @@ fn View.draw_room(edit self, plan: Plan) {
   @shapes.push("<path d='{path}' fill='#888888' fill-opacity='0.15' stroke='#888888'/>\n")
 }
 
+table name_of(kind: Kind, entry: Entry) -> Str {
+  :toilet | _        => "toilet"
+  :basin  | _        => "basin"
+  :shower | :step    => "shower"
+  :shower | :level   => "level shower"
+  :shower | :roll_in => "roll-in shower"
+}
+
 fn View.draw_fixtures(edit self, plan: Plan) {
   for kind in Kind.all {
     @rect(plan.layout.footprint(plan.needs, kind).body, "#56687a", 0.3)
   }
+
+  for screen in plan.layout.shower.screens(plan.needs) { @solid(screen) }
 
   for kind in Kind.all {
     pipe = plan.layout.placement(kind).pipe(plan.room, plan.needs, kind)
@@ -155,7 +168,7 @@ fn View.draw_fixtures(edit self, plan: Plan) {
 
   for drain in plan.room.drains { @dot(drain.at, 7, "#d02f2f") }
   for kind in Kind.all {
-    @label(plan.layout.footprint(plan.needs, kind).body, kind.name)
+    @label(plan.layout.footprint(plan.needs, kind).body, name_of(kind, plan.needs.entry))
   }
 }
 

@@ -2,7 +2,7 @@ import ./door { Swing }
 import ./model
 import ./printed { read_plans }
 import ./search
-import ./sites { Site, real_site }
+import ./sites { Site, real_site, roll_in_site }
 
 // Where (0, 0) is on the page. The first drain fixes that.
 fn origin_in(picture: Str, site: Site) -> (Int, Int) {
@@ -50,4 +50,18 @@ test "the picture shows an inward door at its thickness, if that was given" {
   picture = draw(Report.of_plans(search.best_plans(site.survey(), 1)))
   strip = model.open_door(site, swing) else panic("it opens inward")
   expect shows(picture, site, strip, "#8a5a2b")
+}
+
+test "the picture shows screens like obstacles, and says what kind of shower it is" {
+  set_time_limit(120s)
+  var site = roll_in_site(each(0..2))
+  (site.needs.screens.left, site.needs.screens.right) = (4, 1)
+  (entry, label) = each((Entry.level, "level shower"), (Entry.roll_in, "roll-in shower"))
+  site.needs.entry = entry
+  [printed] = read_plans(site, 1) else panic("there's plenty of room")
+  picture = draw(Report.of_plans(search.best_plans(site.survey(), 1)))
+
+  [(_, left), (_, right)] = printed.stands[Int(Kind.shower)].screens else panic("it has two")
+  expect [left, right, site.obstacles[0]].all(box => shows(picture, site, box, "#333333"))
+  expect picture.contains(">{label}</text>") and not picture.contains(">shower</text>")
 }
