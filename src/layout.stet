@@ -108,6 +108,13 @@ pub fn Placement.footprint(self, needs: Needs, kind: Kind) -> Footprint {
       and is_beside(space, result.body, facing, needs.transfer_side)
   }
 
+  // The claims about a level shower's floor are about the shower that a plan shows.
+  claim if kind is :shower {
+    every x: Int, y: Int {
+      if @has_floor_at(needs, x, y) { result.body.covers(x, y) }
+    }
+  }
+
   fixture = needs.fixture(kind)
   spare = fixture.size.width - fixture.front.width
   front_start = match @align {
@@ -145,8 +152,34 @@ pub fn Footprint.clashes_with(self, other: Footprint) -> Bool {
   @overlaps(other.body) or other.overlaps(@body)
 }
 
+// Whether a level shower that stands here has a screen on this side, on the square centimeter at
+// (x, y).
+pub spec fn Placement.has_screen_at(self, needs: Needs, side: Side, x: Int, y: Int) -> Bool {
+  (right, ahead) = @frame.square_offset(x, y)
+  size = needs.shower.size
+  0 <= ahead < size.depth and match side {
+    :left => 0 <= right < needs.screens.left
+    :right => 0 <= size.width - 1 - right < needs.screens.right
+  }
+}
+
+// Whether that square is part of such a shower's floor, which is what its screens leave.
+pub spec fn Placement.has_floor_at(self, needs: Needs, x: Int, y: Int) -> Bool {
+  (right, ahead) = @frame.square_offset(x, y)
+  0 <= right < needs.shower.size.width
+    and 0 <= ahead < needs.shower.size.depth
+    and not @has_screen_at(needs, :left, x, y)
+    and not @has_screen_at(needs, :right, x, y)
+}
+
 // Returns none unless this is a level shower.
 pub fn Placement.wet_floor(self, needs: Needs, kind: Kind) -> Rect? {
+  claim if kind is :shower and needs.entry is not :step {
+    result is some(floor) and every x: Int, y: Int {
+      if @has_floor_at(needs, x, y) { floor.covers(x, y) }
+    }
+  }
+
   if not needs.is_level(kind) { return none }
   size = needs.shower.size
   @frame.rect(needs.screens.left, 0, size.width - needs.screens.total(), size.depth)
@@ -154,6 +187,10 @@ pub fn Placement.wet_floor(self, needs: Needs, kind: Kind) -> Rect? {
 
 // This is for a shower, and returns none if it has no screen on that side.
 pub fn Placement.screen(self, needs: Needs, side: Side) -> Rect? {
+  claim every x: Int, y: Int {
+    @has_screen_at(needs, side, x, y) == (result is some(screen) and screen.covers(x, y))
+  }
+
   size = needs.shower.size
   (start, thickness) = match side {
     :left => (0, needs.screens.left)
@@ -186,6 +223,15 @@ pub fn Placement.suits(self, room: Room, needs: Needs, kind: Kind, swing: Swing)
   // It doesn't stand across the doorway.
   claim if result {
     every x: Int, y: Int { not (placed.body.covers(x, y) and room.door.spans(x, y, 0)) }
+  }
+
+  // A level shower is nowhere in line with the doorway, for as far as the survey says.
+  claim if result and kind is :shower and needs.entry is not :step {
+    every x: Int, y: Int, row: Int {
+      if placed.body.covers(x, y) and room.door.spans(x, y, row) {
+        not (0 <= row < needs.from_door)
+      }
+    }
   }
 
   fixture = needs.fixture(kind)

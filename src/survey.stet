@@ -107,6 +107,10 @@ spec fn SurveyForm.asks_for(self, needs: Needs) -> Bool {
     and (transfer.width, transfer.depth) == (@toilet.transfer.width, @toilet.transfer.depth)
     and (chair.width, chair.length, chair.axle) == (@chair.width, @chair.length, @chair.axle)
     and needs.turning_circle == @turning_circle
+    and needs.entry == @shower.entry
+    and needs.screens.left == (@shower.screens?.left else 0)
+    and needs.screens.right == (@shower.screens?.right else 0)
+    and needs.from_door == (@shower.from_door else 60)
 }
 
 pub fn Survey.read(text: Str) -> Survey {

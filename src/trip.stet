@@ -113,11 +113,7 @@ pub spec fn is_within_reach(needs: Needs, kind: Kind, placement: Placement, pose
     :basin => 0 <= gap <= 10
       and (one - other).abs() <= 20
       and looks_toward(Pose { ..pose, heading: (pose.heading + 12) % 24 }, facing)
-    :shower if needs.entry is :roll_in => {
-      (left, right) = (needs.screens.left, needs.screens.right)
-      (low, high) = if facing is :north | :west { (left, right) } else { (right, left) }
-      body.contains(chair) and one <= -low and other <= -high
-    }
+    :shower if needs.entry is :roll_in => is_in_shower(needs, placement, pose)
     :shower => 0 <= gap <= 10 and (one - other).abs() <= max(size.width, 20)
   }
 }
@@ -198,10 +194,40 @@ pub fn can_shut_door(door: Door, swing: Swing, chair: Chair, pose: Pose) -> Bool
     and not rect.overlaps(hall(door, chair))
 }
 
+// Whether no part of the chair is on a level shower's floor.
+pub spec fn is_dry(needs: Needs, shower: Placement, pose: Pose) -> Bool {
+  needs.chair.rect_at(pose) is some(rect) and every x: Int, y: Int {
+    if rect.covers(x, y) { needs.entry is :step or not shower.has_floor_at(needs, x, y) }
+  }
+}
+
+// Whether all of the chair is on the shower's floor.
+pub spec fn is_in_shower(needs: Needs, shower: Placement, pose: Pose) -> Bool {
+  needs.chair.rect_at(pose) is some(rect) and every x: Int, y: Int {
+    if rect.covers(x, y) { shower.has_floor_at(needs, x, y) }
+  }
+}
+
 // Whether a chair that's parked at this fixture is kept off a shower's wet floor, if it has to be.
 pub fn stays_dry(kind: Kind, wet_floor: Rect?, chair: Chair, pose: Pose) -> Bool {
   wet = wet_floor else return true
   kind is :shower or (chair.rect_at(pose) is some(rect) and not rect.overlaps(wet))
+}
+
+// Whether the resident can use the fixture from this stop, with the door shut.
+fn can_use(room: Room, needs: Needs, layout: Layout, kind: Kind, stop: Pose) -> Bool {
+  claim if result {
+    is_within_reach(needs, kind, layout.placement(kind), stop)
+      and is_unscreened(room, layout.footprint(needs, kind).body, needs.chair, stop)
+      and is_clear_of_door(room.door, layout.swing, needs.chair, stop)
+  }
+
+  claim if result and kind is not :shower { is_dry(needs, layout.shower, stop) }
+
+  is_parked(needs, kind, layout.placement(kind), stop)
+    and can_reach_across(room, layout.footprint(needs, kind).body, needs.chair, stop)
+    and can_shut_door(room.door, layout.swing, needs.chair, stop)
+    and stays_dry(kind, layout.shower.wet_floor(needs, :shower), needs.chair, stop)
 }
 
 // Whether the square centimeter at (x, y) has anything on it that the chair mustn't hit.
@@ -209,7 +235,11 @@ pub spec fn is_in_the_way(room: Room, needs: Needs, layout: Layout, x: Int, y: I
   is_barred(room, needs.chair, layout.swing, x, y)
     or layout.footprint(needs, :toilet).body.covers(x, y)
     or layout.footprint(needs, :basin).body.covers(x, y)
-    or (needs.entry is :step and layout.footprint(needs, :shower).body.covers(x, y))
+    or if needs.entry is :step {
+      layout.footprint(needs, :shower).body.covers(x, y)
+    } else {
+      any side: Side { layout.shower.has_screen_at(needs, side, x, y) }
+    }
 }
 
 // Whether each square that's in the way is part of something that this move misses.
@@ -251,8 +281,19 @@ pub fn Trip.works(self, room: Room, needs: Needs, layout: Layout) -> Bool {
         is_within_reach(needs, kind, layout.placement(kind), stop)
           and is_unscreened(room, layout.footprint(needs, kind).body, needs.chair, stop)
           and is_clear_of_door(room.door, layout.swing, needs.chair, stop)
+          and (kind is :shower or is_dry(needs, layout.shower, stop))
       }
     }
+  }
+
+  // The stops that I'm shown are dry at the toilet and the basin, and inside a roll-in shower.
+  claim if result {
+    @stops is [toilet, basin, shower]
+      and is_dry(needs, layout.shower, toilet)
+      and is_dry(needs, layout.shower, basin)
+      and if needs.entry is :roll_in {
+        @poses.has(shower) and is_in_shower(needs, layout.shower, shower)
+      }
   }
 
   claim if result {
@@ -269,17 +310,10 @@ pub fn Trip.works(self, room: Room, needs: Needs, layout: Layout) -> Bool {
   if not is_in_hall(door, chair, first) or not is_in_hall(door, chair, last) { return false }
   if first.heading != heading_of(door.frame.facing) or @stops.size != Kind.all.size { return false }
 
-  wet_floor = layout.shower.wet_floor(needs, :shower)
   for i, kind in Kind.all {
-    stop = @stops[i]
-    if not @poses.has(stop) or not is_parked(needs, kind, layout.placement(kind), stop) {
+    if not @poses.has(@stops[i]) or not can_use(room, needs, layout, kind, @stops[i]) {
       return false
     }
-
-    body = layout.footprint(needs, kind).body
-    if not can_reach_across(room, body, chair, stop) { return false }
-    if not can_shut_door(door, layout.swing, chair, stop) { return false }
-    if not stays_dry(kind, wet_floor, chair, stop) { return false }
   }
 
   @hits_nothing(room, needs, layout)
