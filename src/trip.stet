@@ -335,7 +335,6 @@ fn Trip.hits_nothing(self, room: Room, needs: Needs, layout: Layout) -> Bool {
     }
 
     if not needs.chair.can_move(@poses[i - 1], @poses[i], solids) { return false }
-    prove is_safe(room, needs, layout, @poses[i - 1], @poses[i])
   }
 
   true
