@@ -4,6 +4,7 @@
 set -eu
 half=${1:-400}
 
+# Takes the width of the doorway, and the shower's first fields.
 survey() {
   cat <<END
 {
@@ -15,18 +16,23 @@ survey() {
   "toilet": {"width": 40, "depth": 70, "front": {"width": 80, "depth": 80},
     "transfer": {"side": "right", "width": 80, "depth": 120}},
   "basin": {"width": 50, "depth": 40, "front": {"width": 76, "depth": 110}},
-  "shower": {"width": 90, "depth": 90, "front": {"width": 90, "depth": 90}}
+  "shower": {$2, "depth": 90, "front": {"width": 90, "depth": 90}}
 }
 END
 }
 
-survey 90 > wide.json
+survey 90 '"width": 90' > wide.json
 "$PROGRAM" wide.json --svg plans.svg > out
 grep -q '^Plan 3: ' out
 [ "$(grep -c "on the sitter's right" out)" = 3 ]
 
-survey 60 > narrow.json
+survey 60 '"width": 90' > narrow.json
 code=0
 "$PROGRAM" narrow.json > out || code=$?
 [ "$code" = 1 ]
 grep -qx 'No plan fits. The closest attempt lacks 6 cm.' out
+
+survey 90 '"entry": "roll_in", "screens": {"left": 4, "right": 1}, "width": 150' > roll_in.json
+"$PROGRAM" roll_in.json --svg plans.svg > out
+[ "$(grep -c '^  The chair parks inside: ' out)" = 3 ]
+[ "$(grep -c '>roll-in shower<' plans.svg)" = 3 ]
