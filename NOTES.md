@@ -1,7 +1,8 @@
 # Notes
 
 ## Open questions about the spec
-None.
+- You asked that a plan take out just the removable obstacles that a fixture, a clear space or the turning circle overlaps. But one that none of those overlaps can still stop the door or the chair, and leaving it would break rule 3 or 7. So that one is taken out too, with the same line. Is that what you want?
+- If such an obstacle only stops the door, another swing might spare it for no more pipe. The plan keeps the swing that you'd most welcome, as in the cleared room, and takes the obstacle out. Would you rather it changed the swing?
 
 ## Rules that must always hold
 1. No clear space is ever taken up by a fixture, a wall or the door's swing.
@@ -14,6 +15,9 @@ None.
 8. My chair never crosses a screen or a step, and never parks on the shower's floor to use the toilet or the basin.
 9. With `roll_in`, every plan takes all of my chair into the shower and back out.
 10. A survey with a `step` shower gets the same answer as it did before there were level ones.
+11. I'm never told to take out an obstacle that I didn't mark as removable.
+12. Each drawing shows exactly the obstacles that its plan leaves in the room.
+13. A survey with no removable obstacle gets the same answer as it did before there were removable ones.
 
 ## Other rules
 - New pipe is the sum of three runs, each parallel to the axes, from a fixture's outlet to its drain. Runs aren't shared or routed around anything, and a toilet's counts the same as the others.
@@ -36,7 +40,14 @@ None.
 - A turning circle is centered on a whole centimeter, so an odd diameter needs 1 cm more between two walls. The chair has to be able to bring the middle of its axle within 1 cm each way of that center.
 - An inward door stands open at a right angle for the whole trip, on a strip that's as thick as the door and as long as its leaf. The strip is beside the clear opening, on the hinge's side, and things may touch it. A closest attempt never cuts the thickness.
 - If no thickness is given, the strip is 1 cm thick, and a wall or an obstacle may be flush with the opening. A thickness of `null` is bad input.
-- A swing that hits a wall or an obstacle isn't tried. If a thickness is given, nor is one whose strip overlaps either. If no swing is left, the survey is refused.
+- A swing that hits a wall or an obstacle that isn't removable isn't tried. If a thickness is given, nor is one whose strip overlaps either. If no swing is left, the survey is refused.
+- `removable` is `true` or `false`. Anything else, `null` included, is bad input.
+- Plans and the closest attempt are looked for as if every removable obstacle were gone. The fixtures, the clear spaces, the swing, the pipe, the order of the plans and what's lacking are those of that cleared room.
+- Each plan, or closest attempt, takes out the removable obstacles that its fixtures, clear spaces or turning circle overlap, each one whole. Touching isn't overlapping.
+- It also takes out one that stops its door from swinging, or from standing open at a thickness that was given, or that leaves the chair no way to do all that these rules ask. The rest stay.
+- The chair goes around a removable obstacle if it can. The turning circle stays where it is in the cleared room, unless an obstacle that can stay keeps the chair from it there.
+- If the chair needs just one of several obstacles out, the one on its route in the cleared room goes, or else the later in the survey. Nothing that's taken out could stay by itself, but another choice might take out fewer.
+- Each obstacle that's taken out gets a line just before the toilet's, in the survey's order, with its lower left corner first.
 - No fixture stands across the doorway or around a corner.
 - A slanted wall is treated as steps, which take up to 2 cm of the room.
 - A closest attempt's worst lack is the least amount that lets a plan fit when it's cut from the fixtures, the chair, the clear spaces and any turning circle together. No size goes below 1 cm. That isn't how far a wall would have to move.
