@@ -14,6 +14,7 @@ import ./sites { Site }
 
 // `stands` are in the order of Kind.all.
 pub data Printed {
+  taken_out: List<Rect>,
   swing: Swing,
   stands: List<Stand>,
   circle: Circle?,
@@ -62,6 +63,10 @@ table swing_in(line: Str) -> Swing? {
   else                                   => none
 }
 
+fn is_description(paragraph: Str) -> Bool {
+  paragraph.starts_with("Take out ") or paragraph.starts_with("The toilet ")
+}
+
 // Returns what's printed for the site, once the models have passed each plan and its trip.
 pub fn read_plans(site: Site, count: Int) -> List<Printed> {
   plans = search.best_plans(site.survey(), count)
@@ -70,14 +75,14 @@ pub fn read_plans(site: Site, count: Int) -> List<Printed> {
   // A plan has a title, a drawing and some lines. A drawing may have blank lines in it.
   paragraphs = text.split_text("\n\n").list()
   titles = paragraphs.filter(paragraph => paragraph.starts_with("Plan "))
-  descriptions = paragraphs.filter(paragraph => paragraph.starts_with("The toilet "))
+  descriptions = paragraphs.filter(is_description)
   expect titles.size == plans.size and descriptions.size == plans.size
 
   var found = List<Printed>()
   for i, plan in plans {
     printed = read_back(site, descriptions[i])
     expect numbers(titles[i], "Plan #: # cm of new pipe") == [i + 1, printed.pipe]
-    course = Course.new(site, printed.swing, printed.stands)
+    course = Course.new(site.without(printed.taken_out), printed.swing, printed.stands)
     expect course.allows(plan.trip)
     if printed.parked_inside is some(chair) { expect chair == course.shower_stop(plan.trip) }
     expect descriptions[i].ends_with(course.closing_words(plan.trip))
@@ -95,10 +100,9 @@ pub fn read_shortfall(site: Site) -> Site {
   attempt = shortfall.closest_attempt(survey) else panic("there's no attempt")
   paragraphs = Report.of_shortfall(survey, attempt).text().split_text("\n\n").list()
   smaller = Site { ..site, needs: read_needs(site.needs, paragraphs[0]) }
-  description = paragraphs.first_where(paragraph => paragraph.starts_with("The toilet "))
-    else panic("the attempt isn't described")
+  description = paragraphs.first_where(is_description) else panic("the attempt isn't described")
   printed = read_back(smaller, description)
-  course = Course.new(smaller, printed.swing, printed.stands)
+  course = Course.new(smaller.without(printed.taken_out), printed.swing, printed.stands)
   expect course.allows(attempt.plan.trip)
   if printed.parked_inside is some(chair) { expect chair == course.shower_stop(attempt.plan.trip) }
   smaller
@@ -173,12 +177,22 @@ fn Cut.apply(self, edit space: Space) {
 
 // Reads the lines below one drawing, and fails the test unless what they say can be built on this
 // site, by all the rules for a layout.
-fn read_back(site: Site, paragraph: Str) -> Printed {
+fn read_back(surveyed: Site, paragraph: Str) -> Printed {
   lines = paragraph.lines()
+  var next = lines.count(line => line.starts_with("Take out "))
+  taken_out = lines[..next].map(line => {
+    box_after(line.strip_suffix(".") else panic("no full stop"), "Take out the obstacle from ")
+  })
+
+  // They're all removable, and in the survey's order.
+  expect taken_out
+    == surveyed.obstacles.filter(box => surveyed.removable.has(box) and taken_out.has(box))
+
+  site = surveyed.without(taken_out)
   swing = lines.filter_map(swing_in).first() else panic("the door isn't described")
   expect site.swings.has(swing)
 
-  var printed = Printed { swing, stands: [], circle: none, pipe: 0 }, next = 0
+  var printed = Printed { taken_out, swing, stands: [], circle: none, pipe: 0 }
   for kind in Kind.all {
     size = if kind is :toilet { 4 } else { 3 }
     stand = read_stand(site, swing, kind, lines[next..next + size])

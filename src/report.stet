@@ -114,7 +114,7 @@ fn coordinates(point: Point) -> Text { "({point.x}, {point.y})" }
 fn extent(rect: Rect) -> Text { "({rect.left}, {rect.bottom}) to ({rect.right}, {rect.top})" }
 
 fn describe(plan: Plan) -> List<Text> {
-  var lines = List<Text>()
+  var lines = plan.taken_out.map(obstacle => "Take out the obstacle from {extent(obstacle)}.")
   for kind in Kind.all {
     placement = plan.layout.placement(kind)
     footprint = placement.footprint(plan.needs, kind)

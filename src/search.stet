@@ -35,7 +35,8 @@ fn plan_for(survey: Survey, layout: Layout) -> Plan {
   Survey { room, needs, .. } = survey
   trip =
     Pilot.new(room, needs, layout.swing).trip(layout) else panic("the search's layout has no trip")
-  Plan.checked(room, needs, layout, trip) else panic("the search's layout failed its check")
+  Plan.checked(room, needs, layout, trip, survey.removable)
+    else panic("the search's layout failed its check")
 }
 
 // A stretch in which the fixture would fit anywhere if it were alone.

@@ -31,7 +31,7 @@ fn all_spots(survey: Survey, kind: Kind, swing: Swing) -> List<Spot> {
 
 // Tries every layout. Returns the pipe and the swing of the best on each choice of walls.
 fn best_by_brute_force(survey: Survey) -> List<(Int, Int)> {
-  Survey { room, needs, swings } = survey
+  Survey { room, needs, swings, .. } = survey
   var best = Map<[Int; 3], (Int, Int)>()
   for rank, swing in swings {
     pilot = Pilot.new(room, needs, swing)

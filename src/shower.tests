@@ -6,7 +6,7 @@ import ./report { Report }
 import ./room { Drain, Kind }
 import ./samples { at, rect }
 import ./shortfall
-import ./sites { Site, level_site, roll_in_site }
+import ./sites { Site, bungalow_site, level_site, roll_in_site }
 import ./survey { BadSurvey, Survey }
 
 const bungalow: Str = embed "../examples/bungalow.json"
@@ -87,18 +87,6 @@ fn with_roll_in(take site: Site, width: Int, depth: Int, outlet: Int) -> Site {
   (site.needs.entry, site.needs.screens) = (:roll_in, Screens { left: 4, right: 4 })
   (site.needs.shower.size, site.needs.shower.outlet) = (Space { width, depth }, outlet)
   site
-}
-
-fn bungalow_site() -> Site {
-  Survey { room, needs, .. } = Survey.read(bungalow)
-  Site {
-    corners: room.outline.corners,
-    obstacles: room.obstacles,
-    drains: room.drains,
-    door: (at(90, 0), at(172, 0)),
-    leaf: 86,
-    needs,
-  }
 }
 
 test "the chair parks between a roll-in shower's screens" {

@@ -13,6 +13,8 @@ import ./survey { Survey }
 pub data Site {
   corners: List<Point>,
   obstacles: List<Rect> = [],
+  // Those of the obstacles that may be taken out.
+  removable: List<Rect> = [],
   drains: List<Drain>,
   door: (Point, Point),
   leaf: Int,
@@ -25,7 +27,8 @@ pub data Site {
 pub fn Site.survey(self) -> Survey {
   Needs { chair, toilet, basin, shower, transfer, transfer_side, turning_circle, .. } = @needs
   obstacles = @obstacles.map(box => {
-    "\{\"from\": [{box.right}, {box.bottom}], \"to\": [{box.left}, {box.top}]}"
+    mark = if @removable.has(box) { `, "removable": true` } else { "" }
+    "\{\"from\": [{box.right}, {box.bottom}], \"to\": [{box.left}, {box.top}]{mark}}"
   })
 
   drains = @drains.map(drain => {
@@ -75,13 +78,44 @@ pub fn Site.turned(self) -> Site {
   Site {
     ..self,
     corners: @corners.map(turned),
-    obstacles: @obstacles.map(box => rect(-box.top, box.left, -box.bottom, box.right)),
+    obstacles: @obstacles.map(turned_box),
+    removable: @removable.map(turned_box),
     drains: @drains.map(drain => Drain { ..drain, at: turned(drain.at) }),
     door: (turned(@door.0), turned(@door.1)),
   }
 }
 
 fn turned(point: Point) -> Point { at(-point.y, point.x) }
+
+fn turned_box(box: Rect) -> Rect { rect(-box.top, box.left, -box.bottom, box.right) }
+
+// The same room with more obstacles, which are all removable.
+pub fn Site.with_cabinets(self, cabinets: [Rect]) -> Site {
+  Site { ..self, obstacles: @obstacles + cabinets, removable: @removable + cabinets }
+}
+
+// The same room once these obstacles have been taken out.
+pub fn Site.without(self, taken_out: [Rect]) -> Site {
+  Site {
+    ..self,
+    obstacles: @obstacles.filter(box => not taken_out.has(box)),
+    removable: @removable.filter(box => not taken_out.has(box)),
+  }
+}
+
+const bungalow: Str = embed "../examples/bungalow.json"
+
+pub fn bungalow_site() -> Site {
+  Survey { room, needs, .. } = Survey.read(bungalow)
+  Site {
+    corners: room.outline.corners,
+    obstacles: room.obstacles,
+    drains: room.drains,
+    door: (at(90, 0), at(172, 0)),
+    leaf: 86,
+    needs,
+  }
+}
 
 // A random room about 3 m across, with a radiator. It's a rectangle or an L, or if `may_slant`, it
 // may have a corner cut off.

@@ -8,8 +8,15 @@ import ./needs { Entry, Fixture, Length, Needs, Screens, Side, Space, usual_from
 import ./outline { BadOutline, Outline }
 import ./room { BadRoom, Drain, Kind, Room }
 
-// `swings` are those that the volunteer would accept and the room allows, the most welcome first.
-pub data Survey { room: Room, needs: Needs, swings: List<Swing> }
+pub data Survey {
+  // This is the room once it's cleared of every removable obstacle.
+  room: Room,
+  needs: Needs,
+  // Those that the volunteer would accept and that room allows, the most welcome first.
+  swings: List<Swing>,
+  // The obstacles that may be taken out, in the file's order.
+  removable: List<Rect> = [],
+}
 
 pub data BadSurvey { message: Text }
 
@@ -29,7 +36,7 @@ data SurveyForm is Json {
   shower: ShowerForm,
 }
 
-data ObstacleForm { from: Spot, to: Spot }
+data ObstacleForm { from: Spot, to: Spot, removable: Bool = false }
   where from.0 != to.0 and from.1 != to.1, "must be two opposite corners of a rectangle"
 
 data DrainForm { at: Spot, serves: List<Kind> }
@@ -149,7 +156,8 @@ pub fn Survey.read(text: Str) -> Survey {
 
   needs = form.needs()
   if needs.entry is :roll_in { check_room_to_park(needs) }
-  Survey { room, needs, swings }
+  removable = form.obstacles.filter(obstacle => obstacle.removable).map(obstacle => obstacle.rect())
+  Survey { room, needs, swings, removable }
 }
 
 fn check_room_to_park(needs: Needs) {
@@ -178,12 +186,14 @@ fn describe(mistake: json.Error, text: Str) -> Text {
 
 fn point(spot: Spot) -> Point { Point { x: spot.0, y: spot.1 } }
 
+fn ObstacleForm.rect(self) -> Rect { Rect.between(point(@from), point(@to)) }
+
 fn SurveyForm.room(self) -> Room {
   claim if succeeds { result.door.thickness == (@door.thickness else none) }
 
   Room.new(
     Outline.new(@walls.map(point)),
-    @obstacles.map(obstacle => Rect.between(point(obstacle.from), point(obstacle.to))),
+    @obstacles.filter(obstacle => not obstacle.removable).map(obstacle => obstacle.rect()),
     @drains.map(drain => Drain { at: point(drain.at), serves: drain.serves }),
     (point(@door.from), point(@door.to)),
     @door.leaf,

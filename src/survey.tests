@@ -12,9 +12,9 @@ fn complaint(before: Str, after: Str) -> Text {
 }
 
 test "each number in the example ends up in its place" {
-  Survey { room, needs, swings } = Survey.read(example)
+  Survey { room, needs, swings, removable } = Survey.read(example)
   expect room.outline.bounds() == rect(0, 0, 280, 250)
-  expect room.obstacles == [rect(0, 20, 10, 80)]
+  expect room.obstacles == [rect(0, 20, 10, 80)] and removable.is_empty()
   expect room.drains[1] == Drain { at: at(280, 140), serves: [:basin, :shower] }
   expect (room.door.frame.origin, room.door.width, room.door.leaf) == (at(90, 0), 82, 86)
   expect swings == [:in_left, :in_right, :out_left, :out_right]
@@ -48,6 +48,23 @@ test "swings that hit an obstacle are left out" {
   expect Survey.read(blocked.replace(`86}`, `86, "swings": ["in_left"]}`)) fails BadSurvey {
     message: "door: each of its swings hits a wall or an obstacle",
   }
+}
+
+test "an obstacle is cleared from the room only if it's marked as removable" {
+  expect Survey.read(example.replace(`[10, 80]`, `[10, 80], "removable": false`))
+    == Survey.read(example)
+
+  // This one is in the door's way, and its corners are given top right first.
+  cabinet = `{"from": [100, 80], "to": [20, 60], "removable": true}, `
+  expect Survey.read(example.replace(`{"from": [0, 20]`, cabinet + `{"from": [0, 20]`))
+    == Survey { ..Survey.read(example), removable: [rect(20, 60, 100, 80)] }
+}
+
+test "removable is true or false, and nothing else" {
+  value = each("null", "1", `"true"`, "[]")
+  reason = if value == "null" { "is null" } else { "must be true or false" }
+  expect complaint(`[10, 80]`, "[10, 80], \"removable\": {value}")
+    == "line 3: obstacles[0].removable: {reason}"
 }
 
 // A post stands beside the hinge, and the thickest doors reach the next wall.
