@@ -251,6 +251,12 @@ pub fn Layout.turning_circle(self, needs: Needs) -> Circle? {
   Circle { center: try @turning_spot, diameter: try needs.turning_circle }
 }
 
+// Whether a fixture, a clear space or the turning circle overlaps `rect`.
+pub fn Layout.overlaps(self, needs: Needs, rect: Rect) -> Bool {
+  Kind.all.any(kind => @footprint(needs, kind).overlaps(rect))
+    or (@turning_circle(needs) is some(circle) and circle.overlaps(rect))
+}
+
 fn Layout.has_room_to_turn(self, room: Room, needs: Needs) -> Bool {
   if needs.turning_circle is none { return true }
   circle = @turning_circle(needs) else return false

@@ -227,7 +227,7 @@ pub fn Pilot.may_reach(self, stretches: [Stretch]) -> Bool {
   @way_in(@furnished(stretches), stretches) is not none
 }
 
-fn stretches_of(layout: Layout) -> List<Stretch> {
+pub fn stretches_of(layout: Layout) -> List<Stretch> {
   Kind.all.map(kind => Stretch { kind, first: layout.placement(kind) })
 }
 

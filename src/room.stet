@@ -65,6 +65,16 @@ pub fn Room.new(
   }
 }
 
+// The same room, with these obstacles in it too.
+pub fn Room.with_obstacles(self, more: [Rect]) -> Room {
+  Room {
+    ..self,
+    obstacles: @obstacles + more,
+    solids: @solids + more,
+    open_solids: @open_solids + more,
+  }
+}
+
 fn find_opening(outline: Outline, from: Point, to: Point) -> (Frame, Int)? {
   for wall in outline.walls() {
     span = wall.frame.local_rect(Rect.between(from, to))

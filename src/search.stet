@@ -8,6 +8,7 @@ import ./door { Swing }
 import ./layout { Align, Footprint, Layout, Placement }
 import ./pilot { Pilot, Stretch }
 import ./plan { Plan }
+import ./removal
 import ./room { Kind }
 import ./survey { Survey }
 
@@ -35,8 +36,9 @@ fn plan_for(survey: Survey, layout: Layout) -> Plan {
   Survey { room, needs, .. } = survey
   trip =
     Pilot.new(room, needs, layout.swing).trip(layout) else panic("the search's layout has no trip")
-  Plan.checked(room, needs, layout, trip, survey.removable)
+  cleared = Plan.checked(room, needs, layout, trip, survey.removable)
     else panic("the search's layout failed its check")
+  removal.leave_standing(survey, cleared)
 }
 
 // A stretch in which the fixture would fit anywhere if it were alone.

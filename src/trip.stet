@@ -29,6 +29,14 @@ pub fn Trip.reversals(self) -> Int {
   count
 }
 
+pub fn Trip.hits(self, chair: Chair, solid: Rect) -> Bool {
+  for i in 1..@poses.size {
+    if not chair.misses(@poses[i - 1], @poses[i], solid) { return true }
+  }
+
+  false
+}
+
 // Nobody has measured the hall, so the chair is only given a straight run up to the doorway.
 pub fn hall(door: Door, chair: Chair) -> Rect {
   depth = chair.length + reach

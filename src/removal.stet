@@ -1,0 +1,54 @@
+// Decides which removable obstacles a plan takes out. The plan is found with all of them gone, and
+// then each is put back if it can be. One that the layout overlaps can't. Nor can one that stops
+// the door or the chair, though the layout misses it, or the plan couldn't be used.
+import ./geometry { Rect }
+import ./layout { Layout }
+import ./pilot { Pilot, stretches_of }
+import ./plan { Plan }
+import ./survey { Survey }
+
+// Takes a plan for the survey's cleared room, and returns one with the same fixtures and swing.
+pub fn leave_standing(survey: Survey, cleared: Plan) -> Plan {
+  var plan = cleared, untried = survey.removable
+
+  // This goes round again if the turning circle has moved off an obstacle.
+  loop {
+    missed = untried.filter(obstacle => not plan.layout.overlaps(plan.needs, obstacle))
+    if missed.is_empty() { return plan }
+    untried.retain(obstacle => not missed.has(obstacle))
+
+    // Those on the route go last, so that saving one of them never costs one that's off it.
+    in_order = missed.sorted_by(obstacle => plan.trip.hits(plan.needs.chair, obstacle))
+    put_back(survey, edit plan, in_order)
+  }
+}
+
+// Puts back each obstacle in turn, if it can stay. Most often they all can, so that's tried first.
+fn put_back(survey: Survey, edit plan: Plan, obstacles: [Rect]) {
+  if with_all(survey, plan, obstacles) is some(spared) {
+    plan = spared
+  } else if obstacles.size > 1 {
+    half = obstacles.size / 2
+    put_back(survey, edit plan, obstacles[..half])
+    put_back(survey, edit plan, obstacles[half..])
+  }
+}
+
+// Returns none if these obstacles would stop the door or the chair.
+fn with_all(survey: Survey, plan: Plan, obstacles: [Rect]) -> Plan? {
+  taken_out = plan.taken_out.filter(obstacle => not obstacles.has(obstacle))
+  room = survey.room.with_obstacles(survey.removable.filter(other => not taken_out.has(other)))
+  (needs, swing) = (plan.needs, plan.layout.swing)
+  if not room.allows(swing) { return none }
+
+  // A trip doesn't visit the turning circle, so only a pilot can tell if that's been cut off.
+  if needs.turning_circle is none
+      and Plan.checked(room, needs, plan.layout, plan.trip, taken_out) is some(same) {
+    return same
+  }
+
+  pilot = Pilot.new(room, needs, swing)
+  trip = try pilot.trip(plan.layout)
+  layout = Layout { ..plan.layout, turning_spot: pilot.turning_spot(stretches_of(plan.layout)) }
+  Plan.checked(room, needs, layout, trip, taken_out) else panic("the new trip failed its check")
+}

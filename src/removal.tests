@@ -1,0 +1,198 @@
+// Obstacles that may be taken out, in rooms of real size. The models judge each plan in the room
+// that it leaves.
+import ./door { Swing }
+import ./geometry { Rect }
+import ./needs { Screens, Space }
+import ./printed { read_plans, read_shortfall }
+import ./report { Report }
+import ./room { Drain, Kind }
+import ./samples { at, rect }
+import ./search
+import ./shortfall
+import ./sites { Site, bungalow_site }
+import ./survey { Survey }
+
+// Each plan's pipe, and what it takes out.
+fn outcomes(site: Site, count: Int = 1) -> List<(Int, List<Rect>)> {
+  read_plans(site, count).map(plan => (plan.pipe, plan.taken_out))
+}
+
+test "a cabinet that's where the shower goes is taken out, and costs nothing" {
+  set_time_limit(120s)
+  cabinet = rect(235, 170, 280, 250)
+  expect outcomes(bungalow_site().with_cabinets([cabinet])) == [(148, [cabinet])]
+}
+
+test "a roll-in shower takes a cupboard's place" {
+  set_time_limit(120s)
+  cupboard = rect(204, 98, 280, 250)
+  var site = bungalow_site().with_cabinets([cupboard])
+  (site.needs.entry, site.needs.screens) = (:roll_in, Screens { left: 4 })
+  site.needs.shower.size = Space { width: 152, depth: 91 }
+  expect outcomes(site) == [(179, [cupboard])]
+}
+
+test "a removable radiator stays if it's out of the way, and a fixed cabinet always does" {
+  set_time_limit(120s)
+  (radiator, cabinet) = (rect(0, 20, 10, 80), rect(0, 180, 40, 250))
+  site = Site { ..bungalow_site(), obstacles: [rect(235, 170, 280, 250)] }
+  expect outcomes(site.with_cabinets([radiator, cabinet])) == [(158, [cabinet])]
+}
+
+// The bungalow, with a drain under each fixture. The toilet is from (40, 180) to (80, 250), and the
+// space in front of it begins at x = 20.
+fn drained_site() -> Site {
+  var site = bungalow_site()
+  drains = [at(60, 230), at(280, 110), at(250, 205)]
+  site.drains = Kind.all.map(kind => Drain { at: drains[Int(kind)], serves: [kind] })
+  site.needs.shower.outlet = 30
+  site
+}
+
+test "an obstacle that's only touched stays" {
+  set_time_limit(120s)
+  site = drained_site().with_cabinets([rect(0, 180, 40, 250), rect(0, 110, 20, 170)])
+  expect outcomes(site) == [(0, [])]
+}
+
+test "an obstacle goes whole if a clear space overlaps 1 cm of it, in the survey's order" {
+  set_time_limit(120s)
+  (shelf, cabinet) = (rect(120, 230, 160, 250), rect(0, 110, 21, 170))
+  site = drained_site().with_cabinets([shelf, rect(0, 180, 40, 250), cabinet])
+  expect outcomes(site) == [(0, [shelf, cabinet])]
+}
+
+test "one plan may take out a cabinet that the next one leaves" {
+  set_time_limit(120s)
+  cabinet = rect(260, 215, 280, 250)
+  expect outcomes(drained_site().with_cabinets([cabinet]), 2) == [(0, [cabinet]), (80, [])]
+}
+
+// The door is hinged at (90, 0), and its leaf is 86 cm long.
+test "an obstacle goes if the door would hit it, or would stand open on it" {
+  set_time_limit(120s)
+  (thickness, obstacle, goes) = each<(Int?, Rect, Bool)>(
+    (none, rect(174, 0, 190, 10), true),
+    (none, rect(176, 0, 190, 10), false),
+    (none, rect(70, 0, 90, 20), false),
+    (4, rect(70, 0, 87, 20), true),
+    (4, rect(70, 0, 86, 20), false),
+  )
+
+  site = Site { ..bungalow_site(), thickness }.with_cabinets([obstacle])
+  [plan] = read_plans(site, 1) else panic("there's room")
+  expect (plan.pipe, plan.swing) == (148, Swing.in_left)
+  expect plan.taken_out == if goes { [obstacle] } else { [] }
+}
+
+// The same with 2 m more of bare floor between the fixtures and the door, which slides.
+fn long_site() -> Site {
+  Site {
+    ..drained_site(),
+    corners: [at(0, -200), at(280, -200), at(280, 250), at(0, 250)],
+    obstacles: [],
+    door: (at(90, -200), at(172, -200)),
+    swings: [:sliding],
+  }
+}
+
+test "the chair goes around an obstacle that's only on its route" {
+  set_time_limit(120s)
+  post = rect(125, -40, 135, -30)
+  [cleared] = search.best_plans(long_site().survey(), 1) else panic("there's room")
+  expect cleared.trip.hits(cleared.needs.chair, post)
+  expect outcomes(long_site().with_cabinets([post])) == [(0, [])]
+}
+
+test "of a row of cabinets that the chair can't pass, just the one on its route goes" {
+  set_time_limit(120s)
+  (left, middle, right) = (rect(0, -40, 50, -30), rect(50, -40, 220, -30), rect(220, -40, 280, -30))
+  row = each([left, middle, right], [middle, right, left], [right, left, middle])
+  expect outcomes(long_site().with_cabinets(row)) == [(0, [middle])]
+}
+
+test "if the chair needs either of two cabinets out, the later in the survey goes" {
+  set_time_limit(120s)
+  (left, right) = (rect(0, -40, 130, -30), rect(130, -40, 280, -30))
+  (first, second) = each((left, right), (right, left))
+  expect outcomes(long_site().with_cabinets([first, second])) == [(0, [second])]
+}
+
+// The transfer space is too shallow to reach the rail, which is right beside the toilet.
+test "an obstacle goes if it would stand between the parked chair and the toilet" {
+  set_time_limit(120s)
+  rail = rect(80, 190, 81, 220)
+  var site = drained_site().with_cabinets([rail])
+  site.needs.transfer.depth = 20
+  expect outcomes(site) == [(0, [rail])]
+}
+
+fn circle_site() -> Site {
+  var site = long_site()
+  site.needs.turning_circle = 150
+  site
+}
+
+// The circle is around (75, -125).
+test "the turning circle takes out what it overlaps, but not what it touches or curves past" {
+  set_time_limit(120s)
+  (obstacle, goes) = each(
+    (rect(0, -130, 1, -120), true),
+    (rect(0, -200, 22, -178), true),
+    (rect(0, -200, 21, -179), false),
+    (rect(70, -50, 80, -49), false),
+  )
+
+  [plan] = read_plans(circle_site().with_cabinets([obstacle]), 1) else panic("there's room")
+  expect plan.circle?.center == at(75, -125)
+  expect plan.taken_out == if goes { [obstacle] } else { [] }
+}
+
+// Beyond the left wall's old line is an alcove, where the circle first fits. The bar shuts it off.
+fn alcove_site() -> Site {
+  Site {
+    ..circle_site(),
+    corners: [at(-200, -200), at(280, -200), at(280, 250), at(0, 250), at(0, 0), at(-200, 0)],
+  }
+}
+
+const bar = Rect { left: -10, bottom: -200, right: 0, top: 0 }
+
+test "a turning circle that's cut off moves, and spares what it had overlapped" {
+  set_time_limit(120s)
+  stool = rect(-130, -130, -120, -120)
+  expect outcomes(alcove_site().with_cabinets([stool])) == [(0, [stool])]
+  [plan] = read_plans(alcove_site().with_cabinets([stool, bar]), 1) else panic("there's room")
+  expect plan.taken_out.is_empty() and plan.circle?.center == at(75, -125)
+}
+
+// A fixed partition leaves too little floor for the circle on either side of it.
+test "an obstacle goes if it cuts the chair off from the only place for the turning circle" {
+  set_time_limit(120s)
+  var site = alcove_site().with_cabinets([bar])
+  site.needs.turning_circle = 200
+  site.obstacles.extend([rect(0, -15, 90, -5), rect(172, -15, 280, -5)])
+  expect outcomes(site) == [(0, [bar])]
+}
+
+fn cottage_site() -> Site {
+  var site = bungalow_site()
+  site.corners = [at(0, 0), at(215, 0), at(215, 225), at(0, 225)]
+  (site.drains[0].at, site.drains[1].at) = (at(60, 225), at(215, 140))
+  site
+}
+
+fn shortfall_text(survey: Survey) -> Text {
+  Report.of_shortfall(survey, shortfall.closest_attempt(survey)).text()
+}
+
+test "a closest attempt lacks what it would in the cleared room, and says what it takes out" {
+  set_time_limit(120s)
+  site = cottage_site().with_cabinets([rect(170, 185, 215, 225)])
+  expect shortfall_text(site.survey()) == shortfall_text(cottage_site().survey()).replace(
+    "The toilet is on",
+    "Take out the obstacle from (170, 185) to (215, 225).\nThe toilet is on",
+  )
+
+  expect read_plans(read_shortfall(site), 1).size == 1
+}
