@@ -2,14 +2,16 @@
 // that it leaves.
 import ./door { Swing }
 import ./geometry { Rect }
+import ./driving { Course }
+import ./model
 import ./needs { Screens, Space }
-import ./printed { read_plans, read_shortfall }
+import ./printed { Printed, read_plans, read_shortfall }
 import ./report { Report }
 import ./room { Drain, Kind }
 import ./samples { at, rect }
 import ./search
 import ./shortfall
-import ./sites { Site, bungalow_site }
+import ./sites { Site, bungalow_site, cluttered_site }
 import ./survey { Survey }
 
 // Each plan's pipe, and what it takes out.
@@ -175,6 +177,29 @@ test "an obstacle goes if it cuts the chair off from the only place for the turn
   expect outcomes(site) == [(0, [bar])]
 }
 
+// Whether the plan needs this obstacle out, when all else in `left` stays. A careful driver can't
+// get through every gap that the program can, so this may say so of one that could stay.
+fn has_to_go(left: Site, plan: Printed, obstacle: Rect) -> Bool {
+  site = left.with_cabinets([obstacle])
+  plan.stands.any(stand => stand.takes(obstacle))
+    or (plan.circle is some(circle) and not model.has_room_for(site, plan.swing, [], circle))
+    or model.is_swept(site, plan.swing, obstacle)
+    or not Course.new(site, plan.swing, plan.stands).is_easy(plan.circle?.center)
+}
+
+test "a cluttered room has the cleared room's plans, which take out nothing that could stay" {
+  set_time_limit(120s)
+  site = cluttered_site(each(0..10))
+  (plans, cleared) = (read_plans(site, 2), read_plans(site.without(site.removable), 2))
+  expect plans.size == 2 and cleared.size == 2
+  for i, plan in plans {
+    expect (plan.stands, plan.swing) == (cleared[i].stands, cleared[i].swing)
+    left = site.without(plan.taken_out)
+    expect plan.taken_out.all(obstacle => has_to_go(left, plan, obstacle))
+    expect not left.obstacles.any(obstacle => model.is_swept(left, plan.swing, obstacle))
+  }
+}
+
 fn cottage_site() -> Site {
   var site = bungalow_site()
   site.corners = [at(0, 0), at(215, 0), at(215, 225), at(0, 225)]
@@ -195,4 +220,12 @@ test "a closest attempt lacks what it would in the cleared room, and says what i
   )
 
   expect read_plans(read_shortfall(site), 1).size == 1
+}
+
+// The basin is from x = 23 to 70 once it's cut, and would have reached to 73.
+test "a closest attempt leaves an obstacle that its smaller sizes only touch" {
+  set_time_limit(120s)
+  (left, goes) = each((70, false), (69, true))
+  text = shortfall_text(cottage_site().with_cabinets([rect(left, 0, 73, 10)]).survey())
+  expect text.contains("Take out ") == goes
 }

@@ -4,6 +4,7 @@ import random
 import ./chair { Chair }
 import ./door { Swing }
 import ./geometry { Point, Rect }
+import ./model { edges_of }
 import ./needs { Fixture, Needs, Screens, Space }
 import ./room { Drain }
 import ./samples { at, rect }
@@ -182,6 +183,23 @@ pub fn roll_in_site(seed: Int, may_slant: Bool = true) -> Site {
   }
 
   site
+}
+
+// Any of those, with removable obstacles. Some are along the walls, and some out on the floor.
+pub fn cluttered_site(seed: Int) -> Site {
+  site = match seed % 5 {
+    3 => level_site(seed, may_slant: false)
+    4 => roll_in_site(seed, may_slant: false)
+    else => real_site(seed, may_slant: false)
+  }
+
+  var rng = random.new(u64(seed)), cabinets = List<Rect>()
+  for wall in edges_of(site.corners) {
+    cabinets.push(wall.box(rng.below(wall.length() - 25), 0, 25, 5 + rng.below(40)))
+    cabinets.push(wall.box(rng.below(wall.length() - 10), 20 + rng.below(120), 10, 10))
+  }
+
+  site.with_cabinets(cabinets)
 }
 
 fn real_needs(edit rng: random.Rng) -> Needs {

@@ -1,11 +1,11 @@
 import ./layout { Layout }
-import ./model { share_floor }
+import ./model { edges_of, share_floor }
 import ./needs { Needs, Screens }
 import ./pilot { Pilot }
 import ./printed { read_plans }
 import ./samples { placed, plain_room, rect, roomy_layout, usual_needs }
 import ./search
-import ./sites { Site, real_site, roll_in_site }
+import ./sites { Site, cluttered_site, real_site, roll_in_site }
 
 const expected: Str = embed "../test/roomy.txt"
 
@@ -120,4 +120,32 @@ test "a letter that has to be squeezed in never hides a screen" {
   screens = [rect(x, 0, x + 1, 20), rect(x + 19, 0, x + 20, 20)]
   expect_screens_drawn(drawing, Point { x: 0, y: 300 }, 12, screens)
   expect drawing.contains("B")
+}
+
+// With no swing outside the walls, the room's top left corner is one character in and one down.
+test "each drawing shows the obstacles that its plan leaves, and no others" {
+  set_time_limit(120s)
+  site = Site { ..cluttered_site(each(0..3)), swings: [:sliding] }
+  left = site.corners.map(corner => corner.x).min() else panic("it has corners")
+  top = site.corners.map(corner => corner.y).max() else panic("it has corners")
+  walls = edges_of(site.corners).map(wall => wall.box(0, -1, wall.length(), 1))
+  plans = search.best_plans(site.survey(), 2)
+  for i, printed in read_plans(site, 2) {
+    standing = site.without(printed.taken_out).obstacles
+    expect not printed.taken_out.is_empty() and standing.size > 1
+
+    lines = draw(plans[i]).lines()
+    for row, line in lines[..lines.size - 1] {
+      for column in 0..80 {
+        (x, y) = (left + 5 * (column - 1), top - 10 * row)
+        (whole, middle) = (rect(x, y, x + 5, y + 10), rect(x + 2, y + 5, x + 3, y + 6))
+        if standing.any(obstacle => share_floor(obstacle, whole)) {
+          expect line[column] is '#' | '*' | '@' | 'O'
+            or printed.stands.any(stand => share_floor(stand.body, middle))
+        } else if line.get(column) == '#' {
+          expect walls.any(wall => share_floor(wall, whole))
+        }
+      }
+    }
+  }
 }

@@ -2,7 +2,7 @@ import ./door { Swing }
 import ./model
 import ./printed { read_plans }
 import ./search
-import ./sites { Site, real_site, roll_in_site }
+import ./sites { Site, cluttered_site, real_site, roll_in_site }
 
 // Where (0, 0) is on the page. The first drain fixes that.
 fn origin_in(picture: Str, site: Site) -> (Int, Int) {
@@ -64,4 +64,20 @@ test "the picture shows screens like obstacles, and says what kind of shower it 
   [(_, left), (_, right)] = printed.stands[Int(Kind.shower)].screens else panic("it has two")
   expect [left, right, site.obstacles[0]].all(box => shows(picture, site, box, "#333333"))
   expect picture.contains(">{label}</text>") and not picture.contains(">shower</text>")
+}
+
+test "each plan in the picture shows just the obstacles that it leaves, and lists the others" {
+  set_time_limit(120s)
+  site = cluttered_site(each(0..3))
+  sheets = draw(Report.of_plans(search.best_plans(site.survey(), 2))).split_text(">Plan ").list()
+  for i, printed in read_plans(site, 2) {
+    sheet = sheets[i + 1]
+    expect sheet.count(">Take out ") == printed.taken_out.size
+    for box in site.obstacles {
+      goes = printed.taken_out.has(box)
+      corners = "({box.left}, {box.bottom}) to ({box.right}, {box.top})"
+      expect sheet.contains(">Take out the obstacle from {corners}.</text>") == goes
+      expect shows(sheet, site, box, "#333333") == not goes
+    }
+  }
 }
