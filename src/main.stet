@@ -1,6 +1,7 @@
 import cli
 import io
 import system
+import ./removal
 import ./report { Report }
 import ./search
 import ./shortfall
@@ -12,10 +13,17 @@ import ./svg
 claim before Report.of_plans(offered) {
   any Survey.read(_) returned survey {
     every plan in offered {
-      plan.room == survey.room
+      removal.is_for_room_of(survey, plan)
         and plan.needs == survey.needs
         and survey.swings.has(plan.layout.swing)
     }
+  }
+}
+
+// A closest attempt is for that room too, so it takes out only removable obstacles.
+claim before Report.of_shortfall(_, closest) {
+  any Survey.read(_) returned survey {
+    if closest is some(attempt) { removal.is_for_room_of(survey, attempt.plan) }
   }
 }
 

@@ -7,8 +7,31 @@ import ./pilot { Pilot, stretches_of }
 import ./plan { Plan }
 import ./survey { Survey }
 
+// Whether the plan takes out only removable obstacles, and was checked against the survey's room
+// with all of the others in it.
+pub spec fn is_for_room_of(survey: Survey, plan: Plan) -> Bool {
+  staying = survey.removable.filter(obstacle => not plan.taken_out.has(obstacle))
+  (room, cleared) = (plan.room, survey.room)
+  (room.outline, room.door, room.drains) == (cleared.outline, cleared.door, cleared.drains)
+    and room.obstacles == cleared.obstacles + staying
+    and room.open_solids == cleared.open_solids + staying
+    and every obstacle in plan.taken_out { survey.removable.has(obstacle) }
+}
+
+// Whether the two differ in nothing but the obstacles, the trip and the turning circle's place.
+spec fn is_alike(a: Plan, b: Plan) -> Bool {
+  a.needs == b.needs and a.layout == Layout { ..b.layout, turning_spot: a.layout.turning_spot }
+}
+
 // Takes a plan for the survey's cleared room, and returns one with the same fixtures and swing.
 pub fn leave_standing(survey: Survey, cleared: Plan) -> Plan {
+  claim if cleared.room == survey.room and cleared.taken_out == survey.removable {
+    is_for_room_of(survey, result)
+  }
+
+  claim is_alike(result, cleared)
+  claim if survey.removable.is_empty() { result == cleared }
+
   var plan = cleared, untried = survey.removable
 
   // This goes round again if the turning circle has moved off an obstacle.
@@ -25,6 +48,9 @@ pub fn leave_standing(survey: Survey, cleared: Plan) -> Plan {
 
 // Puts back each obstacle in turn, if it can stay. Most often they all can, so that's tried first.
 fn put_back(survey: Survey, edit plan: Plan, obstacles: [Rect]) {
+  claim if is_for_room_of(survey, old plan) { is_for_room_of(survey, plan) }
+  claim is_alike(plan, old plan)
+
   if with_all(survey, plan, obstacles) is some(spared) {
     plan = spared
   } else if obstacles.size > 1 {
@@ -36,6 +62,12 @@ fn put_back(survey: Survey, edit plan: Plan, obstacles: [Rect]) {
 
 // Returns none if these obstacles would stop the door or the chair.
 fn with_all(survey: Survey, plan: Plan, obstacles: [Rect]) -> Plan? {
+  claim if result is some(spared) and is_for_room_of(survey, plan) {
+    is_for_room_of(survey, spared)
+  }
+
+  claim if result is some(spared) { is_alike(spared, plan) }
+
   taken_out = plan.taken_out.filter(obstacle => not obstacles.has(obstacle))
   room = survey.room.with_obstacles(survey.removable.filter(other => not taken_out.has(other)))
   (needs, swing) = (plan.needs, plan.layout.swing)

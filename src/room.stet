@@ -44,7 +44,9 @@ pub fn Room.new(
   leaf: Int?,
   thickness: Int? = none,
 ) -> Room {
-  claim if succeeds { result.door.thickness == thickness }
+  claim if succeeds {
+    result.door.thickness == thickness and result.obstacles == obstacles
+  }
 
   for kind in Kind.all {
     if not drains.any(drain => drain.serves.has(kind)) { fail BadRoom.no_drain(kind) }

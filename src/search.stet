@@ -16,7 +16,10 @@ import ./survey { Survey }
 // same walls. Of two that need as much pipe, the one with the more welcome swing wins.
 pub fn best_plans(survey: Survey, count: Int) -> List<Plan> {
   // Each plan was checked against this room and these needs, and not against easier ones.
-  claim every plan in result { plan.room == survey.room and plan.needs == survey.needs }
+  claim every plan in result {
+    removal.is_for_room_of(survey, plan) and plan.needs == survey.needs
+  }
+
   claim every plan in result { survey.swings.has(plan.layout.swing) }
 
   var search = Search.new(survey), plans = List<Plan>()
@@ -33,6 +36,9 @@ pub fn best_layout(survey: Survey) -> Layout? {
 }
 
 fn plan_for(survey: Survey, layout: Layout) -> Plan {
+  claim removal.is_for_room_of(survey, result) and result.needs == survey.needs
+  claim result.layout.swing == layout.swing
+
   Survey { room, needs, .. } = survey
   trip =
     Pilot.new(room, needs, layout.swing).trip(layout) else panic("the search's layout has no trip")

@@ -5,6 +5,7 @@ import ./layout { Layout }
 import ./needs { Length, Needs, Space }
 import ./pilot { Pilot }
 import ./plan { Plan }
+import ./removal
 import ./room { Kind }
 import ./search
 import ./survey { Survey }
@@ -123,6 +124,7 @@ pub fn closest_attempt(survey: Survey) -> Attempt? {
       and every cut in 1..attempt.worst { not is_enough(with_easiest_swing(survey), cut) }
   }
 
+  claim if result is some(attempt) { removal.is_for_room_of(survey, attempt.plan) }
   claim if result is none {
     every cut in 1..largest_size(survey.needs) { not is_enough(with_easiest_swing(survey), cut) }
   }

@@ -120,6 +120,11 @@ spec fn SurveyForm.asks_for(self, needs: Needs) -> Bool {
     and needs.from_door == (@shower.from_door else 60)
 }
 
+spec fn ObstacleForm.is_at(self, rect: Rect) -> Bool {
+  (rect.left, rect.right) == (min(@from.0, @to.0), max(@from.0, @to.0))
+    and (rect.bottom, rect.top) == (min(@from.1, @to.1), max(@from.1, @to.1))
+}
+
 pub fn Survey.read(text: Str) -> Survey {
   claim if succeeds and json.decode_strict<SurveyForm>(text) returns entered {
     result.needs.transfer_side == entered.toilet.transfer.side
@@ -130,6 +135,23 @@ pub fn Survey.read(text: Str) -> Survey {
   claim if succeeds and json.decode_strict<SurveyForm>(text) returns entered {
     entered.asks_for(result.needs)
       and result.room.door.thickness == (entered.door.thickness else none)
+  }
+
+  // Only what's marked as removable may be taken out, and every other obstacle is in the room.
+  claim if succeeds and json.decode_strict<SurveyForm>(text) returns entered {
+    every rect in result.removable {
+      any obstacle in entered.obstacles { obstacle.removable and obstacle.is_at(rect) }
+    }
+  }
+
+  claim if succeeds and json.decode_strict<SurveyForm>(text) returns entered {
+    every obstacle in entered.obstacles {
+      if obstacle.removable {
+        any rect in result.removable { obstacle.is_at(rect) }
+      } else {
+        any rect in result.room.obstacles { obstacle.is_at(rect) }
+      }
+    }
   }
 
   form = json.decode_strict<SurveyForm>(text) catch e {
@@ -190,6 +212,11 @@ fn ObstacleForm.rect(self) -> Rect { Rect.between(point(@from), point(@to)) }
 
 fn SurveyForm.room(self) -> Room {
   claim if succeeds { result.door.thickness == (@door.thickness else none) }
+  claim if succeeds {
+    every obstacle in @obstacles {
+      obstacle.removable or any rect in result.obstacles { obstacle.is_at(rect) }
+    }
+  }
 
   Room.new(
     Outline.new(@walls.map(point)),
