@@ -41,8 +41,9 @@ pub fn leave_standing(survey: Survey, cleared: Plan) -> Plan {
     untried.retain(obstacle => not missed.has(obstacle))
 
     // Those on the route go last, so that saving one of them never costs one that's off it.
-    in_order = missed.sorted_by(obstacle => plan.trip.hits(plan.needs.chair, obstacle))
-    put_back(survey, edit plan, in_order)
+    on_route = missed.filter(obstacle => plan.trip.hits(plan.needs.chair, obstacle))
+    put_back(survey, edit plan, missed.filter(obstacle => not on_route.has(obstacle)))
+    put_back(survey, edit plan, on_route)
   }
 }
 
@@ -51,6 +52,7 @@ fn put_back(survey: Survey, edit plan: Plan, obstacles: [Rect]) {
   claim if is_for_room_of(survey, old plan) { is_for_room_of(survey, plan) }
   claim is_alike(plan, old plan)
 
+  if obstacles.is_empty() { return }
   if with_all(survey, plan, obstacles) is some(spared) {
     plan = spared
   } else if obstacles.size > 1 {

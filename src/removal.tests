@@ -106,9 +106,10 @@ test "the chair goes around an obstacle that's only on its route" {
   expect outcomes(long_site().with_cabinets([post])) == [(0, [])]
 }
 
+// Any one of them would leave a gap that's wider than the chair.
 test "of a row of cabinets that the chair can't pass, just the one on its route goes" {
   set_time_limit(120s)
-  (left, middle, right) = (rect(0, -40, 50, -30), rect(50, -40, 220, -30), rect(220, -40, 280, -30))
+  (left, middle, right) = (rect(0, -40, 80, -30), rect(80, -40, 200, -30), rect(200, -40, 280, -30))
   row = each([left, middle, right], [middle, right, left], [right, left, middle])
   expect outcomes(long_site().with_cabinets(row)) == [(0, [middle])]
 }

@@ -4,11 +4,12 @@
 set -eu
 half=${1:-400}
 
-# Takes the width of the doorway, and the shower's first fields.
+# Takes the width of the doorway, the shower's first fields, and any obstacles.
 survey() {
   cat <<END
 {
   "walls": [[-$half, -$half], [$half, -$half], [$half, $half], [-$half, $half]],
+  "obstacles": [${3:-}],
   "drains": [{"at": [0, $half], "serves": ["toilet", "basin", "shower"]}],
   "door": {"from": [0, -$half], "to": [$1, -$half]},
   "chair": {"width": 66, "length": 104, "axle": 30},
@@ -36,3 +37,12 @@ survey 90 '"entry": "roll_in", "screens": {"left": 4, "right": 1}, "width": 150'
 "$PROGRAM" roll_in.json --svg plans.svg > out
 [ "$(grep -c '^  The chair parks inside: ' out)" = 3 ]
 [ "$(grep -c '>roll-in shower<' plans.svg)" = 3 ]
+
+# A row of cabinets, each 1 m wide, runs right across the room. The chair needs just one out.
+row=$(for x in $(seq "-$half" 100 $((half - 100))); do
+  echo "{\"from\": [$x, 0], \"to\": [$((x + 100)), 40], \"removable\": true}"
+done | paste -sd ,)
+survey 90 '"width": 90' "$row" > cabinets.json
+"$PROGRAM" cabinets.json --svg plans.svg > out
+[ "$(grep -c '^Take out the obstacle from ' out)" = 3 ]
+[ "$(grep -c '>Take out the obstacle from ' plans.svg)" = 3 ]
