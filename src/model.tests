@@ -176,6 +176,13 @@ pub fn Stand.takes(self, body: Rect) -> Bool {
     or (@transfer is some(space) and share_floor(space, body))
 }
 
+// Twice how far the middle of the front space is to the right of the fixture's.
+pub fn Stand.lean(self) -> Int {
+  x = @front.left + @front.right - @body.left - @body.right
+  y = @front.bottom + @front.top - @body.bottom - @body.top
+  x * @back.along().x + y * @back.along().y
+}
+
 pub fn get_along(a: Stand, b: Stand) -> Bool { not a.takes(b.body) and not b.takes(a.body) }
 
 // Every place where the fixture could stand if it were the only one.
@@ -184,7 +191,8 @@ pub fn stands(site: Site, swing: Swing, kind: Kind) -> List<Stand> {
   fixture = [needs.toilet, needs.basin, needs.shower][Int(kind)]
   (size, front, transfer) = (fixture.size, fixture.front, needs.transfer)
   spare = size.width - front.width
-  shifts: List<Int> = if fixture.may_shift { [spare >> 1, 0, spare] } else { [spare >> 1] }
+  centered: List<Int> = if spare % 2 == 0 { [spare / 2] } else { [(spare - 1) / 2, (spare + 1) / 2] }
+  shifts = if fixture.may_shift { centered + [0, spare] } else { centered }
   beside = if needs.transfer_side is :right { size.width } else { -transfer.width }
   (left, right) = (needs.screens.left, needs.screens.right)
   is_level = kind is :shower and needs.entry is not :step

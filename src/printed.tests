@@ -202,6 +202,7 @@ fn read_back(surveyed: Site, paragraph: Str) -> Printed {
     next += size
   }
 
+  expect_left_if_it_suits(surveyed.without(surveyed.removable), swing, printed.stands)
   if site.needs.entry is not :step {
     expect lines[next] == "  Build it level with the floor, so that the chair can roll over it."
     next += 1
@@ -225,6 +226,17 @@ fn read_back(surveyed: Site, paragraph: Str) -> Printed {
   }
 
   printed
+}
+
+// A front space is half a centimeter to the right only if it couldn't be as far to the left.
+fn expect_left_if_it_suits(cleared: Site, swing: Swing, stands: [Stand]) {
+  for i, stand in stands {
+    if stand.lean() != 1 { continue }
+    expect not model.stands(cleared, swing, Kind.all[i]).any(other => {
+      (other.back, other.lean()) == (stand.back, -1)
+        and not stands.any(neighbor => model.share_floor(neighbor.body, other.front))
+    })
+  }
 }
 
 fn read_stand(site: Site, swing: Swing, kind: Kind, lines: [Str]) -> Stand {
