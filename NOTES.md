@@ -14,15 +14,18 @@
 7. Nothing in a plan, my chair included, is ever where my door stands open, at the thickness that I gave.
 8. My chair never crosses a screen or a step, and never parks on the shower's floor to use the toilet or the basin.
 9. With `roll_in`, every plan takes all of my chair into the shower and back out.
-10. A survey with a `step` shower gets the same answer as it did before there were level ones.
+10. A survey with a `step` shower gets the same answer as it did before there were level ones, but for the faults that have been mended since.
 11. I'm never told to take out an obstacle that I didn't mark as removable.
 12. Each drawing shows exactly the obstacles that its plan leaves in the room.
-13. A survey with no removable obstacle gets the same answer as it did before there were removable ones.
+13. A survey with no removable obstacle gets the same answer as it did before there were removable ones, but for the faults that have been mended since.
+14. If the doorway and the fixtures are of even width, a survey and its mirror image get the same lengths of pipe, or the same worst lack.
 
 ## Other rules
 - New pipe is the sum of three runs, each parallel to the axes, from a fixture's outlet to its drain. Runs aren't shared or routed around anything, and a toilet's counts the same as the others.
 - No two plans have all three fixtures on the same walls. Of two with as much pipe, the one whose swing is listed first wins.
 - The transfer side's left and right are the resident's own, as they sit on the toilet with their back to the wall.
+- A front space that can't be centered exactly is half a centimeter to one side, in closest attempts too. That's the left, with the resident's back to the wall, unless only the right suits the layout in the cleared room.
+- An outlet in a fixture of odd width is half a centimeter to the left.
 - The toilet, the basin and a `step` shower are solid, so the chair can't roll onto or under them.
 - The chair may roll and turn on the floor of a `level` or `roll_in` shower, and cross any side of it that has no screen. No other fixture, clear space, turning circle, swing or open door may overlap that shower.
 - A screen stands inside the shower's width, for its whole depth. The floor is what the screens leave, and must be at least 1 cm wide.

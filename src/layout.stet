@@ -5,8 +5,11 @@ import ./needs { Needs, Side }
 import ./outline { Wall }
 import ./room { Kind, Room }
 
-// What the clear space in front of a fixture lines up with.
-pub type Align = middle | left | right
+// What the clear space in front of a fixture lines up with. One that can't be centered exactly is
+// half a centimeter to the left with `middle`, and as far to the right with `middle_right`.
+pub type Align = middle | middle_right | left | right
+
+pub fn Align.is_shifted(self) -> Bool { self is :left | :right }
 
 // The frame is at the fixture's back left corner, and faces away from its wall.
 pub data Placement { frame: Frame, align: Align = :middle }
@@ -19,7 +22,7 @@ pub data Layout {
   turning_spot: Point? = none,
 }
 
-pub fn Layout.placement(self, kind: Kind) -> Placement {
+pub fn Layout.placement(self, kind: Kind) -> edit Placement {
   match kind {
     :toilet => @toilet
     :basin => @basin
@@ -101,7 +104,7 @@ pub fn Placement.footprint(self, needs: Needs, kind: Kind) -> Footprint {
   spec facing = @frame.facing
   claim has_size(result.body, facing, asked.size.width, asked.size.depth)
   claim has_size(result.front, facing, asked.front.width, asked.front.depth)
-  claim is_in_front(result.front, result.body, facing, @align is not :middle)
+  claim is_in_front(result.front, result.body, facing, @align is :left | :right)
   claim if kind is :toilet {
     result.transfer is some(space)
       and has_size(space, facing, needs.transfer.width, needs.transfer.depth)
@@ -120,6 +123,7 @@ pub fn Placement.footprint(self, needs: Needs, kind: Kind) -> Footprint {
   front_start = match @align {
     :left => 0
     :middle => spare.floor_div(2)
+    :middle_right => spare.ceil_div(2)
     :right => spare
   }
 
@@ -139,6 +143,19 @@ pub fn Placement.footprint(self, needs: Needs, kind: Kind) -> Footprint {
 // The fixture and its clear spaces.
 pub fn Footprint.rects(self) -> List<Rect> {
   if @transfer is some(space) { [@body, @front, space] } else { [@body, @front] }
+}
+
+// The floor that both take.
+pub fn Footprint.intersection(self, other: Footprint) -> Footprint {
+  Footprint {
+    body: @body.intersection(other.body),
+    front: @front.intersection(other.front),
+    transfer: if @transfer is some(a) and other.transfer is some(b) {
+      a.intersection(b)
+    } else {
+      none
+    },
+  }
 }
 
 fn Footprint.overlaps(self, rect: Rect) -> Bool {
@@ -237,7 +254,7 @@ pub fn Placement.suits(self, room: Room, needs: Needs, kind: Kind, swing: Swing)
   fixture = needs.fixture(kind)
   footprint = @footprint(needs, kind)
   from_door = if needs.is_level(kind) { needs.from_door } else { 1 }
-  (@align is :middle or fixture.may_shift)
+  (not @align.is_shifted() or fixture.may_shift)
     and room.outline.walls().any(wall => wall.backs(@frame, fixture.size.width))
     and not footprint.body.overlaps(room.door.threshold(from_door))
     and footprint.rects().all(rect => room.has_free(rect) and not room.door.takes(swing, rect))
@@ -338,6 +355,22 @@ pub fn Layout.fits(self, room: Room, needs: Needs) -> Bool {
     and not toilet.clashes_with(shower)
     and not basin.clashes_with(shower)
     and @has_room_to_turn(room, needs)
+}
+
+// Moves each front space that's half a centimeter to the right over to the left, if it fits there.
+pub fn Layout.leaning_left(self, room: Room, needs: Needs) -> Layout {
+  claim result.swing == @swing
+
+  var layout = self
+  for kind in Kind.all {
+    var moved = layout
+    moved.placement(kind).align = :middle_right
+    if moved.footprint(needs, kind) != layout.footprint(needs, kind) { continue }
+    moved.placement(kind).align = :middle
+    if moved.fits(room, needs) { layout = moved }
+  }
+
+  layout
 }
 
 // New pipe runs parallel to the walls, from a fixture's outlet to its drain.

@@ -191,7 +191,12 @@ pub fn stands(site: Site, swing: Swing, kind: Kind) -> List<Stand> {
   fixture = [needs.toilet, needs.basin, needs.shower][Int(kind)]
   (size, front, transfer) = (fixture.size, fixture.front, needs.transfer)
   spare = size.width - front.width
-  centered: List<Int> = if spare % 2 == 0 { [spare / 2] } else { [(spare - 1) / 2, (spare + 1) / 2] }
+  centered: List<Int> = if spare % 2 == 0 {
+    [spare / 2]
+  } else {
+    [(spare - 1) / 2, (spare + 1) / 2]
+  }
+
   shifts = if fixture.may_shift { centered + [0, spare] } else { centered }
   beside = if needs.transfer_side is :right { size.width } else { -transfer.width }
   (left, right) = (needs.screens.left, needs.screens.right)

@@ -21,17 +21,7 @@ pub fn Stretch.placement(self, offset: Int) -> Placement {
 // of these rectangles have passed each other, and then they overlap only what spans the gap, which
 // is just what every placement overlaps.
 pub fn Stretch.core(self, needs: Needs) -> Footprint {
-  first = @first.footprint(needs, @kind)
-  last = @placement(@slack).footprint(needs, @kind)
-  Footprint {
-    body: first.body.intersection(last.body),
-    front: first.front.intersection(last.front),
-    transfer: if first.transfer is some(a) and last.transfer is some(b) {
-      a.intersection(b)
-    } else {
-      none
-    },
-  }
+  @first.footprint(needs, @kind).intersection(@placement(@slack).footprint(needs, @kind))
 }
 
 // The same for the parts that the chair can hit.

@@ -223,7 +223,7 @@ test "a closest attempt lacks what it would in the cleared room, and says what i
   expect read_plans(read_shortfall(site), 1).size == 1
 }
 
-// The basin is from x = 23 to 70 once it's cut, and would have reached to 73.
+// The basin is from x = 22 to 70 once it's cut, and would have reached to 72.
 test "a closest attempt leaves an obstacle that its smaller sizes only touch" {
   set_time_limit(120s)
   (left, goes) = each((70, false), (69, true))

@@ -264,13 +264,13 @@ test "in a narrow room, the fixtures are cut along with everything else" {
 test "the cottage lacks least with a narrower basin" {
   set_time_limit(120s)
   expect shortfall_notes(Survey.read(cottage)) == """
-    No plan fits. The closest attempt lacks 3 cm at worst, and 18 cm in all.
-      The place for the basin lacks 3 cm: it's 47 cm wide, not 50.
+    No plan fits. The closest attempt lacks 3 cm at worst, and 17 cm in all.
       The chair's route lacks 3 cm: a chair 63 cm wide would pass, not 66.
       The chair's route lacks 3 cm: a chair 101 cm long would pass, not 104.
       The transfer space lacks 3 cm: it's 77 cm wide, not 80.
       The space in front of the toilet lacks 3 cm: it's 77 cm wide, not 80.
       The space in front of the basin lacks 3 cm: it's 73 cm wide, not 76.
+      The place for the basin lacks 2 cm: it's 48 cm wide, not 50.
     """
 }
 

@@ -6,6 +6,7 @@
 // a long room.
 import ./door { Swing }
 import ./layout { Align, Footprint, Layout, Placement }
+import ./needs { Fixture }
 import ./pilot { Pilot, Stretch }
 import ./plan { Plan }
 import ./removal
@@ -55,7 +56,8 @@ data Option {
   // The index of its single placement with the shortest pipe, and that pipe's length.
   cheapest: Int,
   pipe: Int,
-  // Indexes in `Search.options`. It's none if the stretch is one placement.
+  // Indexes in `Search.options`. It's none for one placement. A stretch with no slack has halves if
+  // its front space could be half a centimeter to either side.
   halves: (Int, Int)?,
 }
 
@@ -103,17 +105,18 @@ fn Search.new(survey: Survey) -> Search {
 // Adds an option for each longest stretch that suits the fixture, and returns their indexes.
 fn Search.add_options(edit self, kind: Kind, swing: Swing, pilot: Pilot) -> List<Int> {
   Survey { room, needs, .. } = copy @survey
-  aligns: List<Align> = if needs.fixture(kind).may_shift { Align.all } else { [:middle] }
   var added = List<Int>()
   for index, wall in room.outline.walls() {
-    for align in aligns {
+    for aligns in ways_to_align(needs.fixture(kind)) {
       var run = List<Int>()
 
       // The last offset is past the wall's end, so it always ends the run.
       for offset in 0..=wall.length {
-        placement = Placement { frame: wall.frame.moved_right(offset), align }
-        if placement.suits(room, needs, kind, swing) and pilot.reaches_if_bare(kind, placement) {
-          run.push(@add_single(kind, placement, index))
+        placements = aligns
+          .map(align => Placement { frame: wall.frame.moved_right(offset), align })
+          .filter(placement => placement.suits(room, needs, kind, swing))
+        if placements.first() is some(placement) and pilot.reaches_if_bare(kind, placement) {
+          run.push(@join(placements.map(single => @add_single(kind, single, index))))
         } else if not run.is_empty() {
           added.push(@join(run))
           run.clear()
@@ -123,6 +126,14 @@ fn Search.add_options(edit self, kind: Kind, swing: Swing, pilot: Pilot) -> List
   }
 
   added
+}
+
+// The two sides of the middle share their options, or there would be up to eight times as many
+// families.
+fn ways_to_align(fixture: Fixture) -> List<List<Align>> {
+  is_exact = (fixture.size.width - fixture.front.width) % 2 == 0
+  centered: List<Align> = if is_exact { [:middle] } else { [:middle, :middle_right] }
+  if fixture.may_shift { [centered, [:left], [:right]] } else { [centered] }
 }
 
 fn Search.add_single(edit self, kind: Kind, placement: Placement, wall: Int) -> Int {
@@ -140,14 +151,15 @@ fn Search.add_single(edit self, kind: Kind, placement: Placement, wall: Int) -> 
   @options.size - 1
 }
 
-// Makes one option of single placements that are next to each other.
+// Makes one option of several that are in order along a wall, with no gaps.
 fn Search.join(edit self, run: [Int]) -> Int {
   if run.size == 1 { return run[0] }
   halves = (@join(run[..run.size / 2]), @join(run[run.size / 2..]))
   (left, right) = (@options[halves.0], @options[halves.1])
-  stretch = Stretch { ..left.stretch, slack: run.size - 1 }
+  distance = left.stretch.first.frame.origin.square_distance_to(right.stretch.first.frame.origin)
+  stretch = Stretch { ..left.stretch, slack: distance + right.stretch.slack }
   cheaper = if left.pipe <= right.pipe { left } else { right }
-  @options.push(Option { ..cheaper, stretch, core: stretch.core(@survey.needs), halves })
+  @options.push(Option { ..cheaper, stretch, core: left.core.intersection(right.core), halves })
   @options.size - 1
 }
 
@@ -189,13 +201,15 @@ fn Search.next(edit self) -> Layout? {
       @used_walls.add(walls)
       stretches = map_three(cheapest, index => @options[index].stretch)
       [toilet, basin, shower] = map_three(stretches, stretch => stretch.first)
-      return Layout {
+      layout = Layout {
         swing: @survey.swings[family.swing],
         toilet,
         basin,
         shower,
         turning_spot: @pilots[family.swing].turning_spot(stretches),
       }
+
+      return layout.leaning_left(@survey.room, @survey.needs)
     }
   }
 
@@ -243,13 +257,16 @@ fn Search.may_reach(edit self, swing: Int, indexes: [Int]) -> Bool {
 }
 
 fn Search.widest_first(self, family: Family, fixtures: [Int]) -> List<Int> {
-  fixtures.sorted_by(fixture => -@options[family.options[fixture]].stretch.slack)
+  fixtures.sorted_by(fixture => {
+    option = @options[family.options[fixture]]
+    (-option.stretch.slack, option.halves is none)
+  })
 }
 
 // Halves the stretch of one of the family's fixtures.
 fn Search.split(edit self, family: Family, fixture: Int) {
   (left, right) =
-    @options[family.options[fixture]].halves else panic("a layout with no slack is judged exactly")
+    @options[family.options[fixture]].halves else panic("a single layout is judged exactly")
   for half in [left, right] {
     var indexes = family.options
     indexes[fixture] = half

@@ -1,5 +1,5 @@
 import ./chair { Chair, angle_of }
-import ./geometry { Point, Rect }
+import ./geometry { Frame, Point, Rect }
 import ./outline { Outline }
 import ./room { Drain, Room }
 import ./samples { at, placed, plain_room, rect, roomy_layout, toy_survey, usual_needs }
@@ -15,13 +15,10 @@ fn all_spots(survey: Survey, kind: Kind, swing: Swing) -> List<Spot> {
       for align in Align.all {
         placement = Placement { frame: wall.frame.moved_right(offset), align }
         if not placement.suits(room, needs, kind, swing) { continue }
+        footprint = placement.footprint(needs, kind)
+        if spots.last()?.footprint == footprint and spots.last()?.wall == index { continue }
         pipe = placement.pipe(room, needs, kind).length()
-        spots.push(Spot {
-          wall: index,
-          placement,
-          footprint: placement.footprint(needs, kind),
-          pipe,
-        })
+        spots.push(Spot { wall: index, placement, footprint, pipe })
       }
     }
   }
@@ -37,6 +34,9 @@ fn best_by_brute_force(survey: Survey) -> List<(Int, Int)> {
     pilot = Pilot.new(room, needs, swing)
     basins = all_spots(survey, :basin, swing)
     showers = all_spots(survey, :shower, swing)
+
+    // The chair rolls over clear spaces, so it's enough to try one way of lining them up that fits.
+    var tried = Set<List<Frame>>()
     for toilet in all_spots(survey, :toilet, swing) {
       for basin in basins {
         if toilet.footprint.clashes_with(basin.footprint) { continue }
@@ -49,6 +49,10 @@ fn best_by_brute_force(survey: Survey) -> List<(Int, Int)> {
           score = (toilet.pipe + basin.pipe + shower.pipe, rank)
           if best.get(walls) is some(other) and other <= score { continue }
           spots = [toilet, basin, shower]
+          places = spots.map(spot => spot.placement.frame)
+          if tried.has(places) { continue }
+          tried.add(places)
+
           stretches = Kind.all.map(kind => Stretch { kind, first: spots[Int(kind)].placement })
           layout = Layout {
             swing,
