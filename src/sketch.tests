@@ -3,9 +3,11 @@ import ./model { edges_of, share_floor }
 import ./needs { Needs, Screens }
 import ./pilot { Pilot }
 import ./printed { read_plans }
-import ./samples { placed, plain_room, rect, roomy_layout, usual_needs }
+import ./samples { at, placed, plain_room, rect, roomy_layout, usual_needs }
 import ./search
-import ./sites { Site, cluttered_site, real_site, roll_in_site }
+import ./shortfall
+import ./sites { Site, bungalow_site, cluttered_site, real_site, roll_in_site }
+import ./survey { Survey }
 
 const expected: Str = embed "../test/roomy.txt"
 
@@ -149,3 +151,30 @@ test "each drawing shows the obstacles that its plan leaves, and no others" {
     }
   }
 }
+
+fn first_drawing(site: Site) -> Text { draw(search.best_plans(site.survey(), 1)[0]) }
+
+test "a half wall beside the shower is drawn" {
+  var site = bungalow_site()
+  site.needs.shower.size.width = 95
+  site.obstacles.push(rect(190, 150, 280, 155))
+  expect first_drawing(site).lines()[10].ends_with(".XXXXXXXXXXXXXXXXXX#")
+}
+
+test "a radiator doesn't look like the wall that it shares its characters with" {
+  var site = bungalow_site().with_cabinets([rect(190, 0, 270, 9)])
+  site.corners = [at(0, 0), at(280, 0), at(280, 249), at(0, 249)]
+  expect first_drawing(site).lines()[25].ends_with("/####XXXXXXXXXXXXXXXX###")
+}
+
+const cottage: Str = embed "../examples/cottage.json"
+
+// The bottom row of characters is half in the room, and half in its wall.
+test "the cottage's basin doesn't hide its wall" {
+  set_time_limit(120s)
+  attempt = shortfall.closest_attempt(Survey.read(cottage)) else panic("there's no attempt")
+  lines = draw(attempt.plan).lines()
+  expect lines[22].contains("BBBBBBBBB") and lines[23].starts_with("#".repeat(19))
+}
+
+test "the key tells a wall from an obstacle" { expect key.contains("   # wall   X obstacle   ") }
