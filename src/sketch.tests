@@ -2,7 +2,7 @@ import ./layout { Layout }
 import ./model { edges_of, share_floor }
 import ./needs { Needs, Screens }
 import ./pilot { Pilot }
-import ./printed { read_plans }
+import ./printed { numbers, read_plans }
 import ./samples { at, placed, plain_room, rect, roomy_layout, usual_needs }
 import ./search
 import ./shortfall
@@ -124,32 +124,97 @@ test "a letter that has to be squeezed in never hides a screen" {
   expect drawing.contains("B")
 }
 
-// With no swing outside the walls, the room's top left corner is one character in and one down.
-test "each drawing shows the obstacles that its plan leaves, and no others" {
-  set_time_limit(120s)
-  site = Site { ..cluttered_site(each(0..3)), swings: [:sliding] }
+// Judges every character of a drawing by the site as it's left. The door has to slide, so that the
+// room's top left corner is one character in and one down.
+fn expect_solids_drawn(drawing: Str, site: Site, bodies: [Rect], screens: [Rect]) {
+  lines = drawing.lines()
+  width = numbers(lines[lines.size - 1], "Each character is # cm wide and # cm tall.")[0]
+  rows = lines[..lines.size - 1]
   left = site.corners.map(corner => corner.x).min() else panic("it has corners")
   top = site.corners.map(corner => corner.y).max() else panic("it has corners")
   walls = edges_of(site.corners).map(wall => wall.box(0, -1, wall.length(), 1))
-  plans = search.best_plans(site.survey(), 2)
-  for i, printed in read_plans(site, 2) {
-    standing = site.without(printed.taken_out).obstacles
-    expect not printed.taken_out.is_empty() and standing.size > 1
-
-    lines = draw(plans[i]).lines()
-    for row, line in lines[..lines.size - 1] {
-      for column in 0..80 {
-        (x, y) = (left + 5 * (column - 1), top - 10 * row)
-        (whole, middle) = (rect(x, y, x + 5, y + 10), rect(x + 2, y + 5, x + 3, y + 6))
-        if standing.any(obstacle => share_floor(obstacle, whole)) {
-          expect line[column] is '#' | '*' | '@' | 'O'
-            or printed.stands.any(stand => share_floor(stand.body, middle))
-        } else if line.get(column) == '#' {
-          expect walls.any(wall => share_floor(wall, whole))
-        }
+  doorway = model.doorway(site)
+  opening = doorway.box(0, -1, doorway.length(), 1)
+  for row, line in rows {
+    for column in 0..80 {
+      (x, y) = (left + width * (column - 1), top - 2 * width * row)
+      whole = rect(x, y, x + width, y + 2 * width)
+      has_obstacle = site.obstacles.any(obstacle => share_floor(obstacle, whole))
+      has_screen = screens.any(screen => share_floor(screen, whole))
+      has_wall = walls.any(
+        wall => share_floor(wall, whole) and not opening.contains(wall.intersection(whole))
+      )
+      character = line.get(column) else ' '
+      if "TBS".find(character) is some(fixture) {
+        expect share_floor(bodies[fixture], whole) and not has_obstacle and not has_screen
+        expect not has_wall or rows.sum(other => other.bytes.count(byte => byte == character)) == 1
+      } else if character is not '*' | '@' | 'O' {
+        expect (character == 'X') == has_obstacle
+        expect (character == '#') == (not has_obstacle and (has_wall or has_screen))
       }
     }
   }
+
+  expect ["T", "B", "S"].all(mark => rows.any(line => line.contains(mark)))
+}
+
+test "each drawing shows its walls, its screens and the obstacles that its plan leaves" {
+  set_time_limit(120s)
+  site = Site { ..cluttered_site(each(0..5)), swings: [:sliding] }
+  plans = search.best_plans(site.survey(), 2)
+  for i, printed in read_plans(site, 2) {
+    left = site.without(printed.taken_out)
+    expect not printed.taken_out.is_empty() and left.obstacles.size > 1
+    screens = printed.stands[Int(Kind.shower)].screens.map(((_, screen)) => screen)
+    expect_solids_drawn(draw(plans[i]), left, printed.stands.map(stand => stand.body), screens)
+  }
+}
+
+type Shift = Int where 0 <= it < 24
+
+// In the wide room, a character is 12 by 24 cm. The basin is shallower than that.
+test "an obstacle 1 cm thick is drawn beside a fixture or a wall, wherever the characters fall" (
+  is_wide: Bool,
+  across: Shift,
+  up: Shift,
+) {
+  set_time_limit(120s)
+  (width, depth, x) = (if is_wide { 900 } else { 380 }, 300 + up, 200 + across)
+  var needs = Needs { ..usual_needs, entry: :level, screens: Screens { left: 1, right: 1 } }
+  needs.basin.size.depth = 12
+  layout = Layout {
+    swing: :sliding,
+    toilet: placed(70 + across, depth, :south),
+    basin: placed(x, 0, :north),
+    shower: placed(x + 130, depth, :south),
+  }
+
+  obstacles = [
+    rect(x - 1, 0, x, 12),
+    rect(x + 50, 0, x + 51, 1),
+    rect(x + 130, depth - 90, x + 131, depth),
+    rect(29 + across, depth - 70, 30 + across, depth),
+    rect(0, 20, 1, 80),
+    rect(20, 0, 80, 1),
+  ]
+
+  room = plain_room(width, depth, obstacles)
+  trip = Pilot.new(room, needs, :sliding).trip(layout) else panic("no trip")
+  site = Site {
+    corners: [at(0, 0), at(width, 0), at(width, depth), at(0, depth)],
+    obstacles: copy obstacles,
+    drains: room.drains,
+    door: (at(100, 0), at(180, 0)),
+    leaf: 80,
+    needs,
+  }
+
+  expect_solids_drawn(
+    draw(Plan.checked(room, needs, layout, trip) else panic("no plan")),
+    site,
+    Kind.all.map(kind => layout.footprint(needs, kind).body),
+    layout.shower.screens(needs),
+  )
 }
 
 fn first_drawing(site: Site) -> Text { draw(search.best_plans(site.survey(), 1)[0]) }
