@@ -16,7 +16,7 @@
 9. With `roll_in`, every plan takes all of my chair into the shower and back out.
 10. A survey with a `step` shower gets the same answer as it did before there were level ones, but for the faults that have been mended since.
 11. I'm never told to take out an obstacle that I didn't mark as removable.
-12. Each drawing shows exactly the obstacles that its plan leaves in the room.
+12. Each drawing shows exactly the obstacles that its plan leaves in the room, however thin, unless the route or a drain covers them.
 13. A survey with no removable obstacle gets the same answer as it did before there were removable ones, but for the faults that have been mended since.
 14. If the doorway and the fixtures are of even width, a survey and its mirror image get the same lengths of pipe, or the same worst lack.
 
@@ -61,6 +61,7 @@
 - If `roll_in` has no plan but `level` would, the notes above the drawing end by saying so.
 - The search has no time limit.
 - The picture shows an inward door's strip in brown, if a thickness was given. The terminal's drawing never does.
-- The terminal's drawing has `#` in every character that a screen overlaps, unless the route or a drain is there. In a wide room, that can leave a fixture with no letter.
+- The terminal's drawing has `X` in every character that a staying obstacle overlaps, and `#` in every other that a wall or a screen does. Only the route, a parking place or a drain covers those.
+- A fixture that would then have no letter gets one, which may cover a wall, but no obstacle or screen. In a wide room, that can still leave it with none.
 - The picture draws screens like obstacles, and labels the shower "level shower" or "roll-in shower".
 - `--svg` replaces its file, unless that's the survey. It's written for a closest attempt too.

@@ -14,7 +14,7 @@ table letter(kind: Kind) -> u8 {
 }
 
 pub const key = """
-  T toilet   B basin   S shower   # wall or obstacle   / door swing   O drain
+  T toilet   B basin   S shower   # wall   X obstacle   / door swing   O drain
   . clear space   : transfer space   * the chair's route   @ where it parks
   """
 
@@ -53,6 +53,11 @@ fn Canvas.fill(edit self, mark: u8, rect: Rect) {
   @paint(mark, (_, middle) => rect.overlaps(middle))
 }
 
+// Marks each character that any of these overlaps, however little.
+fn Canvas.cover(edit self, mark: u8, rects: [Rect]) {
+  @paint(mark, (whole, _) => rects.any(rect => rect.overlaps(whole)))
+}
+
 // A point that's off the canvas isn't drawn.
 fn Canvas.dot(edit self, mark: u8, point: Point) {
   edit row = @rows.get((@bounds.top - point.y).floor_div(2 * @width)) else return
@@ -67,9 +72,9 @@ fn Canvas.floor_around(self, point: Point) -> Rect {
   Rect { left, bottom: top - 2 * @width, right: left + @width, top }
 }
 
-// In a wide room, a rectangle can fall between the middles of two characters. Its mark then goes in
-// its middle, or in a corner if that would hide a screen.
-fn Canvas.show_if_missing(edit self, mark: u8, rect: Rect, screens: [Rect]) {
+// In a wide room, a rectangle can fall between the middles of two characters, or share them all
+// with a wall. Its mark then goes in its middle, or in a corner if that would hide one of `kept`.
+fn Canvas.show_if_missing(edit self, mark: u8, rect: Rect, kept: [Rect]) {
   if @rows.any(row => row.has(mark)) { return }
   spots = [
     rect.middle(),
@@ -79,7 +84,7 @@ fn Canvas.show_if_missing(edit self, mark: u8, rect: Rect, screens: [Rect]) {
     Point { x: rect.right - 1, y: rect.bottom + 1 },
   ]
 
-  clear = spots.first_where(spot => not screens.any(screen => screen.overlaps(@floor_around(spot))))
+  clear = spots.first_where(spot => not kept.any(solid => solid.overlaps(@floor_around(spot))))
   if clear is some(spot) { @dot(mark, spot) }
 }
 
@@ -109,18 +114,19 @@ pub fn draw(plan: Plan) -> Text {
   }
 
   canvas.paint('/', (_, middle) => room.door.sweeps(layout.swing, middle))
-  canvas.paint('#', (whole, _) => room.open_solids.any(solid => solid.overlaps(whole)))
   for i, kind in Kind.all { canvas.fill(letter(kind), footprints[i].body) }
   screens = layout.shower.screens(plan.needs)
-  canvas.paint('#', (whole, _) => screens.any(screen => screen.overlaps(whole)))
+  canvas.cover('#', room.open_solids + screens)
+  canvas.cover('X', room.obstacles)
   for i in 1..plan.trip.poses.size {
     canvas.line('*', plan.trip.poses[i - 1].at, plan.trip.poses[i].at)
   }
 
   for stop in plan.trip.stops { canvas.dot('@', stop.at) }
   for drain in room.drains { canvas.dot('O', drain.at) }
+  kept = room.obstacles + screens
   for i, kind in Kind.all {
-    canvas.show_if_missing(letter(kind), footprints[i].body, screens)
+    canvas.show_if_missing(letter(kind), footprints[i].body, kept)
   }
 
   lines = canvas.rows.map(row => "{row.utf8_lossy().trim_end()}\n")

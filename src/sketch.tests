@@ -37,7 +37,7 @@ test "the drawing has each fixture and the transfer space just where the words p
   ]
   for row, line in lines[..lines.size - 1] {
     for column, character in line.bytes {
-      if character is '*' | '@' | 'O' | '#' { continue }
+      if character is '*' | '@' | 'O' | '#' | 'X' { continue }
       (x, y) = (left + 5 * column - 3, top - 10 * row + 5)
       for (mark, box) in marked {
         expect (character == mark) == (box.left <= x < box.right and box.bottom <= y < box.top)

@@ -21,12 +21,12 @@
 #                        *     ....*@**..............BBBBBBBB#
 #                        **    ...***................BBBBBBBB#
 #                         *    .***..................BBBBBBBB#
-###                       **  ***....................BBBBBBBB#
-###                        *  *......................        #
-###                        ** *                              #
-###                         * *                              #
-###                         ***                              #
-###                          **                              #
+#XX                       **  ***....................BBBBBBBB#
+#XX                        *  *......................        #
+#XX                        ** *                              #
+#XX                         * *                              #
+#XX                         ***                              #
+#XX                          **                              #
 #                            **                              #
 #                            **                              #
  ####################////////**//////########################
