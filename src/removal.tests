@@ -151,6 +151,58 @@ test "the turning circle takes out what it overlaps, but not what it touches or 
   expect plan.taken_out == if goes { [obstacle] } else { [] }
 }
 
+// A bare, square room with the bungalow's needs and a turning circle, which first fits in the
+// corner where the bungalow has its radiator.
+fn square_site(side: Int, door: Int, leaf: Int) -> Site {
+  var site = Site {
+    ..bungalow_site(),
+    corners: [at(0, 0), at(side, 0), at(side, side), at(0, side)],
+    obstacles: [],
+    drains: [Drain { at: at(side / 2, side), serves: Kind.all }],
+    door: (at(door, 0), at(door + 82, 0)),
+    leaf,
+  }
+
+  site.needs.turning_circle = 150
+  site
+}
+
+const corner_radiator = Rect { left: 0, bottom: 20, right: 10, top: 80 }
+
+test "the turning circle moves to spare a radiator" {
+  set_time_limit(120s)
+  site = square_site(400, 290, 86).with_cabinets([corner_radiator])
+  [plan] = read_plans(site, 1) else panic("there's room")
+  expect (plan.pipe, plan.taken_out) == (206, [])
+  expect plan.circle?.center == at(85, 75)
+}
+
+test "an obstacle that the turning circle can't miss goes, and doesn't stop it from moving" {
+  set_time_limit(120s)
+  post = rect(140, 100, 160, 120)
+  both = each([corner_radiator, post], [post, corner_radiator])
+  expect outcomes(square_site(300, 200, 82).with_cabinets(both)) == [(214, [post])]
+}
+
+// The circle is around (130, -70), and overlaps both. It can go right to miss the rail, or up to
+// miss the shelf, but the basin stops it from doing both.
+test "if the turning circle could miss either of two obstacles, the earlier in the survey stays" {
+  set_time_limit(120s)
+  (rail, shelf) = (rect(0, -100, 15, 60), rect(255, -75, 280, -65))
+  (first, second) = each((rail, shelf), (shelf, rail))
+  var site = long_site().with_cabinets([first, second])
+  site.needs.turning_circle = 260
+  expect outcomes(site) == [(0, [second])]
+}
+
+test "the turning circle moves in a closest attempt too" {
+  set_time_limit(120s)
+  var site = square_site(400, 290, 86).with_cabinets([corner_radiator])
+  site.needs.chair.width = 83
+  text = shortfall_text(site.survey())
+  expect text.contains("DO NOT BUILD IT") and not text.contains("Take out ")
+}
+
 // Beyond the left wall's old line is an alcove, where the circle first fits. The bar shuts it off.
 fn alcove_site() -> Site {
   Site {
