@@ -1,7 +1,8 @@
 // Obstacles that may be taken out, in rooms of real size. The models judge each plan in the room
 // that it leaves.
+import random
 import ./door { Swing }
-import ./geometry { Rect }
+import ./geometry { Circle, Point, Rect }
 import ./driving { Course }
 import ./model
 import ./needs { Screens, Space }
@@ -230,14 +231,59 @@ test "an obstacle goes if it cuts the chair off from the only place for the turn
   expect outcomes(site) == [(0, [bar])]
 }
 
-// Whether the plan needs this obstacle out, when all else in `left` stays. A careful driver can't
-// get through every gap that the program can, so this may say so of one that could stay.
+// Some places, all over the room, where the turning circle is clear of everything.
+fn turning_spots(site: Site, plan: Printed, diameter: Int) -> List<Point> {
+  bodies = plan.stands.map(stand => stand.body)
+  left = site.corners.map(corner => corner.x).min() else panic("it has corners")
+  bottom = site.corners.map(corner => corner.y).min() else panic("it has corners")
+  List
+    .filled_by(32 * 32, i => at(left + 70 + i % 32 * 7, bottom + 70 + i / 32 * 7))
+    .filter(center => model.has_room_for(site, plan.swing, bodies, Circle { center, diameter }))
+}
+
+// Whether the plan needs this obstacle out, when all else in `left` stays, wherever the turning
+// circle goes. A careful driver can't get through every gap that the program can, so this may say
+// so of one that could stay.
 fn has_to_go(left: Site, plan: Printed, obstacle: Rect) -> Bool {
   site = left.with_cabinets([obstacle])
-  plan.stands.any(stand => stand.takes(obstacle))
-    or (plan.circle is some(circle) and not model.has_room_for(site, plan.swing, [], circle))
-    or model.is_swept(site, plan.swing, obstacle)
-    or not Course.new(site, plan.swing, plan.stands).is_easy(plan.circle?.center)
+  course = Course.new(site, plan.swing, plan.stands)
+  if plan.stands.any(stand => stand.takes(obstacle)) or model.is_swept(site, plan.swing, obstacle) {
+    return true
+  }
+
+  circle = plan.circle else return not course.is_easy(none)
+  var spots = turning_spots(site, plan, circle.diameter)
+  if model.has_room_for(site, plan.swing, [], circle) { spots.push(circle.center) }
+  not spots.any(spot => course.is_easy(spot))
+}
+
+// The fixtures are far apart, so that a careful driver can use them. Stools stand under the circle,
+// or near it.
+test "the turning circle moves if that spares an obstacle, and otherwise stays" {
+  set_time_limit(120s)
+  seed = each(0..8)
+  var site = square_site(400, 220, 86), rng = random.new(u64(seed))
+  drains = [at(60, 380), at(400, 200), at(355, 355)]
+  site.drains = Kind.all.map(kind => Drain { at: drains[Int(kind)], serves: [kind] })
+  site.needs.turning_circle = 140 + rng.below(70)
+  for _ in 0..seed % 4 { site = site.turned() }
+  [cleared] = read_plans(site, 1) else panic("there's room")
+  was = cleared.circle else panic("one was asked for")
+  expect Course.new(site, cleared.swing, cleared.stands).is_easy(none)
+
+  stools = List.filled_by(3, _ => {
+    (x, y) = (was.center.x - 70 + rng.below(170), was.center.y - 70 + rng.below(170))
+    rect(x, y, x + 5, y + 5)
+  })
+
+  cluttered = site.with_cabinets(stools)
+  [plan] = read_plans(cluttered, 1) else panic("there's room")
+  left = cluttered.without(plan.taken_out)
+  expect (plan.stands, plan.swing) == (cleared.stands, cleared.swing)
+  expect plan.taken_out.all(obstacle => has_to_go(left, plan, obstacle))
+  expect plan.circle == was
+    or not model.has_room_for(left, plan.swing, [], was)
+    or not Course.new(left, plan.swing, plan.stands).is_easy(was.center)
 }
 
 test "a cluttered room has the cleared room's plans, which take out nothing that could stay" {
