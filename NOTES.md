@@ -1,8 +1,7 @@
 # Notes
 
 ## Open questions about the spec
-- You asked that a plan take out just the removable obstacles that a fixture, a clear space or the turning circle overlaps. But one that none of those overlaps can still stop the door or the chair, and leaving it would break rule 3 or 7. So that one is taken out too, with the same line. Is that what you want?
-- If such an obstacle only stops the door, another swing might spare it for no more pipe. The plan keeps the swing that you'd most welcome, as in the cleared room, and takes the obstacle out. Would you rather it changed the swing?
+- The turning circle never moves onto an obstacle that would otherwise stay, even to spare two others, or one that's earlier in the survey. Would you rather it did?
 
 ## Rules that must always hold
 1. No clear space is ever taken up by a fixture, a wall or the door's swing.
@@ -19,6 +18,7 @@
 12. Each drawing shows exactly the obstacles that its plan leaves in the room, however thin, unless the route or a drain covers them.
 13. A survey with no removable obstacle gets the same answer as it did before there were removable ones, but for the faults that have been mended since.
 14. If the doorway and the fixtures are of even width, a survey and its mirror image get the same lengths of pipe, or the same worst lack.
+15. I'm never told to take out an obstacle that moving the turning circle would spare.
 
 ## Other rules
 - New pipe is the sum of three runs, each parallel to the axes, from a fixture's outlet to its drain. Runs aren't shared or routed around anything, and a toilet's counts the same as the others.
@@ -46,9 +46,10 @@
 - A swing that hits a wall or an obstacle that isn't removable isn't tried. If a thickness is given, nor is one whose strip overlaps either. If no swing is left, the survey is refused.
 - `removable` is `true` or `false`. Anything else, `null` included, is bad input.
 - Plans and the closest attempt are looked for as if every removable obstacle were gone. The fixtures, the clear spaces, the swing, the pipe, the order of the plans and what's lacking are those of that cleared room.
-- Each plan, or closest attempt, takes out the removable obstacles that its fixtures, clear spaces or turning circle overlap, each one whole. Touching isn't overlapping.
-- It also takes out one that stops its door from swinging, or from standing open at a thickness that was given, or that leaves the chair no way to do all that these rules ask. The rest stay.
-- The chair goes around a removable obstacle if it can. The turning circle stays where it is in the cleared room, unless an obstacle that can stay keeps the chair from it there.
+- Each plan, or closest attempt, takes out the removable obstacles that its fixtures or clear spaces overlap, each one whole. Touching isn't overlapping.
+- It also takes out one that stops its door from swinging, or from standing open at a thickness that was given, or that leaves the chair no way to do all that these rules ask, or the turning circle no place that the chair can get to. The rest stay.
+- The swing is never changed to spare an obstacle.
+- The chair goes around a removable obstacle if it can. The turning circle stays where it is in the cleared room, unless moving it lets one more obstacle stay. If it could spare either of two but not both, the earlier in the survey stays.
 - If the chair needs just one of several obstacles out, the one on its route in the cleared room goes, or else the later in the survey. Nothing that's taken out could stay by itself, but another choice might take out fewer.
 - Each obstacle that's taken out gets a line just before the toilet's, in the survey's order, with its lower left corner first.
 - No fixture stands across the doorway or around a corner.

@@ -268,10 +268,13 @@ pub fn Layout.turning_circle(self, needs: Needs) -> Circle? {
   Circle { center: try @turning_spot, diameter: try needs.turning_circle }
 }
 
-// Whether a fixture, a clear space or the turning circle overlaps `rect`.
+// Whether a fixture or a clear space overlaps `rect`.
 pub fn Layout.overlaps(self, needs: Needs, rect: Rect) -> Bool {
   Kind.all.any(kind => @footprint(needs, kind).overlaps(rect))
-    or (@turning_circle(needs) is some(circle) and circle.overlaps(rect))
+}
+
+pub fn Layout.circle_overlaps(self, needs: Needs, rect: Rect) -> Bool {
+  @turning_circle(needs) is some(circle) and circle.overlaps(rect)
 }
 
 fn Layout.has_room_to_turn(self, room: Room, needs: Needs) -> Bool {

@@ -1,6 +1,6 @@
 // Decides which removable obstacles a plan takes out. The plan is found with all of them gone, and
-// then each is put back if it can be. One that the layout overlaps can't. Nor can one that stops
-// the door or the chair, though the layout misses it, or the plan couldn't be used.
+// then each is put back if it can be. One that a fixture or a clear space overlaps can't. Nor can
+// one that stops the door or the chair, or leaves the turning circle nowhere to go.
 import ./geometry { Rect }
 import ./layout { Layout }
 import ./pilot { Pilot, stretches_of }
@@ -32,12 +32,14 @@ pub fn leave_standing(survey: Survey, cleared: Plan) -> Plan {
   claim is_alike(result, cleared)
   claim if survey.removable.is_empty() { result == cleared }
 
-  var plan = cleared, untried = survey.removable
+  var plan = cleared
+  var untried =
+    survey.removable.filter(obstacle => not cleared.layout.overlaps(cleared.needs, obstacle))
 
   // This goes round again if the turning circle has moved off an obstacle.
   loop {
-    missed = untried.filter(obstacle => not plan.layout.overlaps(plan.needs, obstacle))
-    if missed.is_empty() { return plan }
+    missed = untried.filter(obstacle => not plan.layout.circle_overlaps(plan.needs, obstacle))
+    if missed.is_empty() { break }
     untried.retain(obstacle => not missed.has(obstacle))
 
     // Those on the route go last, so that saving one of them never costs one that's off it.
@@ -45,12 +47,17 @@ pub fn leave_standing(survey: Survey, cleared: Plan) -> Plan {
     put_back(survey, edit plan, missed.filter(obstacle => not on_route.has(obstacle)))
     put_back(survey, edit plan, on_route)
   }
+
+  // The rest are under the circle. They go last, so that moving it never costs another obstacle.
+  put_back(survey, edit plan, untried)
+  plan
 }
 
 // Puts back each obstacle in turn, if it can stay. Most often they all can, so that's tried first.
 fn put_back(survey: Survey, edit plan: Plan, obstacles: [Rect]) {
   claim if is_for_room_of(survey, old plan) { is_for_room_of(survey, plan) }
   claim is_alike(plan, old plan)
+  claim if obstacles.is_empty() { plan == old plan }
 
   if obstacles.is_empty() { return }
   if with_all(survey, plan, obstacles) is some(spared) {
@@ -62,7 +69,8 @@ fn put_back(survey: Survey, edit plan: Plan, obstacles: [Rect]) {
   }
 }
 
-// Returns none if these obstacles would stop the door or the chair.
+// Moves the turning circle if it has to. Returns none if these obstacles would stop the door or the
+// chair, or leave no place for the circle that the chair can get to.
 fn with_all(survey: Survey, plan: Plan, obstacles: [Rect]) -> Plan? {
   claim if result is some(spared) and is_for_room_of(survey, plan) {
     is_for_room_of(survey, spared)

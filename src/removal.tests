@@ -138,9 +138,9 @@ fn circle_site() -> Site {
 }
 
 // The circle is around (75, -125).
-test "the turning circle takes out what it overlaps, but not what it touches or curves past" {
+test "the turning circle moves off what it overlaps, but not what it touches or curves past" {
   set_time_limit(120s)
-  (obstacle, goes) = each(
+  (obstacle, moves) = each(
     (rect(0, -130, 1, -120), true),
     (rect(0, -200, 22, -178), true),
     (rect(0, -200, 21, -179), false),
@@ -148,8 +148,8 @@ test "the turning circle takes out what it overlaps, but not what it touches or 
   )
 
   [plan] = read_plans(circle_site().with_cabinets([obstacle]), 1) else panic("there's room")
-  expect plan.circle?.center == at(75, -125)
-  expect plan.taken_out == if goes { [obstacle] } else { [] }
+  expect (plan.circle?.center != at(75, -125)) == moves
+  expect plan.taken_out.is_empty()
 }
 
 // A bare, square room with the bungalow's needs and a turning circle, which first fits in the
@@ -217,7 +217,8 @@ const bar = Rect { left: -10, bottom: -200, right: 0, top: 0 }
 test "a turning circle that's cut off moves, and spares what it had overlapped" {
   set_time_limit(120s)
   stool = rect(-130, -130, -120, -120)
-  expect outcomes(alcove_site().with_cabinets([stool])) == [(0, [stool])]
+  [cleared] = read_plans(alcove_site(), 1) else panic("there's room")
+  expect cleared.circle is some(circle) and circle.overlaps(stool)
   [plan] = read_plans(alcove_site().with_cabinets([stool, bar]), 1) else panic("there's room")
   expect plan.taken_out.is_empty() and plan.circle?.center == at(75, -125)
 }
