@@ -59,3 +59,13 @@ tight_shower 400 400 120 4
 expect_answer 1 '11 cm at worst, and 20 cm in all.'
 long_room 510 225 230 100 0
 expect_answer 0 '374 374 400'
+
+# Others like them, with thinner and thicker screens, and with spaces that can't be centered.
+tight_shower 330 300 114 1
+expect_answer 1 '11 cm at worst, and 20 cm in all.'
+tight_shower 450 280 124 5
+expect_answer 1 '9 cm at worst, and 18 cm in all.'
+long_room 450 220 230 100 0
+expect_answer 0 '369 375 390'
+long_room 510 225 230 100 1
+expect_answer 0 '374 374 400'
