@@ -1,4 +1,5 @@
 // A grid of places for the chair's axle, which knows the moves that are blocked at each.
+import ./cells { Cells, Flood }
 import ./chair { Chair, Heading, Pose, direction, heading_count, left_of, right_of }
 import ./geometry { Point, Rect }
 import ./sweep { Sweep }
@@ -13,8 +14,13 @@ const border = 4
 // roll back or a turn to the right is one of these, undone.
 type Grid { origin: Point, columns: Int, rows: Int, sweeps: List<Sweep>, strides: List<Int> }
 
-// Each cell has a bit for each move.
-pub type Floor { grid: Frozen<Grid>, blocked: List<u64> }
+pub type Floor {
+  grid: Frozen<Grid>,
+  // The cells at which each move is blocked. A roll is listed at the lower of its two ends.
+  blocked: List<Cells>,
+  // For each heading, the first row that the chair might be in, and the one after the last.
+  open_rows: List<(Int, Int)>,
+}
 
 // An empty floor that covers `bounds`, and has a cell at `anchor`. Before it's explored, the caller
 // has to fence the chair in, inside those bounds.
@@ -33,7 +39,8 @@ pub fn Floor.new(bounds: Rect, anchor: Point, chair: Chair) -> Floor {
     List.filled_by(heading_count, heading => direction(heading).y * columns + direction(heading).x)
   Floor {
     grid: Frozen.of(Grid { origin, columns, rows, sweeps: rolls + turns, strides }),
-    blocked: List.filled(columns * rows, u64(0)),
+    blocked: List.filled(2 * heading_count, Cells.new(columns * rows)),
+    open_rows: List.filled(heading_count, (0, rows)),
   }
 }
 
@@ -57,99 +64,87 @@ fn Grid.column_from(self, x: Int) -> Int { (x - @origin.x).ceil_div(pitch).clamp
 
 fn Grid.row_from(self, y: Int) -> Int { (y - @origin.y).ceil_div(pitch).clamp(0, @rows) }
 
+// How far it is from the cell where a move starts to the one that it's listed at.
+fn Grid.listing_offset(self, move: Int) -> Int {
+  if move < heading_count { min(@strides[move], 0) } else { 0 }
+}
+
 pub fn Floor.points_where(self, test: fn(Point) -> Bool) -> List<Point> {
-  List.filled_by(@blocked.size, cell => @grid.point_of(cell)).filter(test)
+  List.filled_by(@grid.columns * @grid.rows, cell => @grid.point_of(cell)).filter(test)
 }
 
 // Blocks every move that would take the chair over part of `solid`.
 pub fn Floor.block(edit self, solid: Rect) {
   require not solid.is_empty()
 
-  // In one row, a move is blocked in one run of cells. Its bit is set at each end of the run.
-  var edges = List.filled(@grid.columns + 1, u64(0))
-  for row in 0..@grid.rows {
-    y = @grid.origin.y + row * pitch
-    var first = @grid.columns, end = 0
-    for move, sweep in @grid.sweeps {
+  for move, sweep in @grid.sweeps {
+    (first_open, end_open) = @open_rows[move % heading_count]
+    first = max(first_open, @grid.row_from(solid.bottom - sweep.top() + 1))
+    end = min(end_open, @grid.row_from(solid.top - sweep.bottom))
+    offset = @grid.listing_offset(move)
+    edit blocked = @blocked[move]
+
+    // In one row, a move is blocked in one run of cells.
+    for row in first..end {
+      y = @grid.origin.y + row * pitch
       span = sweep.span_between(solid.bottom - y, solid.top - y) else continue
-      from = @grid.column_from(solid.left - span.right + 1)
-      to = @grid.column_from(solid.right - span.left)
-      edges[from] ^= u64(1) << move
-      edges[to] ^= u64(1) << move
-      (first, end) = (min(first, from), max(end, to))
+      row_start = row * @grid.columns + offset
+      from = row_start + @grid.column_from(solid.left - span.right + 1)
+      to = row_start + @grid.column_from(solid.right - span.left)
+      blocked.add_run(max(from, 0), to)  // A roll in the border may lead off the grid.
     }
-
-    var moves = u64(0)
-    for column in first..end {
-      moves ^= replace(edit edges[column], 0)
-      @blocked[row * @grid.columns + column] |= moves
-    }
-
-    edges[end] = 0
   }
 }
 
-// The poses that the chair can get to. Each cell has a bit for each heading.
-pub type Reach { grid: Frozen<Grid>, headings: List<u32> }
-
-const all_headings = (u32(1) << heading_count) - 1
-
-// Adds the headings that the chair can turn to, given the left turns that are free.
-fn with_turns(headings: u32, free: u32) -> u32 {
-  var now = headings
-  loop {
-    turning = now & free
-    leftward = (turning << 1 | turning >> (heading_count - 1)) & all_headings
-    rightward = (now >> 1 | (now & 1) << (heading_count - 1)) & free
-    more = now | leftward | rightward
-    if more == now { return now }
-    now = more
-  }
+// Makes `block` quicker, by leaving out the rows that the chair can't get to. From then on, it may
+// only start from a pose in `reach`.
+pub fn Floor.keep_to(edit self, reach: Reach) {
+  @open_rows = reach.headings.map(flood => {
+    (low, high) = flood.cells.extremes() else return (0, 0)
+    (low / @grid.columns, high / @grid.columns + 1)
+  })
 }
+
+// The poses that the chair can get to, as the cells for each heading.
+pub type Reach { grid: Frozen<Grid>, headings: List<Flood> }
 
 pub fn Floor.explore(self, starts: [Pose]) -> Reach {
-  var headings = List.filled(@blocked.size, u32(0))
-  var pending = List<(Int, u32)>()
-  for start in starts {
-    @arrive(@grid.cell_at(start.at), start.heading, edit headings, edit pending)
-  }
+  var headings = List.filled(heading_count, Flood.new(@grid.columns * @grid.rows))
+  for start in starts { headings[start.heading].add(@grid.cell_at(start.at)) }
 
-  while pending.pop() is some((cell, found)) {
-    var rest = found
-    while rest != 0 {
-      heading = rest.trailing_zeros()
-      rest &= rest - 1
-      stride = @grid.strides[heading]
-      if @is_free(cell, heading) { @arrive(cell + stride, heading, edit headings, edit pending) }
-      if @is_free(cell - stride, heading) {
-        @arrive(cell - stride, heading, edit headings, edit pending)
-      }
-    }
+  // Going round one way and then the other follows a whole turn in one pass.
+  while not headings.all(flood => flood.is_settled()) {
+    for heading in 0..heading_count { @move_on(heading, edit headings) }
+    for heading in reverse 0..heading_count { @move_on(heading, edit headings) }
   }
 
   Reach { grid: @grid, headings }
 }
 
-inline fn Floor.is_free(self, cell: Int, move: Int) -> Bool { (@blocked[cell] >> move & 1) == 0 }
+// Rolls as far as it can from the new poses with this heading, and turns once each way from there.
+fn Floor.move_on(self, heading: Heading, edit headings: [Flood]) {
+  if headings[heading].is_settled() { return }
+  headings[heading].spread(@grid.strides[heading].abs(), @blocked[heading])
+  for (next, turn) in [(left_of(heading), heading), (right_of(heading), right_of(heading))] {
+    headings.edit_two(next, heading, (edit to, edit from) => {
+      to.add_from(from, @blocked[heading_count + turn])
+    })
+  }
 
-inline fn Floor.arrive(
-  self,
-  cell: Int,
-  heading: Int,
-  edit headings: [u32],
-  edit pending: List<(Int, u32)>,
-) {
-  if (headings[cell] >> heading & 1) != 0 { return }
-  free_turns = u32.wrap(~@blocked[cell] >> heading_count) & all_headings
-  found = with_turns(u32(1) << heading, free_turns)
-  headings[cell] |= found
-  pending.push((cell, found))
+  headings[heading].settle()
 }
 
-pub fn Reach.has(self, point: Point) -> Bool { @headings[@grid.cell_at(point)] != 0 }
+inline fn Floor.is_free(self, cell: Int, move: Int) -> Bool {
+  not @blocked[move].has(cell + @grid.listing_offset(move))
+}
+
+pub fn Reach.has(self, point: Point) -> Bool {
+  cell = @grid.cell_at(point)
+  @headings.any(flood => flood.cells.has(cell))
+}
 
 pub fn Reach.has_pose(self, pose: Pose) -> Bool {
-  (@headings[@grid.cell_at(pose.at)] >> pose.heading & 1) != 0
+  @headings[pose.heading].cells.has(@grid.cell_at(pose.at))
 }
 
 // The poses with this heading whose axle is inside `area` or on its edge.
@@ -160,7 +155,7 @@ pub fn Reach.poses_in(self, berth: Berth) -> List<Pose> {
   for row in @grid.row_from(berth.area.bottom)..@grid.row_from(berth.area.top + 1) {
     for column in @grid.column_from(berth.area.left)..@grid.column_from(berth.area.right + 1) {
       cell = row * @grid.columns + column
-      if (@headings[cell] >> berth.heading & 1) != 0 {
+      if @headings[berth.heading].cells.has(cell) {
         poses.push(Pose { at: @grid.point_of(cell), heading: berth.heading })
       }
     }

@@ -64,3 +64,21 @@ test "a pose is reached exactly if there's a route to it, and the route hits not
     for i in 1..poses.size { expect chair.can_move(poses[i - 1], poses[i], solids) }
   }
 }
+
+fn all_poses(floor: Floor, area: Rect) -> List<List<Pose>> {
+  reach = floor.explore([eastward])
+  List.filled_by(heading_count, heading => reach.poses_in(Berth { area, heading }))
+}
+
+test "a floor that's kept to what the chair can reach is blocked by more posts as any other is" (
+  posts: [(Spot, Spot); 4],
+) {
+  chair = Chair { width: 13, length: 22, axle: 6 }
+  bounds = rect(-20, -20, 50, 30)
+  solids = posts.map(((x, y)) => rect(x, y, x + 5, y + 3))
+  var kept = floor_with(bounds, chair, fence(bounds) + solids[..2])
+  kept.keep_to(kept.explore([eastward]))
+  for solid in solids[2..] { kept.block(solid) }
+  expect all_poses(kept, bounds)
+    == all_poses(floor_with(bounds, chair, fence(bounds) + solids), bounds)
+}

@@ -116,7 +116,9 @@ pub fn Pilot.new(room: Room, needs: Needs, swing: Swing) -> Pilot {
     .sorted_by(right => right.abs())
     .map(right => Pose { at: middle.point(right, 0), heading: heading_of(middle.facing) })
     .filter(start => is_in_hall(door, needs.chair, start))
-  Pilot { room, needs, swing, floor, bare_reach: floor.explore(starts), starts, turning_cells }
+  bare_reach = floor.explore(starts)
+  floor.keep_to(bare_reach)
+  Pilot { room, needs, swing, floor, bare_reach, starts, turning_cells }
 }
 
 fn Pilot.furnished(self, stretches: [Stretch]) -> Floor {

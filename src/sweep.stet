@@ -11,7 +11,7 @@ fn Span.hull(self, other: Span) -> Span {
 
 // The floor is cut into strips 1 cm high, and the first begins at y = `bottom`. `hulls[k][i]` spans
 // the 2^k strips from the i-th on, so that two lookups cover any run of them.
-pub type Sweep { bottom: Int, hulls: List<List<Span>> }
+pub type Sweep { pub readonly bottom: Int, hulls: List<List<Span>> }
 
 fn Sweep.new(bottom: Int, take strips: List<Span>) -> Sweep {
   var hulls: List<List<Span>> = [strips], run = 1
@@ -23,6 +23,8 @@ fn Sweep.new(bottom: Int, take strips: List<Span>) -> Sweep {
 
   Sweep { bottom, hulls }
 }
+
+pub fn Sweep.top(self) -> Int { @bottom + @hulls[0].size }
 
 // How far the sweep extends between two heights. Returns none if it isn't there at all.
 pub fn Sweep.span_between(self, bottom: Int, top: Int) -> Span? {
