@@ -12,6 +12,7 @@ import ./plan { Plan }
 import ./removal
 import ./room { Kind }
 import ./survey { Survey }
+import ./verdicts { Verdicts }
 
 // Returns up to `count` plans, with the least new pipe first. No two have all three fixtures on the
 // same walls. Of two that need as much pipe, the one with the more welcome swing wins.
@@ -71,12 +72,13 @@ fn comes_first(a: Family, b: Family) -> Bool {
 
 type Search {
   survey: Survey,
-  pilots: List<Pilot> = [],
+  // What each swing's pilot has said. Asking it is most of the search's work.
+  verdicts: List<Verdicts> = [],
   options: List<Option> = [],
   families: Heap<Family> = Heap(),
   used_walls: Set<[Int; 3]> = Set(),
-  // What each swing's pilot has said of some stretches. Asking it is most of the search's work.
-  verdicts: Map<(Int, List<Stretch>), Bool> = Map(),
+  // The verdicts again, by the options that were asked about. This is quicker to look in.
+  answers: Map<List<Int>, Bool> = Map(),
 }
 
 fn Search.new(survey: Survey) -> Search {
@@ -88,7 +90,7 @@ fn Search.new(survey: Survey) -> Search {
     toilets = search.add_options(:toilet, swing, pilot)
     basins = search.add_options(:basin, swing, pilot)
     showers = search.add_options(:shower, swing, pilot)
-    search.pilots.push(pilot)
+    search.verdicts.push(Verdicts.new(pilot))
     for toilet in toilets {
       for basin in basins {
         for shower in showers { search.consider(index, [toilet, basin, shower]) }
@@ -206,7 +208,7 @@ fn Search.next(edit self) -> Layout? {
         toilet,
         basin,
         shower,
-        turning_spot: @pilots[family.swing].turning_spot(stretches),
+        turning_spot: @verdicts[family.swing].pilot.turning_spot(stretches),
       }
 
       return layout.leaning_left(@survey.room, @survey.needs)
@@ -218,7 +220,7 @@ fn Search.next(edit self) -> Layout? {
 
 // This is far quicker than following the chair, so it's asked first.
 fn Search.has_room_to_turn(self, swing: Int, indexes: [Int; 3]) -> Bool {
-  @pilots[swing].has_room_to_turn(map_three(indexes, index => @options[index].stretch))
+  @verdicts[swing].pilot.has_room_to_turn(map_three(indexes, index => @options[index].stretch))
 }
 
 const groups: List<List<Int>> = [[0], [1], [2], [0, 1], [0, 2], [1, 2], [0, 1, 2]]
@@ -245,15 +247,10 @@ fn Search.worth_moving(edit self, family: Family, cheapest: [Int; 3], group: [In
 }
 
 fn Search.may_reach(edit self, swing: Int, indexes: [Int]) -> Bool {
-  // The chair rolls over clear spaces, so one verdict does for all the ways to line them up.
-  var stretches = indexes.map(index => @options[index].stretch)
-  for edit stretch in stretches { stretch.first.align = :middle }
-
-  question = (swing, stretches)
-  if @verdicts.get(question) is some(verdict) { return verdict }
-  verdict = @pilots[swing].may_reach(stretches)
-  @verdicts[question] = verdict
-  verdict
+  if @answers.get(indexes) is some(answer) { return answer }
+  answer = @verdicts[swing].may_reach(indexes.map(index => @options[index].stretch))
+  @answers[copy indexes] = answer
+  answer
 }
 
 fn Search.widest_first(self, family: Family, fixtures: [Int]) -> List<Int> {
