@@ -73,13 +73,13 @@ pub fn Floor.points_where(self, test: fn(Point) -> Bool) -> List<Point> {
   List.filled_by(@grid.columns * @grid.rows, cell => @grid.point_of(cell)).filter(test)
 }
 
-// Blocks every move that would take the chair over part of `solid`.
+// Blocks every move that would take the chair over part of `solid`. It may be the intersection of
+// two places that a solid slides between, even if its sides have passed each other. A move is then
+// blocked only if that solid would block it at every place.
 pub fn Floor.block(edit self, solid: Rect) {
-  require not solid.is_empty()
-
   for move, sweep in @grid.sweeps {
     (first_open, end_open) = @open_rows[move % heading_count]
-    first = max(first_open, @grid.row_from(solid.bottom - sweep.top() + 1))
+    first = max(first_open, @grid.row_from(solid.bottom - sweep.top + 1))
     end = min(end_open, @grid.row_from(solid.top - sweep.bottom))
     offset = @grid.listing_offset(move)
     edit blocked = @blocked[move]

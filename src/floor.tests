@@ -82,3 +82,39 @@ test "a floor that's kept to what the chair can reach is blocked by more posts a
   expect all_poses(kept, bounds)
     == all_poses(floor_with(bounds, chair, fence(bounds) + solids), bounds)
 }
+
+type Extent = Int where 1 <= it <= 30
+
+test "a sliding post's core blocks only moves that the post blocks wherever it is" (
+  corner: (Spot, Spot),
+  width: Extent,
+  depth: Extent,
+  slack: Extent,
+  is_upward: Bool,
+) {
+  chair = Chair { width: 13, length: 22, axle: 6 }
+  bounds = rect(-20, -20, 50, 50)
+  places = List.filled_by(slack + 1, offset => {
+    (x, y) = if is_upward { (corner.0, corner.1 + offset) } else { (corner.0 + offset, corner.1) }
+    rect(x, y, x + width, y + depth)
+  })
+
+  bare = floor_with(bounds, chair, [])
+  var core = copy bare
+  core.block(places[0].intersection(places[slack]))
+  cells = List.filled_by(bare.grid.columns * bare.grid.rows, cell => cell)
+  blocked = core.blocked.map(listed => cells.filter(cell => listed.has(cell)))
+  for place in places {
+    var floor = copy bare
+    floor.block(place)
+    for move, listed in floor.blocked { expect blocked[move].all(cell => listed.has(cell)) }
+  }
+}
+
+// The post is 1 cm thick, and slides 10 cm.
+test "a sliding post's core blocks a chair that spans its slide, either way" {
+  bounds = rect(-30, -30, 370, 30)
+  end = Pose { at: at(300, 0), heading: 0 }
+  core = rect(200, 0, 201, 1).intersection(each(rect(210, 0, 211, 1), rect(200, 10, 201, 11)))
+  expect floor_with(bounds, usual_chair, fence(bounds) + [core]).route(eastward, [end]) is none
+}

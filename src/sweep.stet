@@ -9,30 +9,51 @@ fn Span.hull(self, other: Span) -> Span {
   Span { left: min(@left, other.left), right: max(@right, other.right) }
 }
 
-// The floor is cut into strips 1 cm high, and the first begins at y = `bottom`. `hulls[k][i]` spans
-// the 2^k strips from the i-th on, so that two lookups cover any run of them.
-pub type Sweep { pub readonly bottom: Int, hulls: List<List<Span>> }
+// If the two don't overlap, the result's ends have passed each other.
+fn Span.intersection(self, other: Span) -> Span {
+  Span { left: max(@left, other.left), right: min(@right, other.right) }
+}
 
-fn Sweep.new(bottom: Int, take strips: List<Span>) -> Sweep {
-  var hulls: List<List<Span>> = [strips], run = 1
-  while hulls[hulls.size - 1].size > run {
-    shorter = hulls[hulls.size - 1]
-    hulls.push(List.filled_by(shorter.size - run, i => shorter[i].hull(shorter[i + run])))
+// `levels[k][i]` merges the 2^k strips from the i-th on, so that two of them cover any run.
+type Runs { levels: List<List<Span>> }
+
+fn Runs.new(strips: [Span], merge: fn(Span, Span) -> Span) -> Runs {
+  var levels: List<List<Span>> = [copy strips], run = 1
+  while levels[levels.size - 1].size > run {
+    shorter = levels[levels.size - 1]
+    levels.push(List.filled_by(shorter.size - run, i => merge(shorter[i], shorter[i + run])))
     run *= 2
   }
 
-  Sweep { bottom, hulls }
+  Runs { levels }
 }
 
-pub fn Sweep.top(self) -> Int { @bottom + @hulls[0].size }
-
-// How far the sweep extends between two heights. Returns none if it isn't there at all.
-pub fn Sweep.span_between(self, bottom: Int, top: Int) -> Span? {
-  first = max(bottom - @bottom, 0)
-  end = min(top - @bottom, @hulls[0].size)
-  if first >= end { return none }
+inline fn Runs.merged(self, first: Int, end: Int, merge: fn(Span, Span) -> Span) -> Span {
   level = 63 - Int(u64(end - first).leading_zeros())
-  @hulls[level][first].hull(@hulls[level][end - (1 << level)])
+  merge(@levels[level][first], @levels[level][end - (1 << level)])
+}
+
+// The floor from y = `bottom` to `top` is cut into strips 1 cm high.
+pub type Sweep { pub readonly bottom: Int, pub readonly top: Int, hulls: Runs, intersections: Runs }
+
+fn Sweep.new(bottom: Int, strips: [Span]) -> Sweep {
+  Sweep {
+    bottom,
+    top: bottom + strips.size,
+    hulls: Runs.new(strips, Span.hull),
+    intersections: Runs.new(strips, Span.intersection),
+  }
+}
+
+// How far the sweep extends between two heights. Returns none if it isn't there at all. If the
+// heights have passed each other, it's how far it extends in every strip from one to the other.
+pub inline fn Sweep.span_between(self, bottom: Int, top: Int) -> Span? {
+  if bottom >= @top or top <= @bottom { return none }
+  if bottom < top {
+    @hulls.merged(max(bottom, @bottom) - @bottom, min(top, @top) - @bottom, Span.hull)
+  } else {
+    @intersections.merged(top - 1 - @bottom, bottom + 1 - @bottom, Span.intersection)
+  }
 }
 
 pub fn Sweep.of_roll(chair: Chair, heading: Heading, distance: F64) -> Sweep {
