@@ -219,6 +219,20 @@ pub fn Pilot.may_reach(self, stretches: [Stretch]) -> Bool {
   @way_in(@furnished(stretches), stretches) is not none
 }
 
+// Whether the chair could park at any one of a shower's placements, if that were the only fixture.
+// This rules out far longer stretches than `may_reach`, which drops a screen once the slack is as
+// much as its thickness.
+pub fn Pilot.can_enter(self, shower: Stretch) -> Bool {
+  var floor = copy @floor
+  for screen in shower.solid_cores(@needs) { floor.block(screen) }
+  if not @has_stop(floor.explore(@starts), shower, none) { return false }
+  if shower.slack == 0 { return true }
+
+  half = (shower.slack + 1) / 2
+  @can_enter(Stretch { ..shower, slack: half - 1 })
+    or @can_enter(Stretch { ..shower, first: shower.placement(half), slack: shower.slack - half })
+}
+
 pub fn stretches_of(layout: Layout) -> List<Stretch> {
   Kind.all.map(kind => Stretch { kind, first: layout.placement(kind) })
 }

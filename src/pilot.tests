@@ -122,3 +122,24 @@ test "the chair comes in to one side, if a post just inside the door is in the w
   expect trip.poses[0].at.x == x
   expect trip.works(room, usual_needs, layout)
 }
+
+// The showers are a fifth of real size, and range from too tight to roomy.
+test "a stretch of roll-in showers can be entered exactly if one of them can" {
+  set_time_limit(120s)
+  var needs = Needs { ..usual_needs, entry: :roll_in, screens: Screens { left: 1, right: 2 } }
+  needs.chair = Chair { width: 12, length: 20, axle: 6 }
+  first = each(placed(0, 60, :east), placed(0, 0, :north), placed(190, 60, :south))
+  var seen = Set<Bool>()
+  for width in 23..38 {
+    needs.shower.size = Space { width, depth: 18 }
+    pilot = Pilot.new(plain_room(190, 60), needs, :sliding)
+    shower = Stretch { kind: :shower, first, slack: 22 }
+    expected = List
+      .filled_by(23, offset => Stretch { ..shower, first: shower.placement(offset), slack: 0 })
+      .any(single => pilot.may_reach([single]))
+    expect pilot.can_enter(shower) == expected
+    seen.add(expected)
+  }
+
+  expect seen.size == 2
+}

@@ -5,6 +5,7 @@
 // Halving the others too would find the same fault at each of their places, which takes minutes in
 // a long room.
 import ./door { Swing }
+import ./geometry { Frame }
 import ./layout { Align, Footprint, Layout, Placement }
 import ./needs { Fixture }
 import ./pilot { Pilot, Stretch }
@@ -89,7 +90,11 @@ fn Search.new(survey: Survey) -> Search {
     pilot = Pilot.new(survey.room, survey.needs, swing)
     toilets = search.add_options(:toilet, swing, pilot)
     basins = search.add_options(:basin, swing, pilot)
-    showers = search.add_options(:shower, swing, pilot)
+    var showers = search.add_options(:shower, swing, pilot)
+    if survey.needs.entry is :roll_in and not search.can_enter_any(showers, pilot) {
+      showers.clear()
+    }
+
     search.verdicts.push(Verdicts.new(pilot))
     for toilet in toilets {
       for basin in basins {
@@ -163,6 +168,31 @@ fn Search.join(edit self, run: [Int]) -> Int {
   cheaper = if left.pipe <= right.pipe { left } else { right }
   @options.push(Option { ..cheaper, stretch, core: left.core.intersection(right.core), halves })
   @options.size - 1
+}
+
+// A roll-in shower that's too tight would otherwise be tried at each of its places, with the other
+// fixtures at each of theirs.
+fn Search.can_enter_any(self, showers: [Int], pilot: Pilot) -> Bool {
+  // The ways to line up the front space have most of their places in common.
+  var tried = Set<Frame>()
+  for index in showers {
+    stretch = @options[index].stretch
+    offsets = List
+      .filled_by(stretch.slack + 1, offset => offset)
+      .filter(offset => not tried.has(stretch.placement(offset).frame))
+    (some(first), some(last)) = (offsets.first(), offsets.last()) else continue
+    if pilot.can_enter(Stretch {
+      ..stretch,
+      first: stretch.placement(first),
+      slack: last - first,
+    }) {
+      return true
+    }
+
+    tried.extend(offsets.map(offset => stretch.placement(offset).frame))
+  }
+
+  false
 }
 
 fn map_three<T, U>(items: [T; 3], f: fn(T) -> U) -> [U; 3] {
