@@ -38,6 +38,12 @@ pub fn leave_standing(survey: Survey, cleared: Plan) -> Plan {
 
   // This goes round again if the turning circle has moved off an obstacle.
   loop {
+    invariant if cleared.room == survey.room and cleared.taken_out == survey.removable {
+      is_for_room_of(survey, plan)
+    }
+
+    invariant if survey.removable.is_empty() { untried.is_empty() and plan == cleared }
+
     missed = untried.filter(obstacle => not plan.layout.circle_overlaps(plan.needs, obstacle))
     if missed.is_empty() { break }
     untried.retain(obstacle => not missed.has(obstacle))
