@@ -181,14 +181,8 @@ fn Search.can_enter_any(self, showers: [Int], pilot: Pilot) -> Bool {
       .filled_by(stretch.slack + 1, offset => offset)
       .filter(offset => not tried.has(stretch.placement(offset).frame))
     (some(first), some(last)) = (offsets.first(), offsets.last()) else continue
-    if pilot.can_enter(Stretch {
-      ..stretch,
-      first: stretch.placement(first),
-      slack: last - first,
-    }) {
-      return true
-    }
-
+    untried = Stretch { ..stretch, first: stretch.placement(first), slack: last - first }
+    if pilot.can_enter(untried) { return true }
     tried.extend(offsets.map(offset => stretch.placement(offset).frame))
   }
 
