@@ -17,6 +17,40 @@ test "the best plan is described" with scenarios {
   })
 }
 
+// Surveys, and all that's printed for each. They show which way ties fall, so they fail if the
+// search takes its steps in another order.
+const cases = embed "../test/cases/"
+
+fn case_file(name: Str) -> Text {
+  (_, bytes) = cases.first_where(((other, _)) => other == name) else panic("there's no {name}")
+  bytes.utf8_lossy()
+}
+
+test "the bungalow gets three plans, unless fewer are asked for" with scenarios {
+  set_time_limit(120s)
+  with_survey(example, () => {
+    expect run_command("room.json") == CommandResult { stdout: case_file("bungalow.txt") }
+  })
+}
+
+test "each saved case gets its saved answer" with scenarios {
+  set_time_limit(120s)
+  (name, exit_code) = each<(Str, u8)>(
+    ("l_shaped", 0),
+    ("odd_front", 0),
+    ("three_cabinets", 0),
+    ("circle_and_rails", 0),
+    ("narrow_door", 1),
+    ("blocked_door", 1),
+    ("deep_shower", 1),
+  )
+
+  with_survey(case_file("{name}.json"), () => {
+    expect run_command("room.json -n 1")
+      == CommandResult { exit_code, stdout: case_file("{name}.txt") }
+  })
+}
+
 test "bad input is refused with exit code 2, and no plan" with scenarios {
   with_survey(example.replace(`"side": "left", `, ""), () => {
     expect run_command("room.json") == CommandResult {
@@ -71,8 +105,11 @@ test "the picture has each plan, with y running up the page" with scenarios {
 
 test "the picture can't replace the survey, and a failure to save it is reported" with scenarios {
   with_survey(toy, () => {
-    expect run_command("room.json --svg ./room.json")
-      == CommandResult { exit_code: 2, stderr: "bathfit: --svg would overwrite the survey\n" }
+    for path in ["room.json", "./room.json"] {
+      expect run_command("room.json --svg {path}")
+        == CommandResult { exit_code: 2, stderr: "bathfit: --svg would overwrite the survey\n" }
+    }
+
     expect read_file("room.json") == toy
     expect run_command("room.json -n 1 --svg missing/plans.svg").exit_code == 3
   })

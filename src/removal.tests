@@ -232,6 +232,19 @@ test "an obstacle goes if it cuts the chair off from the only place for the turn
   expect outcomes(site) == [(0, [bar])]
 }
 
+// This alcove is deep enough for the circle to be clear of the bar. Outside it, the circle can't
+// miss the post.
+test "if one obstacle cuts the circle off and another is in its other place, the earlier stays" {
+  set_time_limit(120s)
+  post = rect(200, -60, 210, -50)
+  (first, second) = each((bar, post), (post, bar))
+  var site = alcove_site().with_cabinets([first, second])
+  (site.corners[0].x, site.corners[5].x) = (-220, -220)
+  site.needs.turning_circle = 200
+  site.obstacles.push(rect(0, -15, 90, -5))
+  expect outcomes(site) == [(0, [second])]
+}
+
 // Some places, all over the room, where the turning circle is clear of everything.
 fn turning_spots(site: Site, plan: Printed, diameter: Int) -> List<Point> {
   bodies = plan.stands.map(stand => stand.body)
