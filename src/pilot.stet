@@ -91,7 +91,7 @@ fn circle_core(cell: Point, diameter: Int) -> Circle {
 pub type Pilot {
   room: Room,
   needs: Needs,
-  swing: Swing,
+  pub readonly swing: Swing,
   floor: Floor,
   bare_reach: Reach,
   // Each place across the hall from which the chair could come in, the middle one first.

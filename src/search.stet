@@ -73,13 +73,12 @@ fn comes_first(a: Family, b: Family) -> Bool {
 
 type Search {
   survey: Survey,
-  // What each swing's pilot has said. Asking it is most of the search's work.
-  verdicts: List<Verdicts> = [],
+  // One for each swing that's tried, in the survey's order.
+  pilots: List<Pilot> = [],
+  verdicts: Verdicts = Verdicts.new(),
   options: List<Option> = [],
   families: Heap<Family> = Heap(),
   used_walls: Set<[Int; 3]> = Set(),
-  // The verdicts again, by the options that were asked about. This is quicker to look in.
-  answers: Map<List<Int>, Bool> = Map(),
 }
 
 fn Search.new(survey: Survey) -> Search {
@@ -95,7 +94,7 @@ fn Search.new(survey: Survey) -> Search {
       showers.clear()
     }
 
-    search.verdicts.push(Verdicts.new(pilot))
+    search.pilots.push(pilot)
     for toilet in toilets {
       for basin in basins {
         for shower in showers { search.consider(index, [toilet, basin, shower]) }
@@ -232,7 +231,7 @@ fn Search.next(edit self) -> Layout? {
         toilet,
         basin,
         shower,
-        turning_spot: @verdicts[family.swing].pilot.turning_spot(stretches),
+        turning_spot: @pilots[family.swing].turning_spot(stretches),
       }
 
       return layout.leaning_left(@survey.room, @survey.needs)
@@ -244,7 +243,7 @@ fn Search.next(edit self) -> Layout? {
 
 // This is far quicker than following the chair, so it's asked first.
 fn Search.has_room_to_turn(self, swing: Int, indexes: [Int; 3]) -> Bool {
-  @verdicts[swing].pilot.has_room_to_turn(map_three(indexes, index => @options[index].stretch))
+  @pilots[swing].has_room_to_turn(map_three(indexes, index => @options[index].stretch))
 }
 
 const groups: List<List<Int>> = [[0], [1], [2], [0, 1], [0, 2], [1, 2], [0, 1, 2]]
@@ -252,7 +251,7 @@ const groups: List<List<Int>> = [[0], [1], [2], [0, 1], [0, 2], [1, 2], [0, 1, 2
 // The fewest of these fixtures that stop the chair, even if the others are left out of the room.
 fn Search.blocking_group(edit self, swing: Int, indexes: [Int; 3]) -> List<Int>? {
   for group in groups {
-    if not @may_reach(swing, group.map(fixture => indexes[fixture])) { return group }
+    if @stops_chair(swing, indexes, group) { return group }
   }
 
   none
@@ -264,17 +263,15 @@ fn Search.worth_moving(edit self, family: Family, cheapest: [Int; 3], group: [In
   var indexes = cheapest
   for freed in @widest_first(family, group) {
     indexes[freed] = family.options[freed]
-    if @may_reach(family.swing, group.map(fixture => indexes[fixture])) { return freed }
+    if not @stops_chair(family.swing, indexes, group) { return freed }
   }
 
   none
 }
 
-fn Search.may_reach(edit self, swing: Int, indexes: [Int]) -> Bool {
-  if @answers.get(indexes) is some(answer) { return answer }
-  answer = @verdicts[swing].may_reach(indexes.map(index => @options[index].stretch))
-  @answers[copy indexes] = answer
-  answer
+// Whether the group's fixtures stop the chair wherever in these options they stand.
+fn Search.stops_chair(edit self, swing: Int, indexes: [Int; 3], group: [Int]) -> Bool {
+  not @verdicts.ask(@pilots[swing], group.map(fixture => @options[indexes[fixture]].stretch))
 }
 
 fn Search.widest_first(self, family: Family, fixtures: [Int]) -> List<Int> {

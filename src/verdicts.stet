@@ -1,13 +1,13 @@
-// Remembers what a pilot has said, and works out what follows. If some stretches stop the chair, so
-// do any that lie within them. If they might let it by, so might any that take them in. The answers
-// are always the ones that the pilot would give.
+// Remembers what the pilots of one survey have said, since asking them is most of the search's
+// work. If some stretches stop the chair, so do any that lie within them. If they might let it by,
+// so might any that take them in. The answers are always the ones that the pilot would give.
+import ./door { Swing }
 import ./geometry { Facing, Point }
 import ./pilot { Pilot, Stretch }
-import ./room { Kind }
 
-// A kind of fixture, and the line that its back is on. That's `distance` ahead of the origin. The
-// chair rolls over clear spaces, so it makes no difference how they line up.
-data Track { kind: Kind, facing: Facing, distance: Int }
+// The line that a fixture's back is on, which is `distance` ahead of the origin. The chair rolls
+// over clear spaces, so it makes no difference how they line up.
+data Track { facing: Facing, distance: Int }
 
 // The places along a track, counted to the right from the one that's nearest the origin.
 data Range { first: Int, last: Int }
@@ -15,10 +15,17 @@ data Range { first: Int, last: Int }
 fn locate(stretch: Stretch) -> (Track, Range) {
   frame = stretch.first.frame
   Point { x, y } = frame.local(Point { x: 0, y: 0 })
-  (
-    Track { kind: stretch.kind, facing: frame.facing, distance: -y },
-    Range { first: -x, last: -x + stretch.slack },
-  )
+  (Track { facing: frame.facing, distance: -y }, Range { first: -x, last: -x + stretch.slack })
+}
+
+// What two questions must share, for one to settle the other. There's a track for each kind of
+// fixture, unless it's left out of the room.
+data Topic { swing: Swing, tracks: [Track?; 3] }
+
+fn Topic.of(pilot: Pilot, stretches: [Stretch]) -> Topic {
+  var tracks: [Track?; 3] = [none; 3]
+  for stretch in stretches { tracks[Int(stretch.kind)] = locate(stretch).0 }
+  Topic { swing: pilot.swing, tracks }
 }
 
 // A range for each kind of fixture. It's from 0 to 0 for one that's left out of the room.
@@ -38,14 +45,20 @@ fn Question.takes_in(self, other: Question) -> Bool {
   true
 }
 
-// The verdicts for one choice of tracks, but for those that follow from others.
+// The verdicts on one topic, but for those that follow from others.
 type Record { stopped: List<Question> = [], open: List<Question> = [] }
 
-fn Record.may_reach(edit self, pilot: Pilot, stretches: [Stretch]) -> Bool {
+// Returns none unless the verdict follows from an earlier one. The latest are the likeliest.
+fn Record.recall(self, stretches: [Stretch]) -> Bool? {
   question = Question.of(stretches)
-  if @stopped.any(known => known.takes_in(question)) { return false }
-  if @open.any(known => question.takes_in(known)) { return true }
+  if @stopped.find_last_where(known => known.takes_in(question)) is not none { return false }
+  if @open.find_last_where(known => question.takes_in(known)) is not none { return true }
+  none
+}
 
+// Asks the pilot, and keeps its verdict.
+fn Record.learn(edit self, pilot: Pilot, stretches: [Stretch]) -> Bool {
+  question = Question.of(stretches)
   verdict = pilot.may_reach(stretches)
   if verdict {
     @open.retain(known => not known.takes_in(question))
@@ -65,19 +78,22 @@ fn widened(stretch: Stretch, step: Int) -> Stretch {
   Stretch { ..stretch, first: stretch.placement(-before), slack }
 }
 
-pub type Verdicts { pub readonly pilot: Pilot, records: Map<List<Track>, Record> }
+pub type Verdicts { records: Map<Topic, Record> }
 
-pub fn Verdicts.new(take pilot: Pilot) -> Verdicts { Verdicts { pilot, records: Map() } }
+pub fn Verdicts.new() -> Verdicts { Verdicts { records: Map() } }
 
-pub fn Verdicts.may_reach(edit self, stretches: [Stretch]) -> Bool {
-  edit record = @records.get_or_insert(stretches.map(stretch => locate(stretch).0), Record {})
-  question = Question.of(stretches)
-  if record.stopped.any(known => known.takes_in(question)) { return false }
-  if record.may_reach(@pilot, stretches) { return true }
+// Returns what `pilot.may_reach(stretches)` would.
+pub fn Verdicts.ask(edit self, pilot: Pilot, stretches: [Stretch]) -> Bool {
+  edit record = @records.get_or_insert(Topic.of(pilot, stretches), Record {})
+  if record.recall(stretches) is some(verdict) { return verdict }
+  if record.learn(pilot, stretches) { return true }
 
-  // Whatever has just stopped the chair most likely does so nearby too, where the search goes next.
+  // Something new has stopped the chair. It most likely does so nearby too, where the search goes
+  // next, so this finds out how far.
   for step in [2, 4, 8, 16, 32] {
-    if record.may_reach(@pilot, stretches.map(stretch => widened(stretch, step))) { break }
+    wider = stretches.map(stretch => widened(stretch, step))
+    is_open = record.recall(wider) else record.learn(pilot, wider)
+    if is_open { break }
   }
 
   false

@@ -2,6 +2,7 @@ import random
 import ./chair { Chair }
 import ./layout { Placement }
 import ./needs { Entry, Screens }
+import ./room { Kind }
 import ./samples { toy_survey }
 
 // The rooms are a tenth of real size, so the questions keep falling inside each other.
@@ -14,9 +15,9 @@ test "whatever was asked before, each verdict is the one that the pilot gives" {
   if survey.needs.entry is not :step { survey.needs.screens = Screens { left: 1, right: 2 } }
   survey.needs.shower.size.width += 4
 
-  pilot = Pilot.new(survey.room, survey.needs, survey.swings[0])
+  pilots = survey.swings.map(swing => Pilot.new(survey.room, survey.needs, swing))
   walls = survey.room.outline.walls()
-  var verdicts = Verdicts.new(pilot), seen = Set<Bool>()
+  var verdicts = Verdicts.new(), seen = Set<Bool>()
   for _ in 0..400 {
     stretches = Kind.all.filter(_ => rng.below(2) == 0).map(kind => {
       wall = walls[(Int(kind) + rng.below(2)) % walls.size]
@@ -24,9 +25,11 @@ test "whatever was asked before, each verdict is the one that the pilot gives" {
       Stretch { kind, first, slack: rng.below(1 + rng.below(12)) }
     })
 
-    expected = pilot.may_reach(stretches)
-    expect verdicts.may_reach(stretches) == expected
-    if not stretches.is_empty() { seen.add(expected) }
+    for pilot in pilots {
+      expected = pilot.may_reach(stretches)
+      expect verdicts.ask(pilot, stretches) == expected
+      if not stretches.is_empty() { seen.add(expected) }
+    }
   }
 
   expect seen.size == 2
