@@ -17,6 +17,11 @@ pub fn Stretch.placement(self, offset: Int) -> Placement {
   Placement { ..@first, frame: @first.frame.moved_right(offset) }
 }
 
+// The places from one offset to another, with both ends.
+fn Stretch.part(self, from: Int, to: Int) -> Stretch {
+  Stretch { ..self, first: @placement(from), slack: to - from }
+}
+
 // The floor that's taken wherever in the stretch the fixture stands. In a long stretch, the sides
 // of these rectangles have passed each other, and then they overlap only what spans the gap, which
 // is just what every placement overlaps.
@@ -121,13 +126,19 @@ pub fn Pilot.new(room: Room, needs: Needs, swing: Swing) -> Pilot {
   Pilot { room, needs, swing, floor, bare_reach, starts, turning_cells }
 }
 
-fn Pilot.furnished(self, stretches: [Stretch]) -> Floor {
+// The floor with these solids on it too.
+fn Pilot.floor_with(self, solids: [Rect]) -> Floor {
   var floor = copy @floor
-  for solid in stretches.flat_map(stretch => stretch.solid_cores(@needs)) {
-    if not solid.is_empty() { floor.block(solid) }
-  }
-
+  for solid in solids { floor.block(solid) }
   floor
+}
+
+// The floor that's left wherever in these stretches the fixtures stand. It would be safe to block
+// the empty cores too, as `can_enter_any` does, but the search is no quicker for it. Its stretches
+// would also be halved in another order, which changes the plan that's given where several tie.
+fn Pilot.furnished(self, stretches: [Stretch]) -> Floor {
+  cores = stretches.flat_map(stretch => stretch.solid_cores(@needs))
+  @floor_with(cores.filter(core => not core.is_empty()))
 }
 
 // Returns none unless one of the stretches is a level shower's.
@@ -219,18 +230,37 @@ pub fn Pilot.may_reach(self, stretches: [Stretch]) -> Bool {
   @way_in(@furnished(stretches), stretches) is not none
 }
 
-// Whether the chair could park at any one of a shower's placements, if that were the only fixture.
-// This rules out far longer stretches than `may_reach`, which drops a screen once the slack is as
-// much as its thickness.
-pub fn Pilot.can_enter(self, shower: Stretch) -> Bool {
-  var floor = copy @floor
-  for screen in shower.solid_cores(@needs) { floor.block(screen) }
-  if not @has_stop(floor.explore(@starts), shower, none) { return false }
-  if shower.slack == 0 { return true }
+// Whether the chair could park in a roll-in shower at any one place in these stretches, if that
+// were the only fixture. A screen's core is empty once the slack is as much as its thickness, but
+// it still stops a chair that spans the whole slide. So this blocks every core, and rules out far
+// longer stretches than `may_reach` does.
+pub fn Pilot.can_enter_any(self, showers: [Stretch]) -> Bool {
+  var pending = without_repeats(showers).reversed()
+  while pending.pop() is some(shower) {
+    reached = @floor_with(shower.solid_cores(@needs)).explore(@starts)
+    if not @has_stop(reached, shower, none) { continue }
+    if shower.slack == 0 { return true }
 
-  half = (shower.slack + 1) / 2
-  @can_enter(Stretch { ..shower, slack: half - 1 })
-    or @can_enter(Stretch { ..shower, first: shower.placement(half), slack: shower.slack - half })
+    half = (shower.slack + 1) / 2
+    pending.extend([shower.part(half, shower.slack), shower.part(0, half - 1)])
+  }
+
+  false
+}
+
+// Trims off each stretch's ends where an earlier one has the same places. The ways to line up a
+// front space have most of theirs in common.
+fn without_repeats(stretches: [Stretch]) -> List<Stretch> {
+  var seen = Set<Frame>(), trimmed = List<Stretch>()
+  for stretch in stretches {
+    places = List.filled_by(stretch.slack + 1, offset => stretch.placement(offset).frame)
+    first = places.find_where(place => not seen.has(place)) else continue
+    last = places.find_last_where(place => not seen.has(place)) else panic("there's a first")
+    trimmed.push(stretch.part(first, last))
+    seen.extend(places)
+  }
+
+  trimmed
 }
 
 pub fn stretches_of(layout: Layout) -> List<Stretch> {

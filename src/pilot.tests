@@ -137,7 +137,8 @@ test "a stretch of roll-in showers can be entered exactly if one of them can" {
     expected = List
       .filled_by(23, offset => Stretch { ..shower, first: shower.placement(offset), slack: 0 })
       .any(single => pilot.may_reach([single]))
-    expect pilot.can_enter(shower) == expected
+    expect pilot.can_enter_any([shower]) == expected
+    expect pilot.can_enter_any([shower.part(5, 12), shower.part(0, 8), shower]) == expected
     seen.add(expected)
   }
 

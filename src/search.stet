@@ -4,8 +4,6 @@
 // being tried. If the chair is blocked, only the stretch of a fixture that's at fault is halved.
 // Halving the others too would find the same fault at each of their places, which takes minutes in
 // a long room.
-import ./door { Swing }
-import ./geometry { Frame }
 import ./layout { Align, Footprint, Layout, Placement }
 import ./needs { Fixture }
 import ./pilot { Pilot, Stretch }
@@ -87,13 +85,9 @@ fn Search.new(survey: Survey) -> Search {
   var search = Search { survey }
   for index, swing in survey.swings {
     pilot = Pilot.new(survey.room, survey.needs, swing)
-    toilets = search.add_options(:toilet, swing, pilot)
-    basins = search.add_options(:basin, swing, pilot)
-    var showers = search.add_options(:shower, swing, pilot)
-    if survey.needs.entry is :roll_in and not search.can_enter_any(showers, pilot) {
-      showers.clear()
-    }
-
+    toilets = search.add_options(:toilet, pilot)
+    basins = search.add_options(:basin, pilot)
+    showers = search.add_options(:shower, pilot)
     search.pilots.push(pilot)
     for toilet in toilets {
       for basin in basins {
@@ -108,8 +102,9 @@ fn Search.new(survey: Survey) -> Search {
   search
 }
 
-// Adds an option for each longest stretch that suits the fixture, and returns their indexes.
-fn Search.add_options(edit self, kind: Kind, swing: Swing, pilot: Pilot) -> List<Int> {
+// Adds an option for each longest stretch that suits the fixture, and returns their indexes. It
+// returns none of them if the chair couldn't use any, even with no other fixture in the room.
+fn Search.add_options(edit self, kind: Kind, pilot: Pilot) -> List<Int> {
   Survey { room, needs, .. } = copy @survey
   var added = List<Int>()
   for index, wall in room.outline.walls() {
@@ -120,7 +115,7 @@ fn Search.add_options(edit self, kind: Kind, swing: Swing, pilot: Pilot) -> List
       for offset in 0..=wall.length {
         placements = aligns
           .map(align => Placement { frame: wall.frame.moved_right(offset), align })
-          .filter(placement => placement.suits(room, needs, kind, swing))
+          .filter(placement => placement.suits(room, needs, kind, pilot.swing))
         if placements.first() is some(placement) and pilot.reaches_if_bare(kind, placement) {
           run.push(@join(placements.map(single => @add_single(kind, single, index))))
         } else if not run.is_empty() {
@@ -129,6 +124,13 @@ fn Search.add_options(edit self, kind: Kind, swing: Swing, pilot: Pilot) -> List
         }
       }
     }
+  }
+
+  // A roll-in shower that's too tight would otherwise be tried at each of its places, with the
+  // other fixtures at each of theirs.
+  is_roll_in = kind is :shower and needs.entry is :roll_in
+  if is_roll_in and not pilot.can_enter_any(added.map(index => @options[index].stretch)) {
+    return []
   }
 
   added
@@ -167,25 +169,6 @@ fn Search.join(edit self, run: [Int]) -> Int {
   cheaper = if left.pipe <= right.pipe { left } else { right }
   @options.push(Option { ..cheaper, stretch, core: left.core.intersection(right.core), halves })
   @options.size - 1
-}
-
-// A roll-in shower that's too tight would otherwise be tried at each of its places, with the other
-// fixtures at each of theirs.
-fn Search.can_enter_any(self, showers: [Int], pilot: Pilot) -> Bool {
-  // The ways to line up the front space have most of their places in common.
-  var tried = Set<Frame>()
-  for index in showers {
-    stretch = @options[index].stretch
-    offsets = List
-      .filled_by(stretch.slack + 1, offset => offset)
-      .filter(offset => not tried.has(stretch.placement(offset).frame))
-    (some(first), some(last)) = (offsets.first(), offsets.last()) else continue
-    untried = Stretch { ..stretch, first: stretch.placement(first), slack: last - first }
-    if pilot.can_enter(untried) { return true }
-    tried.extend(offsets.map(offset => stretch.placement(offset).frame))
-  }
-
-  false
 }
 
 fn map_three<T, U>(items: [T; 3], f: fn(T) -> U) -> [U; 3] {

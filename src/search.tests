@@ -4,6 +4,7 @@ import ./outline { Outline }
 import ./room { Drain, Room }
 import ./samples { at, placed, plain_room, rect, roomy_layout, toy_survey, usual_needs }
 import ./trip { hall }
+import ./door { Swing }
 
 data Spot { wall: Int, placement: Placement, footprint: Footprint, pipe: Int }
 
