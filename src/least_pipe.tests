@@ -6,7 +6,7 @@ import ./driving { Course }
 import ./geometry { Point }
 import ./model { Stand, get_along }
 import ./printed { read_plans }
-import ./room { Drain, Kind }
+import ./room { Kind }
 import ./samples { at }
 import ./sites { Site, level_site, real_site, roll_in_site }
 
@@ -129,8 +129,7 @@ fn planted_site(seed: Int) -> Site? {
 
     radius = model.clearance(site, swing, stands.map(stand => stand.body), spot)
     site.needs.turning_circle = (2.0 * radius).floor().to_int(1, 2000) else panic("it's small")
-    site.drains = Kind.all.map(kind => Drain { at: stands[Int(kind)].outlet, serves: [kind] })
-    return site
+    return site.with_own_drains(stands.map(stand => stand.outlet))
   }
 
   none

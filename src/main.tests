@@ -1,7 +1,6 @@
 // These tests run the real main on a simulated machine.
 import server/scenarios { CommandResult, read_file, run_command }
-
-const example: Str = embed "../examples/bungalow.json"
+import ./samples { bungalow }
 
 fn with_survey(survey: Str, scene: fn()) {
   scenarios.run(main, autostart: false, files: [("room.json", survey)], scene)
@@ -9,7 +8,7 @@ fn with_survey(survey: Str, scene: fn()) {
 
 test "the best plan is described" with scenarios {
   set_time_limit(120s)
-  with_survey(example, () => {
+  with_survey(bungalow, () => {
     result = run_command("room.json -n 1")
     expect (result.exit_code, result.stderr) == (0, "")
     expect result.stdout.starts_with("Plan 1: ") and not result.stdout.contains("Plan 2")
@@ -28,7 +27,7 @@ fn case_file(name: Str) -> Text {
 
 test "the bungalow gets three plans, unless fewer are asked for" with scenarios {
   set_time_limit(120s)
-  with_survey(example, () => {
+  with_survey(bungalow, () => {
     expect run_command("room.json") == CommandResult { stdout: case_file("bungalow.txt") }
   })
 }
@@ -52,7 +51,7 @@ test "each saved case gets its saved answer" with scenarios {
 }
 
 test "bad input is refused with exit code 2, and no plan" with scenarios {
-  with_survey(example.replace(`"side": "left", `, ""), () => {
+  with_survey(bungalow.replace(`"side": "left", `, ""), () => {
     expect run_command("room.json") == CommandResult {
       exit_code: 2,
       stderr: "bathfit: line 13: toilet.transfer.side: is needed\n",

@@ -2,17 +2,16 @@
 // that it leaves.
 import random
 import ./door { Swing }
-import ./geometry { Circle, Point, Rect }
 import ./driving { Course }
+import ./geometry { Circle, Point, Rect }
 import ./model
 import ./needs { Screens, Space }
 import ./printed { Printed, read_plans, read_shortfall }
 import ./report { Report }
-import ./room { Drain, Kind }
 import ./samples { at, rect }
 import ./search
 import ./shortfall
-import ./sites { Site, bungalow_site, cluttered_site }
+import ./sites { Site, bare_site, bungalow_site, cluttered_site, cottage_site }
 import ./survey { Survey }
 
 // Each plan's pipe, and what it takes out.
@@ -45,9 +44,7 @@ test "a removable radiator stays if it's out of the way, and a fixed cabinet alw
 // The bungalow, with a drain under each fixture. The toilet is from (40, 180) to (80, 250), and the
 // space in front of it begins at x = 20.
 fn drained_site() -> Site {
-  var site = bungalow_site()
-  drains = [at(60, 230), at(280, 110), at(250, 205)]
-  site.drains = Kind.all.map(kind => Drain { at: drains[Int(kind)], serves: [kind] })
+  var site = bungalow_site().with_own_drains([at(60, 230), at(280, 110), at(250, 205)])
   site.needs.shower.outlet = 30
   site
 }
@@ -152,19 +149,10 @@ test "the turning circle moves off what it overlaps, but not what it touches or 
   expect plan.taken_out.is_empty()
 }
 
-// A bare, square room with the bungalow's needs and a turning circle, which first fits in the
-// corner where the bungalow has its radiator.
+// The turning circle first fits in the corner where the bungalow has its radiator.
 fn square_site(side: Int, door: Int, leaf: Int) -> Site {
-  var site = Site {
-    ..bungalow_site(),
-    corners: [at(0, 0), at(side, 0), at(side, side), at(0, side)],
-    obstacles: [],
-    drains: [Drain { at: at(side / 2, side), serves: Kind.all }],
-    door: (at(door, 0), at(door + 82, 0)),
-    leaf,
-  }
-
-  site.needs.turning_circle = 150
+  var site = bare_site(side, side, door).with_one_drain(at(side / 2, side))
+  (site.leaf, site.needs.turning_circle) = (leaf, 150)
   site
 }
 
@@ -277,8 +265,7 @@ test "the turning circle moves if that spares an obstacle, and otherwise stays" 
   set_time_limit(120s)
   seed = each(0..8)
   var site = square_site(400, 220, 86), rng = random.new(u64(seed))
-  drains = [at(60, 380), at(400, 200), at(355, 355)]
-  site.drains = Kind.all.map(kind => Drain { at: drains[Int(kind)], serves: [kind] })
+  site = site.with_own_drains([at(60, 380), at(400, 200), at(355, 355)])
   site.needs.turning_circle = 140 + rng.below(70)
   for _ in 0..seed % 4 { site = site.turned() }
   [cleared] = read_plans(site, 1) else panic("there's room")
@@ -311,13 +298,6 @@ test "a cluttered room has the cleared room's plans, which take out nothing that
     expect plan.taken_out.all(obstacle => has_to_go(left, plan, obstacle))
     expect not left.obstacles.any(obstacle => model.is_swept(left, plan.swing, obstacle))
   }
-}
-
-fn cottage_site() -> Site {
-  var site = bungalow_site()
-  site.corners = [at(0, 0), at(215, 0), at(215, 225), at(0, 225)]
-  (site.drains[0].at, site.drains[1].at) = (at(60, 225), at(215, 140))
-  site
 }
 
 fn shortfall_text(survey: Survey) -> Text {

@@ -1,18 +1,15 @@
 import ./door { Swing }
 import ./driving { Course }
 import ./layout { Layout }
-import ./needs { Needs, Space }
+import ./needs { Space }
 import ./pilot { Pilot }
 import ./printed { read_needs, read_plans, read_shortfall }
 import ./room { Drain }
 import ./samples { at, rect, toy_survey }
 import ./search
-import ./sites { Site, real_site }
+import ./sites { Site, bare_site, cottage_site, real_site }
 import ./survey { BadSurvey }
 import ./svg
-
-const bungalow: Str = embed "../examples/bungalow.json"
-const cottage: Str = embed "../examples/cottage.json"
 
 test "each printed plan can be built and driven as it's worded, and the least pipe comes first" {
   set_time_limit(120s)
@@ -41,15 +38,8 @@ test "the door is described as the survey asked for it" {
 
 // The chair's grid follows the door, and these doors put it in each of its three places.
 test "a turning circle as wide as the room fits, wherever the door is" {
-  door = each(48, 49, 50)
-  var site = Site {
-    corners: [at(0, 0), at(180, 0), at(180, 400), at(0, 400)],
-    drains: [Drain { at: at(60, 400), serves: [:toilet, :basin, :shower] }],
-    door: (at(door, 0), at(door + 82, 0)),
-    leaf: 82,
-    needs: Needs { ..Survey.read(bungalow).needs, turning_circle: 180 },
-  }
-
+  var site = bare_site(180, 400, door: each(48, 49, 50))
+  site.needs.turning_circle = 180
   if each(false, true) { site = site.turned() }
   expect read_plans(site, 1).map(plan => plan.pipe) == [358]
 }
@@ -58,15 +48,8 @@ test "a turning circle as wide as the room fits, wherever the door is" {
 // open.
 test "the chair goes around the open door, and can't hit it unnoticed" {
   (swing, door) = each((Swing.in_right, 30), (Swing.in_left, 248))
-  site = Site {
-    corners: [at(0, 0), at(360, 0), at(360, 300), at(0, 300)],
-    drains: [Drain { at: at(360 - door, 0), serves: [:toilet, :basin, :shower] }],
-    door: (at(door, 0), at(door + 82, 0)),
-    leaf: 110,
-    swings: [swing],
-    needs: Survey.read(bungalow).needs,
-  }
-
+  var site = bare_site(360, 300, door).with_one_drain(at(360 - door, 0))
+  (site.leaf, site.swings) = (110, [swing])
   [printed] = read_plans(site, 1) else panic("there's plenty of room")
 
   // The trip that's found with no door in the way goes through it.
@@ -94,19 +77,8 @@ test "a survey with the smaller sizes that a shortfall prints has a plan" {
 
 // The shower stands behind the screen, which leaves its first 80 cm open.
 test "the chair parks at a shower's opening, and not behind the screen beside it" {
-  var site = Site {
-    corners: [at(0, 0), at(330, 0), at(330, 300), at(0, 300)],
-    obstacles: [rect(80, 219, 165, 224)],
-    drains: [
-      Drain { at: at(330, 100), serves: [:toilet] },
-      Drain { at: at(0, 100), serves: [:basin] },
-      Drain { at: at(80, 255), serves: [:shower] },
-    ],
-    door: (at(90, 0), at(172, 0)),
-    leaf: 82,
-    needs: Survey.read(bungalow).needs,
-  }
-
+  var site = bare_site(330, 300, door: 90).with_own_drains([at(330, 100), at(0, 100), at(80, 255)])
+  site.obstacles.push(rect(80, 219, 165, 224))
   site.needs.shower.size = Space { width: 160, depth: 76 }
   site.needs.shower.front.width = 80
   [plan] = search.best_plans(site.survey(), 1) else panic("there's plenty of room")
@@ -121,7 +93,7 @@ test "whichever fixture is partly screened, nothing is between it and the parked
   set_time_limit(120s)
   var site = real_site(each(0..4))
   [first] = read_plans(site, 1) else panic("there's plenty of room")
-  site.drains = Kind.all.map(kind => Drain { at: first.stands[Int(kind)].outlet, serves: [kind] })
+  site = site.with_own_drains(first.stands.map(stand => stand.outlet))
 
   screened = each(Kind.all)
   back = first.stands[Int(screened)].back
@@ -158,14 +130,19 @@ test "whatever the door's thickness, nothing in a plan is where it stands open" 
   seed = each(0..8)
   var site = real_site(seed)
   (swing, hinge) = each((Swing.in_left, site.door.0), (Swing.in_right, site.door.1))
-  site.drains = [Drain { at: hinge, serves: Kind.all }]
+  site = site.with_one_drain(hinge)
   (site.swings, site.thickness) = ([swing], 2 * seed + 1)
   expect read_plans(site, 1).size == 1
 }
 
 test "a closest attempt keeps off the open door, at its whole thickness" {
   set_time_limit(120s)
-  site = Site { ..cramped_site(200, 200), thickness: 20, swings: [each(:in_left, :in_right)] }
+  site = Site {
+    ..bare_site(200, 200, door: 20),
+    thickness: 20,
+    swings: [each(:in_left, :in_right)],
+  }
+
   expect read_plans(read_shortfall(site), 1).size == 1
 }
 
@@ -208,25 +185,14 @@ test "a shortfall tells of every way in which its attempt differs from the surve
   expect read_needs(survey.needs, notes) == attempt.plan.needs
 }
 
-// A bare room with one drain, and the bungalow's needs.
-fn cramped_site(width: Int, depth: Int) -> Site {
-  Site {
-    corners: [at(0, 0), at(width, 0), at(width, depth), at(0, depth)],
-    drains: [Drain { at: at(60, depth), serves: [:toilet, :basin, :shower] }],
-    door: (at(20, 0), at(102, 0)),
-    leaf: 82,
-    needs: Survey.read(bungalow).needs,
-  }
-}
-
 fn shortfall_notes(survey: Survey) -> Text {
   Report.of_shortfall(survey, shortfall.closest_attempt(survey)).notes.join("\n")
 }
 
 test "a room 133 cm square lacks no more than one that's 132" {
   set_time_limit(120s)
-  expect shortfall_notes(cramped_site(132, 132).survey()).contains(" lacks 33 cm at worst")
-  expect shortfall_notes(cramped_site(133, 133).survey()) == """
+  expect shortfall_notes(bare_site(132, 132, door: 20).survey()).contains(" lacks 33 cm at worst")
+  expect shortfall_notes(bare_site(133, 133, door: 20).survey()) == """
     No plan fits. The closest attempt lacks 33 cm at worst, and 291 cm in all.
       The place for the shower lacks 33 cm: it's 57 cm deep, not 90.
       The chair's route lacks 33 cm: a chair 33 cm wide would pass, not 66.
@@ -244,7 +210,7 @@ test "a room 133 cm square lacks no more than one that's 132" {
 
 test "in a narrow room, the fixtures are cut along with everything else" {
   set_time_limit(120s)
-  expect shortfall_notes(cramped_site(120, 180).survey()) == """
+  expect shortfall_notes(bare_site(120, 180, door: 20).survey()) == """
     No plan fits. The closest attempt lacks 23 cm at worst, and 211 cm in all.
       The place for the toilet lacks 23 cm: it's 47 cm deep, not 70.
       The place for the shower lacks 23 cm: it's 67 cm wide, not 90.
@@ -263,7 +229,7 @@ test "in a narrow room, the fixtures are cut along with everything else" {
 
 test "the cottage lacks least with a narrower basin" {
   set_time_limit(120s)
-  expect shortfall_notes(Survey.read(cottage)) == """
+  expect shortfall_notes(cottage_site().survey()) == """
     No plan fits. The closest attempt lacks 3 cm at worst, and 17 cm in all.
       The chair's route lacks 3 cm: a chair 63 cm wide would pass, not 66.
       The chair's route lacks 3 cm: a chair 101 cm long would pass, not 104.
@@ -276,19 +242,8 @@ test "the cottage lacks least with a narrower basin" {
 
 // Each fixture has a drain of its own, and the door's hinge is at `hinge` on the bottom wall.
 fn thick_door_site(hinge: Int, thickness: Int, basin_drain: Point) -> Site {
-  Site {
-    corners: [at(0, 0), at(300, 0), at(300, 280), at(0, 280)],
-    drains: [
-      Drain { at: at(60, 280), serves: [:toilet] },
-      Drain { at: basin_drain, serves: [:basin] },
-      Drain { at: at(255, 235), serves: [:shower] },
-    ],
-    door: (at(hinge, 0), at(hinge + 82, 0)),
-    leaf: 82,
-    thickness,
-    swings: [:in_left],
-    needs: Survey.read(bungalow).needs,
-  }
+  site = bare_site(300, 280, hinge).with_own_drains([at(60, 280), basin_drain, at(255, 235)])
+  Site { ..site, thickness, swings: [:in_left] }
 }
 
 test "a clear space ends as far from the hinge as the door is thick" {

@@ -1,4 +1,4 @@
-fn at(x: Int, y: Int) -> Point { Point { x, y } }
+import ./samples { at }
 
 // An L: 300 by 300, without its top right quarter.
 fn l_shape() -> Outline {

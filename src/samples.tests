@@ -8,11 +8,19 @@ import ./outline { Outline }
 import ./room { Drain, Room }
 import ./survey { Survey }
 
+pub const bungalow: Str = embed "../examples/bungalow.json"
+pub const cottage: Str = embed "../examples/cottage.json"
+
 pub fn at(x: Int, y: Int) -> Point { Point { x, y } }
 
 pub fn rect(left: Int, bottom: Int, right: Int, top: Int) -> Rect {
   Rect { left, bottom, right, top }
 }
+
+// A quarter turn counterclockwise, around the origin.
+pub fn turned(point: Point) -> Point { at(-point.y, point.x) }
+
+pub fn turned_box(box: Rect) -> Rect { rect(-box.top, box.left, -box.bottom, box.right) }
 
 pub fn placed(x: Int, y: Int, facing: Facing) -> Placement {
   Placement { frame: Frame { origin: at(x, y), facing } }

@@ -1,10 +1,12 @@
 import ./chair { Chair, angle_of }
-import ./geometry { Frame, Point, Rect }
+import ./door { Swing }
+import ./geometry { Frame }
 import ./outline { Outline }
 import ./room { Drain, Room }
-import ./samples { at, placed, plain_room, rect, roomy_layout, toy_survey, usual_needs }
+import ./samples {
+  at, placed, plain_room, rect, roomy_layout, toy_survey, turned, turned_box, usual_needs,
+}
 import ./trip { hall }
-import ./door { Swing }
 
 data Spot { wall: Int, placement: Placement, footprint: Footprint, pipe: Int }
 
@@ -162,15 +164,11 @@ test "fixtures stand on their own drains if they can, with the first swing that 
   expect plan.layout == Layout { ..roomy_layout, swing: :out_right, basin: placed(300, 40, :west) }
 }
 
-fn turned(point: Point) -> Point { at(-point.y, point.x) }
-
 fn turned_room(room: Room) -> Room {
   door = room.door
   Room.new(
     Outline.new(room.outline.corners.map(turned)),
-    room.obstacles.map(
-      box => Rect.between(turned(at(box.left, box.bottom)), turned(at(box.right, box.top)))
-    ),
+    room.obstacles.map(turned_box),
     room.drains.map(drain => Drain { ..drain, at: turned(drain.at) }),
     (turned(door.frame.origin), turned(door.frame.point(door.width, 0))),
     door.leaf,

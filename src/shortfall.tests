@@ -2,9 +2,7 @@ import ./chair { Chair }
 import ./geometry { Rect }
 import ./outline { Outline }
 import ./room { Drain, Room }
-import ./samples { at, rect, toy_survey }
-
-const bungalow: Str = embed "../examples/bungalow.json"
+import ./samples { at, bungalow, rect, toy_survey }
 
 // A toy room with plenty of space. Its door is 10 cm wide.
 fn roomy_survey() -> Survey {

@@ -1,26 +1,19 @@
 // Showers that are level with the floor, in rooms of real size. The models judge each plan.
 import ./geometry { Point }
-import ./needs { Needs, Screens, Space }
+import ./needs { Screens, Space }
 import ./printed { read_plans, read_shortfall }
 import ./report { Report }
-import ./room { Drain, Kind }
+import ./room { Kind }
 import ./samples { at, rect }
 import ./shortfall
-import ./sites { Site, bungalow_site, level_site, roll_in_site }
-import ./survey { BadSurvey, Survey }
+import ./sites { Site, bare_site, bungalow_site, level_site, roll_in_site }
+import ./survey { BadSurvey }
 
-const bungalow: Str = embed "../examples/bungalow.json"
-
-// A bare room with the bungalow's needs, a level shower and a drain for each fixture.
-fn small_site(far_corner: Point, door: Int, drains: [Point]) -> Site {
-  Site {
-    corners: [at(0, 0), at(far_corner.x, 0), far_corner, at(0, far_corner.y)],
-    drains: Kind.all.map(kind => Drain { at: drains[Int(kind)], serves: [kind] }),
-    door: (at(door, 0), at(door + 82, 0)),
-    leaf: 82,
-    swings: [:out_left],
-    needs: Needs { ..Survey.read(bungalow).needs, entry: :level },
-  }
+// A bare room with a level shower, a door that opens outward and a drain for each fixture.
+fn small_site(width: Int, depth: Int, door: Int, drains: [Point]) -> Site {
+  var site = bare_site(width, depth, door).with_own_drains(drains)
+  (site.swings, site.needs.entry) = ([:out_left], :level)
+  site
 }
 
 fn least_pipe(site: Site) -> Int? { read_plans(site, 1).first()?.pipe }
@@ -39,14 +32,14 @@ test "each plan with a level or a roll-in shower can be built and driven as it's
 
 test "a room that's too small with a step has a plan with a level shower" {
   set_time_limit(120s)
-  var site = small_site(at(215, 220), 20, [at(140, 220), at(215, 70), at(45, 55)])
+  var site = small_site(215, 220, 20, [at(140, 220), at(215, 70), at(45, 55)])
   expect least_pipe(site) == 313
   site.needs.entry = :step
   expect least_pipe(site) is none
 }
 
 fn drain_by_door_site() -> Site {
-  small_site(at(210, 235), 80, [at(70, 235), at(210, 140), at(165, 125)])
+  small_site(210, 235, 80, [at(70, 235), at(210, 140), at(165, 125)])
 }
 
 test "a level shower that may be near the door saves pipe" {
@@ -69,7 +62,7 @@ test "a screen that's only 1 cm thick is still in the chair's way" {
 // The drains put the shower right beside a clear space that's much smaller than the chair.
 test "the chair doesn't park on the wet floor, even where that would save pipe" {
   set_time_limit(120s)
-  var site = small_site(at(300, 300), 100, [at(60, 280), at(0, 100), at(255, 255)])
+  var site = small_site(300, 300, 100, [at(60, 280), at(0, 100), at(255, 255)])
   if each(true, false) {
     site.needs.transfer.width = 20
     site.drains[2].at = at(145, 255)
@@ -110,11 +103,11 @@ fn shortfall_notes(site: Site) -> Text {
 }
 
 fn hard_to_enter_site() -> Site {
-  with_roll_in(small_site(at(230, 210), 70, [at(30, 210), at(0, 40), at(185, 55)]), 135, 76, 38)
+  with_roll_in(small_site(230, 210, 70, [at(30, 210), at(0, 40), at(185, 55)]), 135, 76, 38)
 }
 
 fn too_deep_site() -> Site {
-  with_roll_in(small_site(at(225, 225), 110, [at(140, 225), at(0, 60), at(180, 165)]), 140, 90, 38)
+  with_roll_in(small_site(225, 225, 110, [at(140, 225), at(0, 60), at(180, 165)]), 140, 90, 38)
 }
 
 test "a roll-in shower that's hard to enter keeps its size, and parking in front is suggested" {

@@ -6,8 +6,8 @@ import ./door { Swing }
 import ./geometry { Point, Rect }
 import ./model { edges_of }
 import ./needs { Fixture, Needs, Screens, Space }
-import ./room { Drain }
-import ./samples { at, rect }
+import ./room { Drain, Kind }
+import ./samples { at, bungalow, cottage, rect, turned, turned_box }
 import ./survey { Survey }
 
 // The corners go counterclockwise, and so do the door's ends.
@@ -86,10 +86,6 @@ pub fn Site.turned(self) -> Site {
   }
 }
 
-fn turned(point: Point) -> Point { at(-point.y, point.x) }
-
-fn turned_box(box: Rect) -> Rect { rect(-box.top, box.left, -box.bottom, box.right) }
-
 // The same room with more obstacles, which are all removable.
 pub fn Site.with_cabinets(self, cabinets: [Rect]) -> Site {
   Site { ..self, obstacles: @obstacles + cabinets, removable: @removable + cabinets }
@@ -104,17 +100,41 @@ pub fn Site.without(self, taken_out: [Rect]) -> Site {
   }
 }
 
-const bungalow: Str = embed "../examples/bungalow.json"
+// The same room with a drain for each fixture, in the order of Kind.all, and no others.
+pub fn Site.with_own_drains(self, spots: [Point]) -> Site {
+  Site { ..self, drains: Kind.all.map(kind => Drain { at: spots[Int(kind)], serves: [kind] }) }
+}
 
-pub fn bungalow_site() -> Site {
-  Survey { room, needs, .. } = Survey.read(bungalow)
+// The same room with one drain for everything, and no others.
+pub fn Site.with_one_drain(self, spot: Point) -> Site {
+  Site { ..self, drains: [Drain { at: spot, serves: Kind.all }] }
+}
+
+fn example_site(text: Str) -> Site {
+  Survey { room, needs, .. } = Survey.read(text)
   Site {
     corners: room.outline.corners,
     obstacles: room.obstacles,
     drains: room.drains,
-    door: (at(90, 0), at(172, 0)),
-    leaf: 86,
+    door: (room.door.frame.origin, room.door.frame.point(room.door.width, 0)),
+    leaf: room.door.leaf,
     needs,
+  }
+}
+
+pub fn bungalow_site() -> Site { example_site(bungalow) }
+
+pub fn cottage_site() -> Site { example_site(cottage) }
+
+// An empty rectangle with the bungalow's needs, and one drain in the top wall at x = 60. The door
+// is 82 cm wide, and begins at x = `door` in the bottom wall.
+pub fn bare_site(width: Int, depth: Int, door: Int) -> Site {
+  Site {
+    corners: [at(0, 0), at(width, 0), at(width, depth), at(0, depth)],
+    drains: [Drain { at: at(60, depth), serves: Kind.all }],
+    door: (at(door, 0), at(door + 82, 0)),
+    leaf: 82,
+    needs: bungalow_site().needs,
   }
 }
 

@@ -3,7 +3,7 @@ import ./model { edges_of, share_floor }
 import ./needs { Needs, Screens }
 import ./pilot { Pilot }
 import ./printed { numbers, read_plans }
-import ./samples { at, placed, plain_room, rect, roomy_layout, usual_needs }
+import ./samples { at, cottage, placed, plain_room, rect, roomy_layout, usual_needs }
 import ./search
 import ./shortfall
 import ./sites { Site, bungalow_site, cluttered_site, real_site, roll_in_site }
@@ -231,8 +231,6 @@ test "a radiator doesn't look like the wall that it shares its characters with" 
   site.corners = [at(0, 0), at(280, 0), at(280, 249), at(0, 249)]
   expect first_drawing(site).lines()[25].ends_with("/####XXXXXXXXXXXXXXXX###")
 }
-
-const cottage: Str = embed "../examples/cottage.json"
 
 // The bottom row of characters is half in the room, and half in its wall.
 test "the cottage's basin doesn't hide its wall" {

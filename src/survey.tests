@@ -1,18 +1,16 @@
 import ./model
-import ./samples { at, rect }
+import ./samples { at, bungalow, rect }
 import ./sites { real_site }
-
-const example: Str = embed "../examples/bungalow.json"
 
 // What's wrong with the example after one edit.
 fn complaint(before: Str, after: Str) -> Text {
-  expect example.contains(before)
-  _ = Survey.read(example.replace(before, after)) catch e { return e.message }
+  expect bungalow.contains(before)
+  _ = Survey.read(bungalow.replace(before, after)) catch e { return e.message }
   "nothing"
 }
 
 test "each number in the example ends up in its place" {
-  Survey { room, needs, swings, removable } = Survey.read(example)
+  Survey { room, needs, swings, removable } = Survey.read(bungalow)
   expect room.outline.bounds() == rect(0, 0, 280, 250)
   expect room.obstacles == [rect(0, 20, 10, 80)] and removable.is_empty()
   expect room.drains[1] == Drain { at: at(280, 140), serves: [:basin, :shower] }
@@ -36,14 +34,14 @@ test "each number in the example ends up in its place" {
     transfer_side: :left,
   }
 
-  expect Survey.read(example.replace(`"left"`, `"right"`)).needs.transfer_side == :right
+  expect Survey.read(bungalow.replace(`"left"`, `"right"`)).needs.transfer_side == :right
   expect Survey.read(
-    example.replace(`"chair"`, `"turning_circle": 150, "chair"`)
+    bungalow.replace(`"chair"`, `"turning_circle": 150, "chair"`)
   ).needs.turning_circle == 150
 }
 
 test "swings that hit an obstacle are left out" {
-  blocked = example.replace(`[10, 80]`, `[100, 80]`).replace(`[0, 20]`, `[0, 60]`)
+  blocked = bungalow.replace(`[10, 80]`, `[100, 80]`).replace(`[0, 20]`, `[0, 60]`)
   expect Survey.read(blocked).swings == [:in_right, :out_left, :out_right]
   expect Survey.read(blocked.replace(`86}`, `86, "swings": ["in_left"]}`)) fails BadSurvey {
     message: "door: each of its swings hits a wall or an obstacle",
@@ -51,13 +49,13 @@ test "swings that hit an obstacle are left out" {
 }
 
 test "an obstacle is cleared from the room only if it's marked as removable" {
-  expect Survey.read(example.replace(`[10, 80]`, `[10, 80], "removable": false`))
-    == Survey.read(example)
+  expect Survey.read(bungalow.replace(`[10, 80]`, `[10, 80], "removable": false`))
+    == Survey.read(bungalow)
 
   // This one is in the door's way, and its corners are given top right first.
   cabinet = `{"from": [100, 80], "to": [20, 60], "removable": true}, `
-  expect Survey.read(example.replace(`{"from": [0, 20]`, cabinet + `{"from": [0, 20]`))
-    == Survey { ..Survey.read(example), removable: [rect(20, 60, 100, 80)] }
+  expect Survey.read(bungalow.replace(`{"from": [0, 20]`, cabinet + `{"from": [0, 20]`))
+    == Survey { ..Survey.read(bungalow), removable: [rect(20, 60, 100, 80)] }
 }
 
 test "removable is true or false, and nothing else" {
@@ -117,11 +115,11 @@ test "a mistake is reported with its place" {
 fn shower_complaint(fields: Str) -> Text { complaint(`"outlet": 45`, "\"outlet\": 45, {fields}") }
 
 fn needs_with(fields: Str) -> Needs {
-  Survey.read(example.replace(`"outlet": 45`, "\"outlet\": 45, {fields}")).needs
+  Survey.read(bungalow.replace(`"outlet": 45`, "\"outlet\": 45, {fields}")).needs
 }
 
 test "a shower has a step unless it's said to be level, and then keeps 60 cm from the door" {
-  usual = Survey.read(example).needs
+  usual = Survey.read(bungalow).needs
   expect usual.entry == :step and needs_with(`"entry": "step"`) == usual
   expect needs_with(`"entry": "level"`) == Needs { ..usual, entry: :level, from_door: 60 }
   expect needs_with(`"entry": "level", "from_door": 2000`).from_door == 2000
@@ -197,7 +195,7 @@ test "a roll-in shower is refused just if the chair can't park on its floor eith
 }
 
 test "a damaged file is read or refused, and never causes a panic" (position: u16, byte: u8?) {
-  var bytes = copy example.bytes
+  var bytes = copy bungalow.bytes
   index = Int(position) % bytes.size
   if byte is some(new) { bytes[index] = new } else { bytes.truncate(index) }
   _ = Survey.read(bytes.utf8_lossy()) catch _ { return }
