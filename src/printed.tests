@@ -92,13 +92,22 @@ pub fn read_plans(site: Site, count: Int) -> List<Printed> {
   found
 }
 
+// The report for a site that has no plan.
+pub fn shortfall_report(site: Site) -> Report {
+  survey = site.survey()
+  Report.of_shortfall(survey, shortfall.closest_attempt(survey))
+}
+
+// What that says above its drawing.
+pub fn shortfall_notes(site: Site) -> Text { shortfall_report(site).notes.join("\n") }
+
 // Reads a report that nothing fits, and returns the site with the smaller sizes that it gives. The
 // models have to pass the attempt at those sizes.
 pub fn read_shortfall(site: Site) -> Site {
-  survey = site.survey()
-  expect search.best_plans(survey, 1).is_empty()
-  attempt = shortfall.closest_attempt(survey) else panic("there's no attempt")
-  paragraphs = Report.of_shortfall(survey, attempt).text().split_text("\n\n").list()
+  expect search.best_plans(site.survey(), 1).is_empty()
+  report = shortfall_report(site)
+  [attempt] = report.sheets else panic("there's no attempt")
+  paragraphs = report.text().split_text("\n\n").list()
   smaller = Site { ..site, needs: read_needs(site.needs, paragraphs[0]) }
   description = paragraphs.first_where(is_description) else panic("the attempt isn't described")
   printed = read_back(smaller, description)

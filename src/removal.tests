@@ -6,13 +6,10 @@ import ./driving { Course }
 import ./geometry { Circle, Point, Rect }
 import ./model
 import ./needs { Screens, Space }
-import ./printed { Printed, read_plans, read_shortfall }
-import ./report { Report }
+import ./printed { Printed, read_plans, read_shortfall, shortfall_report }
 import ./samples { at, rect }
 import ./search
-import ./shortfall
 import ./sites { Site, bare_site, bungalow_site, cluttered_site, cottage_site }
-import ./survey { Survey }
 
 // Each plan's pipe, and what it takes out.
 fn outcomes(site: Site, count: Int = 1) -> List<(Int, List<Rect>)> {
@@ -188,7 +185,7 @@ test "the turning circle moves in a closest attempt too" {
   set_time_limit(120s)
   var site = square_site(400, 290, 86).with_cabinets([corner_radiator])
   site.needs.chair.width = 83
-  text = shortfall_text(site.survey())
+  text = shortfall_report(site).text()
   expect text.contains("DO NOT BUILD IT") and not text.contains("Take out ")
 }
 
@@ -300,17 +297,15 @@ test "a cluttered room has the cleared room's plans, which take out nothing that
   }
 }
 
-fn shortfall_text(survey: Survey) -> Text {
-  Report.of_shortfall(survey, shortfall.closest_attempt(survey)).text()
-}
-
 test "a closest attempt lacks what it would in the cleared room, and says what it takes out" {
   set_time_limit(120s)
   site = cottage_site().with_cabinets([rect(170, 185, 215, 225)])
-  expect shortfall_text(site.survey()) == shortfall_text(cottage_site().survey()).replace(
-    "The toilet is on",
-    "Take out the obstacle from (170, 185) to (215, 225).\nThe toilet is on",
-  )
+  expect shortfall_report(site).text() == shortfall_report(cottage_site())
+    .text()
+    .replace(
+      "The toilet is on",
+      "Take out the obstacle from (170, 185) to (215, 225).\nThe toilet is on",
+    )
 
   expect read_plans(read_shortfall(site), 1).size == 1
 }
@@ -319,6 +314,6 @@ test "a closest attempt lacks what it would in the cleared room, and says what i
 test "a closest attempt leaves an obstacle that its smaller sizes only touch" {
   set_time_limit(120s)
   (left, goes) = each((70, false), (69, true))
-  text = shortfall_text(cottage_site().with_cabinets([rect(left, 0, 73, 10)]).survey())
+  text = shortfall_report(cottage_site().with_cabinets([rect(left, 0, 73, 10)])).text()
   expect text.contains("Take out ") == goes
 }

@@ -3,7 +3,7 @@ import ./driving { Course }
 import ./layout { Layout }
 import ./needs { Space }
 import ./pilot { Pilot }
-import ./printed { read_needs, read_plans, read_shortfall }
+import ./printed { read_needs, read_plans, read_shortfall, shortfall_notes }
 import ./room { Drain }
 import ./samples { at, rect, toy_survey }
 import ./search
@@ -185,14 +185,10 @@ test "a shortfall tells of every way in which its attempt differs from the surve
   expect read_needs(survey.needs, notes) == attempt.plan.needs
 }
 
-fn shortfall_notes(survey: Survey) -> Text {
-  Report.of_shortfall(survey, shortfall.closest_attempt(survey)).notes.join("\n")
-}
-
 test "a room 133 cm square lacks no more than one that's 132" {
   set_time_limit(120s)
-  expect shortfall_notes(bare_site(132, 132, door: 20).survey()).contains(" lacks 33 cm at worst")
-  expect shortfall_notes(bare_site(133, 133, door: 20).survey()) == """
+  expect shortfall_notes(bare_site(132, 132, door: 20)).contains(" lacks 33 cm at worst")
+  expect shortfall_notes(bare_site(133, 133, door: 20)) == """
     No plan fits. The closest attempt lacks 33 cm at worst, and 291 cm in all.
       The place for the shower lacks 33 cm: it's 57 cm deep, not 90.
       The chair's route lacks 33 cm: a chair 33 cm wide would pass, not 66.
@@ -210,7 +206,7 @@ test "a room 133 cm square lacks no more than one that's 132" {
 
 test "in a narrow room, the fixtures are cut along with everything else" {
   set_time_limit(120s)
-  expect shortfall_notes(bare_site(120, 180, door: 20).survey()) == """
+  expect shortfall_notes(bare_site(120, 180, door: 20)) == """
     No plan fits. The closest attempt lacks 23 cm at worst, and 211 cm in all.
       The place for the toilet lacks 23 cm: it's 47 cm deep, not 70.
       The place for the shower lacks 23 cm: it's 67 cm wide, not 90.
@@ -229,7 +225,7 @@ test "in a narrow room, the fixtures are cut along with everything else" {
 
 test "the cottage lacks least with a narrower basin" {
   set_time_limit(120s)
-  expect shortfall_notes(cottage_site().survey()) == """
+  expect shortfall_notes(cottage_site()) == """
     No plan fits. The closest attempt lacks 3 cm at worst, and 17 cm in all.
       The chair's route lacks 3 cm: a chair 63 cm wide would pass, not 66.
       The chair's route lacks 3 cm: a chair 101 cm long would pass, not 104.

@@ -1,11 +1,9 @@
 // Showers that are level with the floor, in rooms of real size. The models judge each plan.
 import ./geometry { Point }
 import ./needs { Screens, Space }
-import ./printed { read_plans, read_shortfall }
-import ./report { Report }
+import ./printed { read_plans, read_shortfall, shortfall_notes }
 import ./room { Kind }
 import ./samples { at, rect }
-import ./shortfall
 import ./sites { Site, bare_site, bungalow_site, level_site, roll_in_site }
 import ./survey { BadSurvey }
 
@@ -95,11 +93,6 @@ test "a roll-in shower is refused if its screens leave too little floor for the 
   expect with_roll_in(bungalow_site(), 110, 90, 45).survey() fails BadSurvey {
     message: "shower: its floor is 102 by 90 cm, too small to park a chair of 66 by 104",
   }
-}
-
-fn shortfall_notes(site: Site) -> Text {
-  survey = site.survey()
-  Report.of_shortfall(survey, shortfall.closest_attempt(survey)).notes.join("\n")
 }
 
 fn hard_to_enter_site() -> Site {
