@@ -8,7 +8,7 @@ import ./model { Stand, get_along }
 import ./printed { read_plans }
 import ./room { Kind }
 import ./samples { at }
-import ./sites { Site, level_site, real_site, roll_in_site }
+import ./sites { Site, bare_site, level_site, real_site, roll_in_site }
 
 data Choice { pipe: Int, stands: List<Stand> }
 
@@ -147,4 +147,12 @@ test "a layout that's planted on its own drains is found, with the largest circl
 test "a layout is found if the chair has to come in to one side of the doorway" {
   site = planted_site(266) else panic("it has an easy layout")
   expect read_plans(site, 1).map(plan => plan.pipe) == [0]
+}
+
+// The chair's grid follows the door, and these doors put it in each of its three places.
+test "a turning circle as wide as the room fits, wherever the door is" {
+  var site = bare_site(180, 400, door: each(48, 49, 50))
+  site.needs.turning_circle = 180
+  if each(false, true) { site = site.turned() }
+  expect read_plans(site, 1).map(plan => plan.pipe) == [358]
 }
