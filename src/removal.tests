@@ -233,8 +233,7 @@ test "if one obstacle cuts the circle off and another is in its other place, the
 // Some places, all over the room, where the turning circle is clear of everything.
 fn turning_spots(site: Site, plan: Printed, diameter: Int) -> List<Point> {
   bodies = plan.stands.map(stand => stand.body)
-  left = site.corners.map(corner => corner.x).min() else panic("it has corners")
-  bottom = site.corners.map(corner => corner.y).min() else panic("it has corners")
+  Rect { left, bottom, .. } = site.bounds()
   List
     .filled_by(32 * 32, i => at(left + 70 + i % 32 * 7, bottom + 70 + i / 32 * 7))
     .filter(center => model.has_room_for(site, plan.swing, bodies, Circle { center, diameter }))

@@ -74,6 +74,12 @@ fn entry_fields(needs: Needs) -> Text {
     + ", \"screens\": \{{screens.join(", ")}}"
 }
 
+// The smallest rectangle around the room.
+pub fn Site.bounds(self) -> Rect {
+  (xs, ys) = (@corners.map(corner => corner.x).sorted(), @corners.map(corner => corner.y).sorted())
+  rect(xs[0], ys[0], xs[xs.size - 1], ys[ys.size - 1])
+}
+
 // The same room, drawn a quarter turn further counterclockwise.
 pub fn Site.turned(self) -> Site {
   Site {

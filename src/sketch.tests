@@ -2,31 +2,96 @@ import ./layout { Layout }
 import ./model { edges_of, share_floor }
 import ./needs { Needs, Screens }
 import ./pilot { Pilot }
-import ./printed { numbers, read_plans }
+import ./printed { Printed, numbers, read_plans }
+import ./room { Room }
 import ./samples { at, cottage, placed, plain_room, rect, roomy_layout, usual_needs }
 import ./search
 import ./shortfall
-import ./sites { Site, bungalow_site, cluttered_site, real_site, roll_in_site }
+import ./sites { Site, bare_site, bungalow_site, cluttered_site, real_site, roll_in_site }
 import ./survey { Survey }
 
 const expected: Str = embed "../test/roomy.txt"
 
-test "a plan is drawn from above, with y running up" {
-  room = plain_room(300, 300, [rect(0, 20, 10, 80)])
-  trip = Pilot.new(room, usual_needs, roomy_layout.swing).trip(roomy_layout) else panic("no trip")
-  plan = Plan.checked(room, usual_needs, roomy_layout, trip) else panic("no plan")
-  expect "{draw(plan)}\n" == expected
+fn draw_layout(room: Room, needs: Needs, layout: Layout) -> Text {
+  trip = Pilot.new(room, needs, layout.swing).trip(layout) else panic("no trip")
+  draw(Plan.checked(room, needs, layout, trip) else panic("no plan"))
 }
 
-// With no swing outside the walls, the room's top left corner is one character in and one down.
+fn first_drawing(site: Site) -> Text { draw(search.best_plans(site.survey(), 1)[0]) }
+
+// The site of a `plain_room`.
+fn plain_site(width: Int, depth: Int, obstacles: [Rect] = []) -> Site {
+  Site {
+    ..bare_site(width, depth, door: 100),
+    obstacles: copy obstacles,
+    door: (at(100, 0), at(180, 0)),
+  }
+}
+
+// The floor that a character stands for, if each is `width` cm wide. The door has to slide, so that
+// the room's top left corner is one character in and one down.
+fn floor_at(site: Site, width: Int, row: Int, column: Int) -> Rect {
+  Rect { left, top, .. } = site.bounds()
+  (x, y) = (left + width * (column - 1), top - 2 * width * row)
+  rect(x, y, x + width, y + 2 * width)
+}
+
+// Judges every character of a drawing by the site as it's left. Near a slanted wall, which is drawn
+// as steps, any character may be a wall.
+fn expect_solids_drawn(drawing: Str, site: Site, bodies: [Rect], screens: [Rect]) {
+  lines = drawing.lines()
+  width = numbers(lines[lines.size - 1], "Each character is # cm wide and # cm tall.")[0]
+  rows = lines[..lines.size - 1]
+  expect floor_at(site, width, rows.size - 1, 0).bottom < site.bounds().bottom
+
+  edges = edges_of(site.corners)
+  slanted = edges.filter(edge => edge.from.x != edge.to.x and edge.from.y != edge.to.y)
+  walls = edges.filter(edge => not slanted.has(edge)).map(wall => wall.box(0, -1, wall.length(), 1))
+  doorway = model.doorway(site)
+  opening = doorway.box(0, -1, doorway.length(), 1)
+  for row, line in rows {
+    for column in 0..80 {
+      whole = floor_at(site, width, row, column)
+      has_obstacle = site.obstacles.any(obstacle => share_floor(obstacle, whole))
+      has_screen = screens.any(screen => share_floor(screen, whole))
+      has_wall = walls.any(
+        wall => share_floor(wall, whole) and not opening.contains(wall.intersection(whole))
+      )
+      character = line.get(column) else ' '
+      is_step =
+        character == '#' and slanted.any(wall => wall.distance_to(whole.middle()) < F64(2 * width))
+      if "TBS".find(character) is some(fixture) {
+        expect share_floor(bodies[fixture], whole) and not has_obstacle and not has_screen
+        expect not has_wall or rows.sum(other => other.bytes.count(byte => byte == character)) == 1
+      } else if character is not '*' | '@' | 'O' {
+        expect (character == 'X') == has_obstacle
+        expect (character == '#') == (not has_obstacle and (has_wall or has_screen or is_step))
+      }
+    }
+  }
+}
+
+fn has_every_letter(drawing: Str) -> Bool { ["T", "B", "S"].all(mark => drawing.contains(mark)) }
+
+// Judges the drawing of a plan by the words that were printed with it.
+fn expect_drawn_as_printed(drawing: Str, site: Site, printed: Printed) {
+  bodies = printed.stands.map(stand => stand.body)
+  screens = printed.stands[Int(Kind.shower)].screens.map(((_, screen)) => screen)
+  expect_solids_drawn(drawing, site.without(printed.taken_out), bodies, screens)
+  expect has_every_letter(drawing)
+}
+
+test "a plan is drawn from above, with y running up" {
+  room = plain_room(300, 300, [rect(0, 20, 10, 80)])
+  expect "{draw_layout(room, usual_needs, roomy_layout)}\n" == expected
+}
+
 test "the drawing has each fixture and the transfer space just where the words put them" {
   site = Site { ..real_site(each(0..4)), swings: [:sliding] }
   [printed] = read_plans(site, 1) else panic("there's plenty of room")
-  lines = draw(search.best_plans(site.survey(), 1)[0]).lines()
+  lines = first_drawing(site).lines()
   expect lines.last() == "Each character is 5 cm wide and 10 cm tall."
 
-  left = site.corners.map(corner => corner.x).min() else panic("it has corners")
-  top = site.corners.map(corner => corner.y).max() else panic("it has corners")
   [toilet, basin, shower] = printed.stands else panic("there are three")
   transfer = toilet.transfer else panic("a toilet has one")
   marked: List<(u8, Rect)> = [
@@ -38,7 +103,8 @@ test "the drawing has each fixture and the transfer space just where the words p
   for row, line in lines[..lines.size - 1] {
     for column, character in line.bytes {
       if character is '*' | '@' | 'O' | '#' | 'X' { continue }
-      (x, y) = (left + 5 * column - 3, top - 10 * row + 5)
+      whole = floor_at(site, 5, row, column)
+      (x, y) = (whole.left + 2, whole.bottom + 5)
       for (mark, box) in marked {
         expect (character == mark) == (box.left <= x < box.right and box.bottom <= y < box.top)
       }
@@ -58,32 +124,14 @@ fn coarse_drawing(depth: Int, shallow: Kind) -> Text {
     shower: placed(600, 0, :north),
   }
 
-  trip = Pilot.new(room, needs, :sliding).trip(layout) else panic("no trip")
-  draw(Plan.checked(room, needs, layout, trip) else panic("no plan"))
+  draw_layout(room, needs, layout)
 }
 
 test "a shallow basin is drawn in a wide room" { expect coarse_drawing(321, :basin).contains("B") }
 
 test "every fixture is drawn, wherever the rows of characters fall" {
   set_time_limit(120s)
-  drawing = coarse_drawing(297 + 4 * each(0..6), each(Kind.all))
-  expect ["T", "B", "S"].all(mark => drawing.contains(mark))
-}
-
-// The room's top left corner is one character in and one down, and each is `width` cm wide.
-fn expect_screens_drawn(drawing: Str, corner: Point, width: Int, screens: [Rect]) {
-  var count = 0
-  for row, line in drawing.lines() {
-    for column in 0..80 {
-      (x, y) = (corner.x + width * (column - 1), corner.y - 2 * width * row)
-      if screens.any(screen => share_floor(screen, rect(x, y, x + width, y + 2 * width))) {
-        expect line[column] is '#' | '*' | '@' | 'O'
-        count += 1
-      }
-    }
-  }
-
-  expect count >= 1
+  expect has_every_letter(coarse_drawing(297 + 4 * each(0..6), each(Kind.all)))
 }
 
 test "every character that a screen overlaps shows it, or else the route or a drain" {
@@ -91,13 +139,8 @@ test "every character that a screen overlaps shows it, or else the route or a dr
   var site = Site { ..roll_in_site(each(0..4)), swings: [:sliding] }
   site.needs.screens = Screens { left: 1, right: 7 }
   [printed] = read_plans(site, 1) else panic("there's plenty of room")
-  corner = Point {
-    x: site.corners.map(point => point.x).min() else panic("it has corners"),
-    y: site.corners.map(point => point.y).max() else panic("it has corners"),
-  }
-
-  screens = printed.stands[Int(Kind.shower)].screens.map(((_, screen)) => screen)
-  expect_screens_drawn(draw(search.best_plans(site.survey(), 1)[0]), corner, 5, screens)
+  expect printed.stands[Int(Kind.shower)].screens.size == 2
+  expect_drawn_as_printed(first_drawing(site), site, printed)
 }
 
 // A character is 12 cm wide here. The shower is narrower than two, and the basin is right beside
@@ -117,45 +160,13 @@ test "a letter that has to be squeezed in never hides a screen" {
     shower: placed(x, 0, :north),
   }
 
-  trip = Pilot.new(room, needs, :sliding).trip(layout) else panic("no trip")
-  drawing = draw(Plan.checked(room, needs, layout, trip) else panic("no plan"))
+  drawing = draw_layout(room, needs, layout)
+  expect drawing.ends_with("Each character is 12 cm wide and 24 cm tall.")
+
+  bodies = Kind.all.map(kind => layout.footprint(needs, kind).body)
   screens = [rect(x, 0, x + 1, 20), rect(x + 19, 0, x + 20, 20)]
-  expect_screens_drawn(drawing, Point { x: 0, y: 300 }, 12, screens)
+  expect_solids_drawn(drawing, plain_site(900, 300), bodies, screens)
   expect drawing.contains("B")
-}
-
-// Judges every character of a drawing by the site as it's left. The door has to slide, so that the
-// room's top left corner is one character in and one down.
-fn expect_solids_drawn(drawing: Str, site: Site, bodies: [Rect], screens: [Rect]) {
-  lines = drawing.lines()
-  width = numbers(lines[lines.size - 1], "Each character is # cm wide and # cm tall.")[0]
-  rows = lines[..lines.size - 1]
-  left = site.corners.map(corner => corner.x).min() else panic("it has corners")
-  top = site.corners.map(corner => corner.y).max() else panic("it has corners")
-  walls = edges_of(site.corners).map(wall => wall.box(0, -1, wall.length(), 1))
-  doorway = model.doorway(site)
-  opening = doorway.box(0, -1, doorway.length(), 1)
-  for row, line in rows {
-    for column in 0..80 {
-      (x, y) = (left + width * (column - 1), top - 2 * width * row)
-      whole = rect(x, y, x + width, y + 2 * width)
-      has_obstacle = site.obstacles.any(obstacle => share_floor(obstacle, whole))
-      has_screen = screens.any(screen => share_floor(screen, whole))
-      has_wall = walls.any(
-        wall => share_floor(wall, whole) and not opening.contains(wall.intersection(whole))
-      )
-      character = line.get(column) else ' '
-      if "TBS".find(character) is some(fixture) {
-        expect share_floor(bodies[fixture], whole) and not has_obstacle and not has_screen
-        expect not has_wall or rows.sum(other => other.bytes.count(byte => byte == character)) == 1
-      } else if character is not '*' | '@' | 'O' {
-        expect (character == 'X') == has_obstacle
-        expect (character == '#') == (not has_obstacle and (has_wall or has_screen))
-      }
-    }
-  }
-
-  expect ["T", "B", "S"].all(mark => rows.any(line => line.contains(mark)))
 }
 
 test "each drawing shows its walls, its screens and the obstacles that its plan leaves" {
@@ -163,10 +174,8 @@ test "each drawing shows its walls, its screens and the obstacles that its plan 
   site = Site { ..cluttered_site(each(0..5)), swings: [:sliding] }
   plans = search.best_plans(site.survey(), 2)
   for i, printed in read_plans(site, 2) {
-    left = site.without(printed.taken_out)
-    expect not printed.taken_out.is_empty() and left.obstacles.size > 1
-    screens = printed.stands[Int(Kind.shower)].screens.map(((_, screen)) => screen)
-    expect_solids_drawn(draw(plans[i]), left, printed.stands.map(stand => stand.body), screens)
+    expect not printed.taken_out.is_empty() and site.without(printed.taken_out).obstacles.size > 1
+    expect_drawn_as_printed(draw(plans[i]), site, printed)
   }
 }
 
@@ -198,26 +207,12 @@ test "an obstacle 1 cm thick is drawn beside a fixture or a wall, wherever the c
     rect(20, 0, 80, 1),
   ]
 
-  room = plain_room(width, depth, obstacles)
-  trip = Pilot.new(room, needs, :sliding).trip(layout) else panic("no trip")
-  site = Site {
-    corners: [at(0, 0), at(width, 0), at(width, depth), at(0, depth)],
-    obstacles: copy obstacles,
-    drains: room.drains,
-    door: (at(100, 0), at(180, 0)),
-    leaf: 80,
-    needs,
-  }
-
-  expect_solids_drawn(
-    draw(Plan.checked(room, needs, layout, trip) else panic("no plan")),
-    site,
-    Kind.all.map(kind => layout.footprint(needs, kind).body),
-    layout.shower.screens(needs),
-  )
+  drawing = draw_layout(plain_room(width, depth, obstacles), needs, layout)
+  bodies = Kind.all.map(kind => layout.footprint(needs, kind).body)
+  screens = layout.shower.screens(needs)
+  expect_solids_drawn(drawing, plain_site(width, depth, obstacles), bodies, screens)
+  expect has_every_letter(drawing)
 }
-
-fn first_drawing(site: Site) -> Text { draw(search.best_plans(site.survey(), 1)[0]) }
 
 test "a half wall beside the shower is drawn" {
   var site = bungalow_site()
