@@ -7,7 +7,8 @@ set -eu
 expect_answer() {
   code=0
   (ulimit -t 20; exec "$PROGRAM" survey.json) > out || code=$?
-  answer=$(sed -n 's/^Plan .: \(.*\) cm of new pipe$/\1/p; s/^No plan fits.* lacks //p' out | paste -sd ' ')
+  answer=$(sed -n 's/^Plan .: \(.*\) cm of new pipe$/\1/p; s/^No plan fits. The closest attempt lacks //p' out |
+    paste -sd ' ')
   if [ "$code $answer" != "$1 $2" ]; then
     echo "expected '$1 $2', but got '$code $answer' (above 128 is out of time) for:"
     cat survey.json
@@ -53,6 +54,25 @@ long_room() {
 END
 }
 
+# A long, narrow room that's a near miss.
+corridor() {
+  cat > survey.json <<END
+{
+  "walls": [[0, 0], [150, 0], [150, 600], [0, 600]],
+  "drains": [{"at": [60, 600], "serves": ["toilet", "basin", "shower"]}],
+  "door": {"from": [33, 0], "to": [115, 0]},
+  "chair": {"width": 66, "length": 104, "axle": 30},
+  "toilet": {"width": 40, "depth": 70, "outlet": 20, "front": {"width": 80, "depth": 80},
+    "transfer": {"side": "left", "width": 80, "depth": 120}},
+  "basin": {"width": 50, "depth": 40, "front": {"width": 76, "depth": 110}},
+  "shower": {"width": 90, "depth": 90, "outlet": 45,
+    "front": {"width": 120, "depth": 80, "may_shift": true}}
+}
+END
+}
+
+corridor
+expect_answer 1 '7 cm at worst, and 20 cm in all.'
 tight_shower 280 250 120 4
 expect_answer 1 '11 cm at worst, and 20 cm in all.'
 tight_shower 400 400 120 4
