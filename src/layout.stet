@@ -1,18 +1,13 @@
 // Where the fixtures stand, and the rules that keep their clear spaces clear.
+import ./align { Align }
 import ./door { Swing }
 import ./geometry { Circle, Facing, Frame, Point, Rect, Speck }
 import ./needs { Needs, Side }
 import ./outline { Wall }
 import ./room { Kind, Room }
 
-// What the clear space in front of a fixture lines up with. One that can't be centered exactly is
-// half a centimeter to the left with `middle`, and as far to the right with `middle_right`.
-pub type Align = middle | middle_right | left | right
-
-pub fn Align.is_shifted(self) -> Bool { self is :left | :right }
-
 // The frame is at the fixture's back left corner, and faces away from its wall.
-pub data Placement { frame: Frame, align: Align = :middle }
+pub data Placement { frame: Frame, align: Align = :middle_rounded_left }
 
 pub data Layout {
   swing: Swing,
@@ -28,6 +23,14 @@ pub fn Layout.placement(self, kind: Kind) -> edit Placement {
     :basin => @basin
     :shower => @shower
   }
+}
+
+pub fn Layout.with_align(self, kind: Kind, align: Align) -> Layout {
+  claim result.swing == @swing
+
+  var layout = self
+  layout.placement(kind).align = align
+  layout
 }
 
 // The floor that one fixture and its clear spaces take. Only the toilet has a transfer space.
@@ -104,7 +107,7 @@ pub fn Placement.footprint(self, needs: Needs, kind: Kind) -> Footprint {
   spec facing = @frame.facing
   claim has_size(result.body, facing, asked.size.width, asked.size.depth)
   claim has_size(result.front, facing, asked.front.width, asked.front.depth)
-  claim is_in_front(result.front, result.body, facing, @align is :left | :right)
+  claim is_in_front(result.front, result.body, facing, @align is :flush_left | :flush_right)
   claim if kind is :toilet {
     result.transfer is some(space)
       and has_size(space, facing, needs.transfer.width, needs.transfer.depth)
@@ -119,14 +122,7 @@ pub fn Placement.footprint(self, needs: Needs, kind: Kind) -> Footprint {
   }
 
   fixture = needs.fixture(kind)
-  spare = fixture.size.width - fixture.front.width
-  front_start = match @align {
-    :left => 0
-    :middle => spare.floor_div(2)
-    :middle_right => spare.ceil_div(2)
-    :right => spare
-  }
-
+  front_start = @align.start(fixture)
   transfer_start = match needs.transfer_side {
     :left => -needs.transfer.width
     :right => fixture.size.width
@@ -254,7 +250,7 @@ pub fn Placement.suits(self, room: Room, needs: Needs, kind: Kind, swing: Swing)
   fixture = needs.fixture(kind)
   footprint = @footprint(needs, kind)
   from_door = if needs.is_level(kind) { needs.from_door } else { 1 }
-  (not @align.is_shifted() or fixture.may_shift)
+  (not @align.is_flush() or fixture.may_shift)
     and room.outline.walls().any(wall => wall.backs(@frame, fixture.size.width))
     and not footprint.body.overlaps(room.door.threshold(from_door))
     and footprint.rects().all(rect => room.has_free(rect) and not room.door.takes(swing, rect))
@@ -358,22 +354,6 @@ pub fn Layout.fits(self, room: Room, needs: Needs) -> Bool {
     and not toilet.clashes_with(shower)
     and not basin.clashes_with(shower)
     and @has_room_to_turn(room, needs)
-}
-
-// Moves each front space that's half a centimeter to the right over to the left, if it fits there.
-pub fn Layout.leaning_left(self, room: Room, needs: Needs) -> Layout {
-  claim result.swing == @swing
-
-  var layout = self
-  for kind in Kind.all {
-    var moved = layout
-    moved.placement(kind).align = :middle_right
-    if moved.footprint(needs, kind) != layout.footprint(needs, kind) { continue }
-    moved.placement(kind).align = :middle
-    if moved.fits(room, needs) { layout = moved }
-  }
-
-  layout
 }
 
 // New pipe runs parallel to the walls, from a fixture's outlet to its drain.

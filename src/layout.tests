@@ -58,12 +58,12 @@ test "a fixture has its back to a wall, and not to the doorway" {
 
 test "a space leaves the middle of its fixture only if the adviser allows it" {
   room = plain_room(300, 300)
-  in_corner = Placement { ..placed(0, 0, :north), align: :left }
+  in_corner = Placement { ..placed(0, 0, :north), align: :flush_left }
   var needs = usual_needs
   expect not in_corner.suits(room, needs, :basin, :sliding)
   needs.basin.may_shift = true
   expect in_corner.suits(room, needs, :basin, :sliding)
-  expect not Placement { ..in_corner, align: each(:middle, :right) }.suits(
+  expect not Placement { ..in_corner, align: each(:middle_rounded_left, :flush_right) }.suits(
     room, needs, :basin, :sliding,
   )
 }

@@ -4,8 +4,8 @@
 // being tried. If the chair is blocked, only the stretch of a fixture that's at fault is halved.
 // Halving the others too would find the same fault at each of their places, which takes minutes in
 // a long room.
-import ./layout { Align, Footprint, Layout, Placement }
-import ./needs { Fixture }
+import ./align { ways_to_align }
+import ./layout { Footprint, Layout, Placement }
 import ./pilot { Pilot, Stretch }
 import ./plan { Plan }
 import ./removal
@@ -48,7 +48,8 @@ fn plan_for(survey: Survey, layout: Layout) -> Plan {
   removal.leave_standing(survey, cleared)
 }
 
-// A stretch in which the fixture would fit anywhere if it were alone.
+// Some placements at which a fixture would fit if it were alone. They're at each place in a
+// stretch, and line up in the ways that one of `ways_to_align` has.
 data Option {
   stretch: Stretch,
   wall: Int,
@@ -56,8 +57,7 @@ data Option {
   // The index of its single placement with the shortest pipe, and that pipe's length.
   cheapest: Int,
   pipe: Int,
-  // Indexes in `Search.options`. It's none for one placement. A stretch with no slack has halves if
-  // its front space could be half a centimeter to either side.
+  // The indexes of the two options that share out its placements, unless it has only one.
   halves: (Int, Int)?,
 }
 
@@ -136,14 +136,6 @@ fn Search.add_options(edit self, kind: Kind, pilot: Pilot) -> List<Int> {
   added
 }
 
-// The two sides of the middle share their options, or there would be up to eight times as many
-// families.
-fn ways_to_align(fixture: Fixture) -> List<List<Align>> {
-  is_exact = (fixture.size.width - fixture.front.width) % 2 == 0
-  centered: List<Align> = if is_exact { [:middle] } else { [:middle, :middle_right] }
-  if fixture.may_shift { [centered, [:left], [:right]] } else { [centered] }
-}
-
 fn Search.add_single(edit self, kind: Kind, placement: Placement, wall: Int) -> Int {
   stretch = Stretch { kind, first: placement }
   pipe = placement.pipe(@survey.room, @survey.needs, kind).length()
@@ -159,7 +151,7 @@ fn Search.add_single(edit self, kind: Kind, placement: Placement, wall: Int) -> 
   @options.size - 1
 }
 
-// Makes one option of several that are in order along a wall, with no gaps.
+// Makes one option of several that are at one place, or in order along a wall with no gaps.
 fn Search.join(edit self, run: [Int]) -> Int {
   if run.size == 1 { return run[0] }
   halves = (@join(run[..run.size / 2]), @join(run[run.size / 2..]))
@@ -198,30 +190,40 @@ fn Search.next(edit self) -> Layout? {
 
     cheapest = map_three(family.options, index => @options[index].cheapest)
     if pairs.first_where(((i, j)) => @clash(cheapest[i], cheapest[j])) is some((i, j)) {
-      @split(family, @widest_first(family, [i, j])[0])
+      @split(family, @undecided(family, [i, j])[0])
     } else if not @has_room_to_turn(family.swing, family.options) {
       continue
     } else if not @has_room_to_turn(family.swing, cheapest) {
-      @split(family, @widest_first(family, [0, 1, 2])[0])
+      @split(family, @undecided(family, [0, 1, 2])[0])
     } else if @blocking_group(family.swing, cheapest) is some(group) {
       if @worth_moving(family, cheapest, group) is some(fixture) { @split(family, fixture) }
     } else {
       @used_walls.add(walls)
-      stretches = map_three(cheapest, index => @options[index].stretch)
-      [toilet, basin, shower] = map_three(stretches, stretch => stretch.first)
-      layout = Layout {
-        swing: @survey.swings[family.swing],
-        toilet,
-        basin,
-        shower,
-        turning_spot: @pilots[family.swing].turning_spot(stretches),
-      }
-
-      return layout.leaning_left(@survey.room, @survey.needs)
+      return @layout_of(family.swing, cheapest)
     }
   }
 
   none
+}
+
+// Takes three single placements that work together. The search stops at any way of centering a
+// front space that fits, so this is where one is chosen.
+fn Search.layout_of(self, swing: Int, indexes: [Int; 3]) -> Layout {
+  claim @survey.swings.has(result.swing)
+
+  Survey { room, needs, swings, .. } = @survey
+  stretches = map_three(indexes, index => @options[index].stretch)
+  [toilet, basin, shower] = map_three(stretches, stretch => stretch.first)
+  turning_spot = @pilots[swing].turning_spot(stretches)
+  var layout = Layout { swing: swings[swing], toilet, basin, shower, turning_spot }
+  for kind in Kind.all {
+    align = layout.placement(kind).align
+      .preferred(needs.fixture(kind), other => { layout.with_align(kind, other).fits(room, needs) })
+
+    layout = layout.with_align(kind, align)
+  }
+
+  layout
 }
 
 // This is far quicker than following the chair, so it's asked first.
@@ -244,7 +246,7 @@ fn Search.blocking_group(edit self, swing: Int, indexes: [Int; 3]) -> List<Int>?
 // that might then let the chair by. If none does, no layout in the family has a trip.
 fn Search.worth_moving(edit self, family: Family, cheapest: [Int; 3], group: [Int]) -> Int? {
   var indexes = cheapest
-  for freed in @widest_first(family, group) {
+  for freed in @undecided(family, group) {
     indexes[freed] = family.options[freed]
     if not @stops_chair(family.swing, indexes, group) { return freed }
   }
@@ -257,17 +259,17 @@ fn Search.stops_chair(edit self, swing: Int, indexes: [Int; 3], group: [Int]) ->
   not @verdicts.ask(@pilots[swing], group.map(fixture => @options[indexes[fixture]].stretch))
 }
 
-fn Search.widest_first(self, family: Family, fixtures: [Int]) -> List<Int> {
-  fixtures.sorted_by(fixture => {
-    option = @options[family.options[fixture]]
-    (-option.stretch.slack, option.halves is none)
-  })
+// Those of the fixtures that have more than one placement in the family, with the longest stretch
+// first.
+fn Search.undecided(self, family: Family, fixtures: [Int]) -> List<Int> {
+  var found = fixtures.filter(fixture => @options[family.options[fixture]].halves is not none)
+  found.sort_by(fixture => -@options[family.options[fixture]].stretch.slack)
+  found
 }
 
-// Halves the stretch of one of the family's fixtures.
+// Halves the placements of one of the family's fixtures.
 fn Search.split(edit self, family: Family, fixture: Int) {
-  (left, right) =
-    @options[family.options[fixture]].halves else panic("a single layout is judged exactly")
+  (left, right) = @options[family.options[fixture]].halves else panic("the fixture is undecided")
   for half in [left, right] {
     var indexes = family.options
     indexes[fixture] = half

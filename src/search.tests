@@ -1,3 +1,4 @@
+import ./align { Align }
 import ./chair { Chair, angle_of }
 import ./door { Swing }
 import ./geometry { Frame }
