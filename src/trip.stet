@@ -1,9 +1,10 @@
 // What it takes for the chair to get to each fixture and back out. This only judges a trip, and
 // shares none of its collision tests with the code that finds one.
 import ./chair { Chair, Pose, direction, heading_of, is_one_move, opposite }
+import ./claim_geometry { gap_in_front, overhangs }
 import ./door { Door, Swing }
 import ./geometry { Facing, Rect, any_covers }
-import ./layout { Layout, Placement, gap_in_front, overhangs }
+import ./layout { Layout, Placement }
 import ./needs { Needs, Side }
 import ./room { Kind, Room }
 
