@@ -1,6 +1,6 @@
 // Where the fixtures stand, and the rules that keep their clear spaces clear.
 import ./align { Align }
-import ./claim_geometry { has_size, is_against, is_beside, is_in_front, is_outlet_of }
+import ./claim_geometry { has_size, is_against, is_beside, is_in_front }
 import ./door { Swing }
 import ./geometry { Circle, Frame, Point, Rect, Speck }
 import ./needs { Needs, Side }
@@ -292,36 +292,4 @@ pub fn Layout.fits(self, room: Room, needs: Needs) -> Bool {
     and not toilet.clashes_with(shower)
     and not basin.clashes_with(shower)
     and @has_room_to_turn(room, needs)
-}
-
-// New pipe runs parallel to the walls, from a fixture's outlet to its drain.
-pub data Pipe { outlet: Point, drain: Point }
-
-pub fn Pipe.length(self) -> Int {
-  spec span = Rect.between(@outlet, @drain)
-  claim result == (span.right - span.left) + (span.top - span.bottom)
-
-  @outlet.square_distance_to(@drain)
-}
-
-pub fn Placement.pipe(self, room: Room, needs: Needs, kind: Kind) -> Pipe {
-  claim any drain in room.drains { drain.serves.has(kind) and drain.at == result.drain }
-  claim every drain in room.drains {
-    if drain.serves.has(kind) {
-      result.length() <= result.outlet.square_distance_to(drain.at)
-    }
-  }
-
-  // The outlet is as far from the wall as the survey says, and centered to half a centimeter.
-  spec body = @footprint(needs, kind).body
-  spec asked = needs.fixture(kind)
-  claim is_outlet_of(body, @frame.facing, result.outlet, asked.size.depth - asked.outlet)
-
-  fixture = needs.fixture(kind)
-  outlet = @frame.point(fixture.size.width / 2, fixture.outlet)
-  Pipe { outlet, drain: room.drain_for(kind, outlet) }
-}
-
-pub fn Layout.pipe_length(self, room: Room, needs: Needs) -> Int {
-  Kind.all.sum(kind => @placement(kind).pipe(room, needs, kind).length())
 }

@@ -68,15 +68,6 @@ test "a space leaves the middle of its fixture only if the adviser allows it" {
   )
 }
 
-test "pipe is measured from each outlet, parallel to the walls" {
-  room = plain_room(300, 300)
-  var needs = usual_needs
-  needs.shower.outlet = 45
-  expect roomy_layout.shower.pipe(room, needs, :shower)
-    == Pipe { outlet: at(255, 255), drain: at(50, 300) }
-  expect roomy_layout.pipe_length(room, needs) == 0 + (250 + 205) + (205 + 45)
-}
-
 test "the sample layout fits" { expect roomy_layout.fits(plain_room(300, 300), usual_needs) }
 
 test "a turning circle is in the room, and clear of the fixtures and the door's swing" {

@@ -2,6 +2,7 @@
 import ./geometry { Rect }
 import ./layout { Layout }
 import ./needs { Needs }
+import ./pipe
 import ./room { Room }
 import ./trip { Trip }
 
@@ -35,4 +36,4 @@ pub fn Plan.checked(
   Plan { room, needs, layout, trip, taken_out: copy taken_out }
 }
 
-pub fn Plan.pipe_length(self) -> Int { @layout.pipe_length(@room, @needs) }
+pub fn Plan.pipe_length(self) -> Int { pipe.total_length(@layout, @room, @needs) }

@@ -2,6 +2,7 @@
 import ./chair { heading_of }
 import ./geometry { Facing, Point, Rect }
 import ./needs { Needs, Side }
+import ./pipe { Pipe }
 import ./plan { Plan }
 import ./room { Kind, Room }
 import ./shortfall { Attempt, Lack, Measure, has_plan_in_front }
@@ -118,7 +119,7 @@ fn describe(plan: Plan) -> List<Text> {
   for kind in Kind.all {
     placement = plan.layout.placement(kind)
     footprint = placement.footprint(plan.needs, kind)
-    pipe = placement.pipe(plan.room, plan.needs, kind)
+    pipe = Pipe.of(placement, plan.room, plan.needs, kind)
     lines.push(
       "The {kind.name} is on the {wall_behind(placement.frame.facing)} wall, from {extent(footprint.body)}."
     )

@@ -7,6 +7,7 @@
 import ./align { ways_to_align }
 import ./layout { Footprint, Layout, Placement }
 import ./pilot { Pilot, Stretch }
+import ./pipe { Pipe }
 import ./plan { Plan }
 import ./removal
 import ./room { Kind }
@@ -138,7 +139,7 @@ fn Search.add_options(edit self, kind: Kind, pilot: Pilot) -> List<Int> {
 
 fn Search.add_single(edit self, kind: Kind, placement: Placement, wall: Int) -> Int {
   stretch = Stretch { kind, first: placement }
-  pipe = placement.pipe(@survey.room, @survey.needs, kind).length()
+  pipe = Pipe.of(placement, @survey.room, @survey.needs, kind).length()
   @options.push(Option {
     stretch,
     wall,

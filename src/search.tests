@@ -21,7 +21,7 @@ fn all_spots(survey: Survey, kind: Kind, swing: Swing) -> List<Spot> {
         if not placement.suits(room, needs, kind, swing) { continue }
         footprint = placement.footprint(needs, kind)
         if spots.last()?.footprint == footprint and spots.last()?.wall == index { continue }
-        pipe = placement.pipe(room, needs, kind).length()
+        pipe = Pipe.of(placement, room, needs, kind).length()
         spots.push(Spot { wall: index, placement, footprint, pipe })
       }
     }

@@ -3,6 +3,7 @@ import markup
 import ./chair { Pose }
 import ./geometry { Point, Rect }
 import ./needs { Entry }
+import ./pipe { Pipe }
 import ./plan { Plan }
 import ./report { Report }
 import ./room { Kind }
@@ -161,7 +162,7 @@ fn View.draw_fixtures(edit self, plan: Plan) {
   for screen in plan.layout.shower.screens(plan.needs) { @solid(screen) }
 
   for kind in Kind.all {
-    pipe = plan.layout.placement(kind).pipe(plan.room, plan.needs, kind)
+    pipe = Pipe.of(plan.layout.placement(kind), plan.room, plan.needs, kind)
     @line([pipe.outlet, Point { x: pipe.outlet.x, y: pipe.drain.y }, pipe.drain], "#d02f2f", 2)
     @dot(pipe.outlet, 3, "#d02f2f")
   }
