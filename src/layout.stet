@@ -3,7 +3,8 @@ import ./align { Align }
 import ./claim_geometry { has_size, is_against, is_beside, is_in_front }
 import ./door { Swing }
 import ./geometry { Circle, Frame, Point, Rect, Speck }
-import ./needs { Needs, Side }
+import ./level_shower
+import ./needs { Needs }
 import ./room { Kind, Room }
 
 // The frame is at the fixture's back left corner, and faces away from its wall.
@@ -55,7 +56,7 @@ pub fn Placement.footprint(self, needs: Needs, kind: Kind) -> Footprint {
   // The claims about a level shower's floor are about the shower that a plan shows.
   claim if kind is :shower {
     every x: Int, y: Int {
-      if @has_floor_at(needs, x, y) { result.body.covers(x, y) }
+      if level_shower.has_floor_at(@frame, needs, x, y) { result.body.covers(x, y) }
     }
   }
 
@@ -103,61 +104,13 @@ pub fn Footprint.clashes_with(self, other: Footprint) -> Bool {
   @overlaps(other.body) or other.overlaps(@body)
 }
 
-// Whether a level shower that stands here has a screen on this side, on the square centimeter at
-// (x, y).
-pub spec fn Placement.has_screen_at(self, needs: Needs, side: Side, x: Int, y: Int) -> Bool {
-  (right, ahead) = @frame.square_offset(x, y)
-  size = needs.shower.size
-  0 <= ahead < size.depth and match side {
-    :left => 0 <= right < needs.screens.left
-    :right => 0 <= size.width - 1 - right < needs.screens.right
-  }
-}
-
-// Whether that square is part of such a shower's floor, which is what its screens leave.
-pub spec fn Placement.has_floor_at(self, needs: Needs, x: Int, y: Int) -> Bool {
-  (right, ahead) = @frame.square_offset(x, y)
-  0 <= right < needs.shower.size.width
-    and 0 <= ahead < needs.shower.size.depth
-    and not @has_screen_at(needs, :left, x, y)
-    and not @has_screen_at(needs, :right, x, y)
-}
-
-// Returns none unless this is a level shower.
-pub fn Placement.wet_floor(self, needs: Needs, kind: Kind) -> Rect? {
-  claim if kind is :shower and needs.entry is not :step {
-    result is some(floor) and every x: Int, y: Int {
-      if @has_floor_at(needs, x, y) { floor.covers(x, y) }
-    }
-  }
-
-  if not needs.is_level(kind) { return none }
-  size = needs.shower.size
-  @frame.rect(needs.screens.left, 0, size.width - needs.screens.total(), size.depth)
-}
-
-// This is for a shower, and returns none if it has no screen on that side.
-pub fn Placement.screen(self, needs: Needs, side: Side) -> Rect? {
-  claim every x: Int, y: Int {
-    @has_screen_at(needs, side, x, y) == (result is some(screen) and screen.covers(x, y))
-  }
-
-  size = needs.shower.size
-  (start, thickness) = match side {
-    :left => (0, needs.screens.left)
-    :right => (size.width - needs.screens.right, needs.screens.right)
-  }
-
-  if thickness == 0 { none } else { @frame.rect(start, 0, thickness, size.depth) }
-}
-
-pub fn Placement.screens(self, needs: Needs) -> List<Rect> {
-  Side.all.filter_map(side => @screen(needs, side))
-}
-
 // The parts of the fixture that the chair can hit.
 pub fn Placement.solids(self, needs: Needs, kind: Kind) -> List<Rect> {
-  if needs.is_level(kind) { @screens(needs) } else { [@footprint(needs, kind).body] }
+  if needs.is_level(kind) {
+    level_shower.screens(@frame, needs)
+  } else {
+    [@footprint(needs, kind).body]
+  }
 }
 
 // Whether a fixture could stand here if it were the only one.

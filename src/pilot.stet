@@ -4,6 +4,7 @@ import ./door { Swing }
 import ./floor { Berth, Floor, Reach, pitch }
 import ./geometry { Circle, Facing, Frame, Point, Rect }
 import ./layout { Footprint, Layout, Placement }
+import ./level_shower
 import ./needs { Needs }
 import ./room { Kind, Room }
 import ./trip {
@@ -35,10 +36,10 @@ fn Stretch.solid_cores(self, needs: Needs) -> List<Rect> {
   List.filled_by(first.size, i => first[i].intersection(last[i]))
 }
 
-// The same for a level shower's floor.
+// The same for a shower's floor, unless it has a step.
 fn Stretch.wet_core(self, needs: Needs) -> Rect? {
-  first = try @first.wet_floor(needs, @kind)
-  first.intersection(try @placement(@slack).wet_floor(needs, @kind))
+  first = try level_shower.wet_floor(@first.frame, needs)
+  first.intersection(try level_shower.wet_floor(@placement(@slack).frame, needs))
 }
 
 // Where the chair's axle can be when it's parked at some placement in the stretch.

@@ -1,6 +1,7 @@
 // The words that go with each drawing.
 import ./chair { heading_of }
 import ./geometry { Facing, Point, Rect }
+import ./level_shower
 import ./needs { Needs, Side }
 import ./pipe { Pipe }
 import ./plan { Plan }
@@ -153,7 +154,7 @@ fn describe(plan: Plan) -> List<Text> {
 fn describe_level_shower(plan: Plan) -> List<Text> {
   var lines: List<Text> = ["  Build it level with the floor, so that the chair can roll over it."]
   for side in Side.all {
-    screen = plan.layout.shower.screen(plan.needs, side) else continue
+    screen = level_shower.screen(plan.layout.shower.frame, plan.needs, side) else continue
     lines.push("  Screen, on the bather's {side.name}: {extent(screen)}")
   }
 

@@ -1,5 +1,6 @@
 // Draws a plan in characters, for a terminal.
 import ./geometry { Point, Rect }
+import ./level_shower
 import ./plan { Plan }
 import ./room { Kind }
 
@@ -115,7 +116,7 @@ pub fn draw(plan: Plan) -> Text {
 
   canvas.paint('/', (_, middle) => room.door.sweeps(layout.swing, middle))
   for i, kind in Kind.all { canvas.fill(letter(kind), footprints[i].body) }
-  screens = layout.shower.screens(plan.needs)
+  screens = level_shower.screens(layout.shower.frame, plan.needs)
   canvas.cover('#', room.open_solids + screens)
   canvas.cover('X', room.obstacles)
   for i in 1..plan.trip.poses.size {

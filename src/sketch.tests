@@ -209,7 +209,7 @@ test "an obstacle 1 cm thick is drawn beside a fixture or a wall, wherever the c
 
   drawing = draw_layout(plain_room(width, depth, obstacles), needs, layout)
   bodies = Kind.all.map(kind => layout.footprint(needs, kind).body)
-  screens = layout.shower.screens(needs)
+  screens = level_shower.screens(layout.shower.frame, needs)
   expect_solids_drawn(drawing, plain_site(width, depth, obstacles), bodies, screens)
   expect has_every_letter(drawing)
 }

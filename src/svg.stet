@@ -2,6 +2,7 @@
 import markup
 import ./chair { Pose }
 import ./geometry { Point, Rect }
+import ./level_shower
 import ./needs { Entry }
 import ./pipe { Pipe }
 import ./plan { Plan }
@@ -159,7 +160,7 @@ fn View.draw_fixtures(edit self, plan: Plan) {
     @rect(plan.layout.footprint(plan.needs, kind).body, "#56687a", 0.3)
   }
 
-  for screen in plan.layout.shower.screens(plan.needs) { @solid(screen) }
+  for screen in level_shower.screens(plan.layout.shower.frame, plan.needs) { @solid(screen) }
 
   for kind in Kind.all {
     pipe = Pipe.of(plan.layout.placement(kind), plan.room, plan.needs, kind)

@@ -5,6 +5,7 @@ import ./claim_geometry { gap_in_front, overhangs }
 import ./door { Door, Swing }
 import ./geometry { Facing, Rect, any_covers }
 import ./layout { Layout, Placement }
+import ./level_shower { has_floor_at, has_screen_at }
 import ./needs { Needs, Side }
 import ./room { Kind, Room }
 
@@ -206,14 +207,16 @@ pub fn can_shut_door(door: Door, swing: Swing, chair: Chair, pose: Pose) -> Bool
 // Whether no part of the chair is on a level shower's floor.
 pub spec fn is_dry(needs: Needs, shower: Placement, pose: Pose) -> Bool {
   needs.chair.rect_at(pose) is some(rect) and every x: Int, y: Int {
-    if rect.covers(x, y) { needs.entry is :step or not shower.has_floor_at(needs, x, y) }
+    if rect.covers(x, y) {
+      needs.entry is :step or not has_floor_at(shower.frame, needs, x, y)
+    }
   }
 }
 
 // Whether all of the chair is on the shower's floor.
 pub spec fn is_in_shower(needs: Needs, shower: Placement, pose: Pose) -> Bool {
   needs.chair.rect_at(pose) is some(rect) and every x: Int, y: Int {
-    if rect.covers(x, y) { shower.has_floor_at(needs, x, y) }
+    if rect.covers(x, y) { has_floor_at(shower.frame, needs, x, y) }
   }
 }
 
@@ -236,7 +239,7 @@ fn can_use(room: Room, needs: Needs, layout: Layout, kind: Kind, stop: Pose) -> 
   is_parked(needs, kind, layout.placement(kind), stop)
     and can_reach_across(room, layout.footprint(needs, kind).body, needs.chair, stop)
     and can_shut_door(room.door, layout.swing, needs.chair, stop)
-    and stays_dry(kind, layout.shower.wet_floor(needs, :shower), needs.chair, stop)
+    and stays_dry(kind, level_shower.wet_floor(layout.shower.frame, needs), needs.chair, stop)
 }
 
 // Whether the square centimeter at (x, y) has anything on it that the chair mustn't hit.
@@ -247,7 +250,7 @@ pub spec fn is_in_the_way(room: Room, needs: Needs, layout: Layout, x: Int, y: I
     or if needs.entry is :step {
       layout.footprint(needs, :shower).body.covers(x, y)
     } else {
-      any side: Side { layout.shower.has_screen_at(needs, side, x, y) }
+      any side: Side { has_screen_at(layout.shower.frame, needs, side, x, y) }
     }
 }
 
