@@ -3,9 +3,10 @@ import ./chair { Heading, Pose, heading_of, opposite }
 import ./door { Swing }
 import ./floor { Berth, Floor, Reach, pitch }
 import ./geometry { Circle, Facing, Frame, Point, Rect }
-import ./layout { Footprint, Layout, Placement }
+import ./layout { Layout }
 import ./level_shower
 import ./needs { Needs }
+import ./placement { Footprint, Placement }
 import ./room { Kind, Room }
 import ./trip {
   Trip, barriers, can_reach_across, can_shut_door, hall, is_in_hall, reach, stays_dry,

@@ -1,7 +1,8 @@
 import ./claim_geometry { is_outlet_of }
 import ./geometry { Point, Rect }
-import ./layout { Layout, Placement }
+import ./layout { Layout }
 import ./needs { Needs }
+import ./placement { Placement }
 import ./room { Kind, Room }
 
 // New pipe runs parallel to the walls, from a fixture's outlet to its drain.

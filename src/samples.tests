@@ -2,9 +2,10 @@
 import random
 import ./chair { Chair }
 import ./geometry { Facing, Frame, Point, Rect }
-import ./layout { Layout, Placement }
+import ./layout { Layout }
 import ./needs { Fixture, Needs, Space }
 import ./outline { Outline }
+import ./placement { Placement }
 import ./room { Drain, Room }
 import ./survey { Survey }
 

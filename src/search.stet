@@ -5,9 +5,10 @@
 // Halving the others too would find the same fault at each of their places, which takes minutes in
 // a long room.
 import ./align { ways_to_align }
-import ./layout { Footprint, Layout, Placement }
+import ./layout { Layout }
 import ./pilot { Pilot, Stretch }
 import ./pipe { Pipe }
+import ./placement { Footprint, Placement }
 import ./plan { Plan }
 import ./removal
 import ./room { Kind }

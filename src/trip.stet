@@ -4,9 +4,10 @@ import ./chair { Chair, Pose, direction, heading_of, is_one_move, opposite }
 import ./claim_geometry { gap_in_front, overhangs }
 import ./door { Door, Swing }
 import ./geometry { Facing, Rect, any_covers }
-import ./layout { Layout, Placement }
+import ./layout { Layout }
 import ./level_shower { has_floor_at, has_screen_at }
 import ./needs { Needs, Side }
+import ./placement { Placement }
 import ./room { Kind, Room }
 
 // How close, in centimeters, the chair has to park to a fixture.

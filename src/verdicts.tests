@@ -1,7 +1,7 @@
 import random
 import ./chair { Chair }
-import ./layout { Placement }
 import ./needs { Entry, Screens }
+import ./placement { Placement }
 import ./room { Kind }
 import ./samples { toy_survey }
 
