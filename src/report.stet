@@ -1,12 +1,13 @@
 // The words that go with each drawing.
 import ./chair { heading_of }
+import ./cutback { Lack, Measure }
 import ./geometry { Facing, Point, Rect }
 import ./level_shower
 import ./needs { Needs, Side }
 import ./pipe { Pipe }
 import ./plan { Plan }
 import ./room { Kind, Room }
-import ./shortfall { Attempt, Lack, Measure, has_plan_in_front }
+import ./shortfall { Attempt, has_plan_in_front }
 import ./sketch
 import ./survey { Survey }
 

@@ -1,7 +1,8 @@
 import ./chair { Chair }
 import ./geometry { Rect }
+import ./needs { Space }
 import ./outline { Outline }
-import ./room { Drain, Room }
+import ./room { Drain, Kind, Room }
 import ./samples { at, bungalow, rect, toy_survey }
 
 // A toy room with plenty of space. Its door is 10 cm wide.
@@ -68,7 +69,7 @@ test "the needs less the lacks have a plan, and a smaller cut to all of them has
   needs.chair.axle = min(needs.chair.axle, needs.chair.length)
   expect plan.needs == needs
   expect plan.needs.transfer_side == survey.needs.transfer_side
-  expect search.best_layout(cut_down(survey, even_cuts(lacks[0].centimeters() - 1))) is none
+  expect search.best_layout(Cutback.even(survey, lacks[0].centimeters() - 1).smaller()) is none
 }
 
 test "a turning circle that's too wide for the room lacks the difference" {
@@ -129,7 +130,7 @@ test "screens and the distance from the door are never cut, and leave the shower
   needs = (closest_attempt(survey) else panic("there's no attempt")).plan.needs
   expect (needs.screens, needs.from_door) == (survey.needs.screens, 5)
   expect needs.shower.size.width >= 15
-  expect cut_down(survey, even_cuts(2000)).needs.shower.size == space(15, 1)
+  expect Cutback.even(survey, 2000).needs().shower.size == space(15, 1)
 }
 
 // The tries at one amount for a roll-in shower, in order.
