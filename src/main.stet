@@ -21,9 +21,9 @@ claim before Report.of_plans(offered) {
 }
 
 // A closest attempt is for that room too, so it takes out only removable obstacles.
-claim before Report.of_shortfall(_, closest) {
+claim before Report.of_shortfall(_, found) {
   any Survey.read(_) returned survey {
-    if closest is some(attempt) { removal.is_for_room_of(survey, attempt.plan) }
+    if found.closest is some(attempt) { removal.is_for_room_of(survey, attempt.plan) }
   }
 }
 
@@ -66,7 +66,7 @@ fn main() -> u8 {
 
   plans = search.best_plans(survey, options.plans)
   report = if plans.is_empty() {
-    Report.of_shortfall(survey, shortfall.closest_attempt(survey))
+    Report.of_shortfall(survey, shortfall.investigate(survey))
   } else {
     Report.of_plans(plans)
   }

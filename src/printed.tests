@@ -95,7 +95,7 @@ pub fn read_plans(site: Site, count: Int) -> List<Printed> {
 // The report for a site that has no plan.
 pub fn shortfall_report(site: Site) -> Report {
   survey = site.survey()
-  Report.of_shortfall(survey, shortfall.closest_attempt(survey))
+  Report.of_shortfall(survey, shortfall.investigate(survey))
 }
 
 // What that says above its drawing.

@@ -1,4 +1,4 @@
-// The words that go with each drawing.
+// The words that go with each drawing. This only words what it's given, and searches for nothing.
 import ./chair { heading_of }
 import ./cutback { Lack, Measure }
 import ./geometry { Facing, Point, Rect }
@@ -7,7 +7,7 @@ import ./needs { Needs, Side }
 import ./pipe { Pipe }
 import ./plan { Plan }
 import ./room { Kind, Room }
-import ./shortfall { Attempt, has_plan_in_front }
+import ./shortfall { Shortfall }
 import ./sketch
 import ./survey { Survey }
 
@@ -30,11 +30,11 @@ pub fn Report.of_plans(plans: [Plan]) -> Report {
   Report { notes: [], sheets }
 }
 
-pub fn Report.of_shortfall(survey: Survey, closest: Attempt?) -> Report {
-  attempt = closest else {
+pub fn Report.of_shortfall(survey: Survey, found: Shortfall) -> Report {
+  attempt = found.closest else {
     note =
       "No plan fits, however small the fixtures and the chair. Check that nothing blocks the door."
-    return Report { notes: [note] + hints(survey), sheets: [] }
+    return Report { notes: [note] + hints(survey, found.has_plan_in_front), sheets: [] }
   }
 
   worst = attempt.worst
@@ -43,14 +43,14 @@ pub fn Report.of_shortfall(survey: Survey, closest: Attempt?) -> Report {
   var notes: List<Text> = ["No plan fits. The closest attempt lacks {amount}."]
   for lack in attempt.lacks { notes.push("  {describe_lack(lack)}") }
   notes.append(describe_moves(survey.needs, attempt.plan.needs))
-  notes.append(hints(survey))
+  notes.append(hints(survey, found.has_plan_in_front))
 
   title = "Closest attempt, drawn with those smaller sizes. DO NOT BUILD IT."
   Report { notes, sheets: [Sheet { title, plan: attempt.plan, lines: describe(attempt.plan) }] }
 }
 
 // Causes that the drawing wouldn't make obvious.
-fn hints(survey: Survey) -> List<Text> {
+fn hints(survey: Survey, has_plan_in_front: Bool) -> List<Text> {
   Room { door, outline, .. } = survey.room
   var found = List<Text>()
   if survey.needs.chair.width > door.width {
@@ -61,7 +61,7 @@ fn hints(survey: Survey) -> List<Text> {
     found.push("Slanted walls take no fixtures. If one is nearly square, enter it as square.")
   }
 
-  if has_plan_in_front(survey) {
+  if has_plan_in_front {
     found.push("There is a plan if the chair parks in front of the shower.")
   }
 

@@ -66,8 +66,9 @@ test "a shortfall tells of every way in which its attempt differs from the surve
     survey.needs.fixture(kind).outlet = survey.needs.fixture(kind).size.depth
   }
 
-  attempt = shortfall.closest_attempt(survey) else panic("there's no attempt")
-  (notes, _) = Report.of_shortfall(survey, attempt).text().cut_text("\n\n")
+  found = shortfall.investigate(survey)
+  attempt = found.closest else panic("there's no attempt")
+  (notes, _) = Report.of_shortfall(survey, found).text().cut_text("\n\n")
   expect read_needs(survey.needs, notes) == attempt.plan.needs
 }
 

@@ -14,8 +14,17 @@ import ./survey { Survey }
 // `worst` centimeters.
 pub data Attempt { plan: Plan, worst: Int, lacks: List<Lack> }
 
+// All that further searches find out about a survey that has no plan.
+pub data Shortfall { closest: Attempt?, has_plan_in_front: Bool }
+
+pub fn investigate(survey: Survey) -> Shortfall {
+  claim if result.closest is some(attempt) { removal.is_for_room_of(survey, attempt.plan) }
+
+  Shortfall { closest: closest_attempt(survey), has_plan_in_front: has_plan_in_front(survey) }
+}
+
 // Whether a survey with a roll-in shower would have a plan if that were only a level one.
-pub fn has_plan_in_front(survey: Survey) -> Bool {
+fn has_plan_in_front(survey: Survey) -> Bool {
   if survey.needs.entry is not :roll_in { return false }
   level = Survey { ..survey, needs: Needs { ..survey.needs, entry: :level } }
   search.best_layout(with_easiest_swing(level)) is not none
