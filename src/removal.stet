@@ -33,30 +33,37 @@ pub fn leave_standing(survey: Survey, cleared: Plan) -> Plan {
   claim if survey.removable.is_empty() { result == cleared }
 
   var plan = cleared
-  var untried =
+  var waiting =
     survey.removable.filter(obstacle => not cleared.layout.overlaps(cleared.needs, obstacle))
-
-  // This goes round again if the turning circle has moved off an obstacle.
-  loop {
+  while not waiting.is_empty() {
     invariant if cleared.room == survey.room and cleared.taken_out == survey.removable {
       is_for_room_of(survey, plan)
     }
 
-    invariant if survey.removable.is_empty() { untried.is_empty() and plan == cleared }
+    invariant if survey.removable.is_empty() { waiting.is_empty() and plan == cleared }
 
-    missed = untried.filter(obstacle => not plan.layout.circle_overlaps(plan.needs, obstacle))
-    if missed.is_empty() { break }
-    untried.retain(obstacle => not missed.has(obstacle))
-
-    // Those on the route go last, so that saving one of them never costs one that's off it.
-    on_route = missed.filter(obstacle => plan.trip.hits(plan.needs.chair, obstacle))
-    put_back(survey, edit plan, missed.filter(obstacle => not on_route.has(obstacle)))
-    put_back(survey, edit plan, on_route)
+    for group in next_groups(plan, waiting) {
+      put_back(survey, edit plan, group)
+      waiting.retain(obstacle => not group.has(obstacle))
+    }
   }
 
-  // The rest are under the circle. They go last, so that moving it never costs another obstacle.
-  put_back(survey, edit plan, untried)
   plan
+}
+
+// The order in which obstacles are put back, which decides what stays where not all can:
+// 1. Those that are clear of the turning circle, and off the chair's route.
+// 2. Those on the route, so that saving one never costs one that's off it.
+// 3. Those under the circle, so that moving it off one never costs an obstacle that it was clear
+//    of.
+// Each group is in the survey's order. The circle may move while the first two are put back, so the
+// third waits until all that's left is still under it.
+fn next_groups(plan: Plan, waiting: [Rect]) -> List<List<Rect>> {
+  under_circle = waiting.filter(obstacle => plan.layout.circle_overlaps(plan.needs, obstacle))
+  clear_of_circle = waiting.filter(obstacle => not under_circle.has(obstacle))
+  on_route = clear_of_circle.filter(obstacle => plan.trip.hits(plan.needs.chair, obstacle))
+  off_route = clear_of_circle.filter(obstacle => not on_route.has(obstacle))
+  if clear_of_circle.is_empty() { [under_circle] } else { [off_route, on_route] }
 }
 
 // Puts back each obstacle in turn, if it can stay. Most often they all can, so that's tried first.
@@ -66,7 +73,7 @@ fn put_back(survey: Survey, edit plan: Plan, obstacles: [Rect]) {
   claim if obstacles.is_empty() { plan == old plan }
 
   if obstacles.is_empty() { return }
-  if with_all(survey, plan, obstacles) is some(spared) {
+  if plan_sparing(survey, plan, obstacles) is some(spared) {
     plan = spared
   } else if obstacles.size > 1 {
     half = obstacles.size / 2
@@ -75,9 +82,10 @@ fn put_back(survey: Survey, edit plan: Plan, obstacles: [Rect]) {
   }
 }
 
-// Moves the turning circle if it has to. Returns none if these obstacles would stop the door or the
+// Returns the plan with all of these obstacles left standing too, and with a new trip or a new
+// place for the turning circle if it needs one. Returns none if they would stop the door or the
 // chair, or leave no place for the circle that the chair can get to.
-fn with_all(survey: Survey, plan: Plan, obstacles: [Rect]) -> Plan? {
+fn plan_sparing(survey: Survey, plan: Plan, obstacles: [Rect]) -> Plan? {
   claim if result is some(spared) and is_for_room_of(survey, plan) {
     is_for_room_of(survey, spared)
   }
