@@ -219,9 +219,8 @@ fn Search.layout_of(self, swing: Int, indexes: [Int; 3]) -> Layout {
   turning_spot = @pilots[swing].turning_spot(stretches)
   var layout = Layout { swing: swings[swing], toilet, basin, shower, turning_spot }
   for kind in Kind.all {
-    align = layout.placement(kind).align
-      .preferred(needs.fixture(kind), other => { layout.with_align(kind, other).fits(room, needs) })
-
+    (found, fixture) = (layout.placement(kind).align, needs.fixture(kind))
+    align = found.preferred(fixture, other => layout.with_align(kind, other).fits(room, needs))
     layout = layout.with_align(kind, align)
   }
 
