@@ -4,10 +4,11 @@
 import ./door { Swing }
 import ./geometry { Facing, Point }
 import ./pilot { Pilot, Stretch }
+import ./room { Kind }
 
-// The line that a fixture's back is on, which is `distance` ahead of the origin. The chair rolls
-// over clear spaces, so it makes no difference how they line up.
-data Track { facing: Facing, distance: Int }
+// A kind of fixture, and the line that its back is on. That's `distance` ahead of the origin. The
+// chair rolls over clear spaces, so it makes no difference how they line up.
+data Track { kind: Kind, facing: Facing, distance: Int }
 
 // The places along a track, counted to the right from the one that's nearest the origin.
 data Range { first: Int, last: Int }
@@ -15,25 +16,27 @@ data Range { first: Int, last: Int }
 fn locate(stretch: Stretch) -> (Track, Range) {
   frame = stretch.first.frame
   Point { x, y } = frame.local(Point { x: 0, y: 0 })
-  (Track { facing: frame.facing, distance: -y }, Range { first: -x, last: -x + stretch.slack })
+  (
+    Track { kind: stretch.kind, facing: frame.facing, distance: -y },
+    Range { first: -x, last: -x + stretch.slack },
+  )
 }
 
-// What two questions must share, for one to settle the other. There's a track for each kind of
-// fixture, unless it's left out of the room.
+// What two questions must share, for one to settle the other. It has a track for each stretch.
 data Topic { swing: Swing, tracks: [Track?; 3] }
 
 fn Topic.of(pilot: Pilot, stretches: [Stretch]) -> Topic {
   var tracks: [Track?; 3] = [none; 3]
-  for stretch in stretches { tracks[Int(stretch.kind)] = locate(stretch).0 }
+  for i, stretch in stretches { tracks[i] = locate(stretch).0 }
   Topic { swing: pilot.swing, tracks }
 }
 
-// A range for each kind of fixture. It's from 0 to 0 for one that's left out of the room.
+// A range on each of a topic's tracks. Any that's left over is from 0 to 0.
 data Question { ranges: [Range; 3] }
 
 fn Question.of(stretches: [Stretch]) -> Question {
   var ranges = [Range { first: 0, last: 0 }; 3]
-  for stretch in stretches { ranges[Int(stretch.kind)] = locate(stretch).1 }
+  for i, stretch in stretches { ranges[i] = locate(stretch).1 }
   Question { ranges }
 }
 
@@ -48,12 +51,20 @@ fn Question.takes_in(self, other: Question) -> Bool {
 // The verdicts on one topic, but for those that follow from others.
 type Record { stopped: List<Question> = [], open: List<Question> = [] }
 
-// Returns none unless the verdict follows from an earlier one. The latest are the likeliest.
-fn Record.recall(self, stretches: [Stretch]) -> Bool? {
+// Returns none unless the verdict follows from an earlier one.
+fn Record.recall(edit self, stretches: [Stretch]) -> Bool? {
   question = Question.of(stretches)
-  if @stopped.find_last_where(known => known.takes_in(question)) is not none { return false }
-  if @open.find_last_where(known => question.takes_in(known)) is not none { return true }
+  if promote(edit @stopped, known => known.takes_in(question)) { return false }
+  if promote(edit @open, known => question.takes_in(known)) { return true }
   none
+}
+
+// Whether any of these passes the test. The search keeps asking much the same, so one that does is
+// moved halfway to the front, where it's found sooner.
+fn promote(edit questions: [Question], test: fn(Question) -> Bool) -> Bool {
+  index = questions.find_where(test) else return false
+  questions.swap(index, index / 2)
+  true
 }
 
 // Asks the pilot, and keeps its verdict.
