@@ -22,10 +22,10 @@ const parts: List<Part> = [
   :front(:shower),
 ]
 
-pub const measures: List<Measure> = parts.flat_map(part => Axis.all.map(axis => Measure {
-  part,
-  axis,
-})) + [Measure { part: :turning_circle, axis: :width }]
+pub const measures: List<Measure> =
+  parts.flat_map(both_ways) + [Measure { part: :turning_circle, axis: :width }]
+
+fn both_ways(part: Part) -> List<Measure> { Axis.all.map(axis => Measure { part, axis }) }
 
 pub fn largest_size(needs: Needs) -> Int {
   measures.map(measure => measure.of(needs)).max() else panic("there are measures")
