@@ -1,6 +1,6 @@
 // These tests run the real main on a simulated machine.
 import server/scenarios { CommandResult, read_file, run_command }
-import ./samples { bungalow }
+import ./samples { bungalow, cottage }
 
 fn with_survey(survey: Str, scene: fn()) {
   scenarios.run(main, autostart: false, files: [("room.json", survey)], scene)
@@ -29,6 +29,24 @@ test "the bungalow gets three plans, unless fewer are asked for" with scenarios 
   set_time_limit(120s)
   with_survey(bungalow, () => {
     expect run_command("room.json") == CommandResult { stdout: case_file("bungalow.txt") }
+  })
+}
+
+const readme: Str = embed "../README.md"
+
+fn indented(text: Str) -> Text {
+  text.lines().map(line => if line.is_empty() { "" } else { "    {line}" }).join("\n")
+}
+
+test "README.md shows what its examples print" with scenarios {
+  set_time_limit(120s)
+  with_survey(bungalow, () => {
+    expect readme.contains(indented(run_command("room.json -n 1").stdout))
+  })
+
+  with_survey(cottage, () => {
+    (notes, _) = run_command("room.json").stdout.cut_text("\n\n")
+    expect readme.contains(indented(notes))
   })
 }
 
